@@ -1,0 +1,47 @@
+// The built-in list, which is put together from the files in site/words when the page is built.
+import ./inflection { Pattern }
+import ./words { longest_word, shortest_word }
+
+// The player may spell any word in `all`. A neighbor's vocabulary is a part of `everyday`.
+pub type Dictionary { pub readonly all: List<Text>, pub readonly everyday: List<Text> }
+  claim every word in @everyday { @all.has(word) }
+
+pub fn Dictionary.new(everyday: [Text], uncommon: [Text]) -> Dictionary {
+  // The everyday words come first, so that one of them is the best word if there's a tie.
+  Dictionary { all: everyday + uncommon, everyday }
+}
+
+const nouns: Str = embed "../../words/nouns.txt"
+const verbs: Str = embed "../../words/verbs.txt"
+const doubling_verbs: Str = embed "../../words/doubling_verbs.txt"
+const irregular_verbs: Str = embed "../../words/irregular_verbs.txt"
+const irregular_doubling_verbs: Str = embed "../../words/irregular_doubling_verbs.txt"
+const adjectives: Str = embed "../../words/adjectives.txt"
+const doubling_adjectives: Str = embed "../../words/doubling_adjectives.txt"
+const other_words: Str = embed "../../words/other_words.txt"
+const uncommon_words: Str = embed "../../words/uncommon_words.txt"
+
+pub const built_in = Dictionary(everyday_words(), expand(uncommon_words, :unchanging))
+
+fn everyday_words() -> List<Text> {
+  found = expand(nouns, :noun)
+    + expand(verbs, :verb)
+    + expand(doubling_verbs, :doubling_verb)
+    + expand(irregular_verbs, :irregular_verb)
+    + expand(irregular_doubling_verbs, :irregular_doubling_verb)
+    + expand(adjectives, :adjective)
+    + expand(doubling_adjectives, :doubling_adjective)
+    + expand(other_words, :unchanging)
+
+  var distinct = List<Text>()
+  for word in found.sorted() {
+    if distinct.last() != word { distinct.push(word) }
+  }
+
+  distinct
+}
+
+fn expand(stems: Str, pattern: Pattern) -> List<Text> {
+  all_forms = stems.words().list().flat_map(stem => inflection.forms(stem, pattern))
+  all_forms.filter(word => shortest_word <= word.size <= longest_word)
+}
