@@ -1,0 +1,74 @@
+// The apples on the grass.
+import json { Json }
+import random { Rng }
+import ./fence { Fence, Point, Side }
+import ./windfall { Letter }
+
+pub const apple_count = 14
+
+// Apples fall this near to the center at most, and this near to each other at least.
+const spread = 256
+const spacing = 82
+
+pub data Apple is Json { key id: Size, letter: Letter, at: Point }
+
+pub fn letters_of(apples: [Apple]) -> List<u8> { apples.map(apple => u8(apple.letter)) }
+
+pub type Lawn { pub readonly apples: List<Apple>, next_id: Size }
+  claim @apples.size == apple_count
+  claim every apple in @apples { apple.id < @next_id }
+
+pub Lawn is Json
+
+pub fn Lawn.new(edit rng: Rng) -> Lawn { topped_up([], 0, edit rng) }
+
+pub fn Lawn.apples_on(self, fence: Fence, side: Side) -> List<Apple> {
+  claim every apple in result { @apples.has(apple) and fence.side_of(apple.at) == side }
+
+  @apples.filter(apple => fence.side_of(apple.at) == side)
+}
+
+pub proof fn every_apple_is_on_exactly_one_side(lawn: Lawn, fence: Fence) {
+  spec sunny = lawn.apples_on(fence, :sunny)
+  spec shady = lawn.apples_on(fence, :shady)
+  claim every apple in lawn.apples { sunny.has(apple) != shady.has(apple) }
+  claim sunny.size + shady.size == apple_count
+}
+
+// Returns the lawn once the spent apples have been carried off, and as many more have fallen.
+pub fn Lawn.after(self, spent: [Apple], edit rng: Rng) -> Lawn {
+  // An apple stays, with its letter and in its place, unless it was spent.
+  claim every apple in @apples { result.apples.has(apple) == not spent.has(apple) }
+
+  topped_up(@apples.filter(apple => not spent.has(apple)), @next_id, edit rng)
+}
+
+fn topped_up(left: [Apple], first_id: Size, edit rng: Rng) -> Lawn {
+  proved require left.size <= apple_count and every apple in left { apple.id < first_id }
+  claim every apple in left { result.apples.has(apple) }
+  claim every apple in result.apples { left.has(apple) or apple.id >= first_id }
+
+  var apples: List<Apple> = left, next_id = first_id
+  while apples.size < apple_count {
+    letter = windfall.next_letter(letters_of(apples), edit rng)
+    apples.push(Apple { id: next_id, letter, at: clear_spot(apples, edit rng) })
+    next_id += 1
+  }
+
+  Lawn { apples, next_id }
+}
+
+// There always is such a spot. To cover a circle, thirteen discs need over a third of its radius.
+fn clear_spot(apples: [Apple], edit rng: Rng) -> Point {
+  center = Point { x: 0, y: 0 }
+  loop {
+    spot = Point { x: rng.between(-spread, spread), y: rng.between(-spread, spread) }
+    is_crowded = apples.any(apple => are_within(spacing, apple.at, spot))
+    if are_within(spread, center, spot) and not is_crowded { return spot }
+  }
+}
+
+fn are_within(distance: Int, a: Point, b: Point) -> Bool {
+  (across, down) = (a.x - b.x, a.y - b.y)
+  across * across + down * down < distance * distance
+}
