@@ -1,0 +1,91 @@
+// One division of the lawn, and what each side made of it.
+import json { Json }
+import ./dictionary { Dictionary }
+import ./fence { Fence, Side }
+import ./lawn { Apple, Lawn, letters_of }
+import ./neighbors { Neighbor }
+import ./strategy { letters_on }
+import ./words { best_word }
+
+// A word and the apples that spell it. Someone who passes plays the empty word.
+pub data Play is Json { word: Text = "", apples: List<Apple> = [] }
+
+pub fn Play.score(self) -> Int { words.score(@word) }
+
+// Whether the apples spell the word, and each is a different apple from the pile.
+pub fn Play.comes_from(self, pile: [Apple]) -> Bool {
+  letters_of(@apples) == @word.bytes
+    and @apples.all(apple => pile.has(apple) and @apples.count(other => other == apple) == 1)
+}
+
+// Takes an apple for each letter, and prefers those that come first in the pile.
+pub fn gather(word: Str, pile: [Apple]) -> Play? {
+  claim if result is some(play) { play.word == word and play.comes_from(pile) }
+
+  var apples = List<Apple>()
+  for letter in word.bytes {
+    apples.push(try pile.first_where(apple => apple.letter == letter and not apples.has(apple)))
+  }
+
+  Play { word, apples }
+}
+
+// What's revealed about one side: the best word on the list, and the best that the neighbor knows.
+pub data Share is Json { play: Play, best: Text, neighbors_best: Text }
+
+pub type Round {
+  pub readonly lawn: Lawn,
+  pub readonly fence: Fence,
+  pub readonly your_side: Side,
+  pub readonly yours: Share,
+  pub readonly theirs: Share,
+}
+  // An apple can be spent only by the owner of its side.
+  claim @yours.play.comes_from(@lawn.apples_on(@fence, @your_side))
+  claim @theirs.play.comes_from(@lawn.apples_on(@fence, @your_side.opposite()))
+
+pub Round is Json
+
+pub fn Round.new(
+  dictionary: Dictionary,
+  neighbor: Neighbor,
+  lawn: Lawn,
+  fence: Fence,
+  your_side: Side,
+  play: Play,
+) -> Round {
+  proved require play.comes_from(lawn.apples_on(fence, your_side))
+  spec known = neighbor.vocabulary(dictionary)
+  spec your_letters = letters_on(lawn, fence, your_side)
+  spec their_letters = letters_on(lawn, fence, your_side.opposite())
+  claim result.lawn == lawn and result.fence == fence and result.your_side == your_side
+  claim result.yours.play == play
+  claim result.theirs.play.word == best_word(known, their_letters)
+  claim result.yours.best == best_word(dictionary.all, your_letters)
+  claim result.theirs.best == best_word(dictionary.all, their_letters)
+
+  vocabulary = neighbor.vocabulary(dictionary)
+  your_pile = lawn.apples_on(fence, your_side)
+  their_pile = lawn.apples_on(fence, your_side.opposite())
+  their_word = best_word(vocabulary, letters_of(their_pile))
+  their_play = gather(their_word, their_pile) else panic("a best word can be spelled")
+  yours = share(dictionary, vocabulary, your_pile, play)
+  theirs = share(dictionary, vocabulary, their_pile, their_play)
+  Round { lawn, fence, your_side, yours, theirs }
+}
+
+fn share(dictionary: Dictionary, vocabulary: [Text], pile: [Apple], play: Play) -> Share {
+  letters = letters_of(pile)
+  best = best_word(dictionary.all, letters)
+  Share { play, best, neighbors_best: best_word(vocabulary, letters) }
+}
+
+pub fn Round.spent(self) -> List<Apple> { @yours.play.apples + @theirs.play.apples }
+
+pub proof fn nobody_spends_anothers_apple(round: Round) {
+  claim every apple in round.yours.play.apples {
+    round.fence.side_of(apple.at) == round.your_side and not round.theirs.play.apples.has(apple)
+  }
+
+  claim every apple in round.theirs.play.apples { round.fence.side_of(apple.at) != round.your_side }
+}
