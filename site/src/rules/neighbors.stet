@@ -8,8 +8,8 @@ import ./words { copies_of, is_vowel }
 pub table Habit | description: Str {
   short         | "have four letters or fewer"
   long          | "have five letters or more"
-  early         | "begin with a letter from A to L"
-  late          | "begin with a letter from M to Z"
+  early         | "begin with a letter from A to F"
+  late          | "begin with a letter from S to Z"
   with_a        | "have an A in them"
   with_r        | "have an R in them"
   without_e     | "have no E in them"
@@ -25,8 +25,8 @@ pub fn Habit.allows(self, word: Str) -> Bool {
   match self {
     :short => word.size <= 4
     :long => word.size >= 5
-    :early => letters.first() is some('a'..='l')
-    :late => letters.first() is some('m'..='z')
+    :early => letters.first() is some('a'..='f')
+    :late => letters.first() is some('s'..='z')
     :with_a => letters.has('a')
     :with_r => letters.has('r')
     :without_e => not letters.has('e')
@@ -38,12 +38,13 @@ pub fn Habit.allows(self, word: Str) -> Bool {
   }
 }
 
+// They're in order, from the easiest to beat to the hardest.
 pub table Neighbor | title: Str     | habit: Habit {
   pip              | "Pip"          | :short
+  captain          | "Captain Rook" | :one_vowel
+  bella            | "Bella"        | :vowel_ending
   odile            | "Odile"        | :without_e
-  captain          | "Captain Rook" | :with_r
   ames             | "Mr. Ames"     | :early
-  noah             | "Noah"         | :two_vowels
   quince           | "Dr. Quince"   | :long
 }
 

@@ -5,8 +5,10 @@ fn allowed(habit: Habit) -> Text {
 test "each habit allows the words that its description says" {
   expect allowed(:short) == "ox lake zoo"
   expect allowed(:long) == "melon apples trust"
-  expect allowed(:early) == "lake apples"
-  expect allowed(:late) == "ox melon zoo trust"
+  expect allowed(:early) == "apples"
+  expect Habit.early.allows("fig") and not Habit.early.allows("grape")
+  expect Habit.late.allows("sloe") and not Habit.late.allows("russet")
+  expect allowed(:late) == "zoo trust"
   expect allowed(:with_a) == "lake apples"
   expect allowed(:with_r) == "trust"
   expect allowed(:without_e) == "ox zoo trust"
