@@ -51,11 +51,19 @@ fn topped_up(left: [Apple], first_id: Size, edit rng: Rng) -> Lawn {
   var apples: List<Apple> = left, next_id = first_id
   while apples.size < apple_count {
     letter = windfall.next_letter(letters_of(apples), edit rng)
-    apples.push(Apple { id: next_id, letter, at: clear_spot(apples, edit rng) })
+    apples.push(Apple { id: next_id, letter, at: roomy_spot(apples, edit rng) })
     next_id += 1
   }
 
   Lawn { apples, next_id }
+}
+
+// Taking the best of a few spots spreads the apples over the lawn.
+fn roomy_spot(apples: [Apple], edit rng: Rng) -> Point {
+  var spots = List<Point>()
+  for _ in 0..3 { spots.push(clear_spot(apples, edit rng)) }
+  best = spots.max_by(spot => apples.map(apple => squared_distance(apple.at, spot)).min() else 0)
+  best else panic("three spots were tried")
 }
 
 // There always is such a spot. To cover a circle, thirteen discs need over a third of its radius.
@@ -69,6 +77,10 @@ fn clear_spot(apples: [Apple], edit rng: Rng) -> Point {
 }
 
 fn are_within(distance: Int, a: Point, b: Point) -> Bool {
+  squared_distance(a, b) < distance * distance
+}
+
+fn squared_distance(a: Point, b: Point) -> Int {
   (across, down) = (a.x - b.x, a.y - b.y)
-  across * across + down * down < distance * distance
+  across * across + down * down
 }

@@ -1,0 +1,42 @@
+// The first half of a round, in which one neighbor divides and the other chooses.
+import ../game
+import ../rules/fence { Fence, Side, max_offset }
+import ./apples { Pile }
+import ./sides { SideLabel }
+
+pub view Fencing() {
+  live fence = game.planned_fence
+
+  <h2>"Place your fence"</h2>
+  <p class="muted">
+    "Drag a post, or draw a line across the lawn. {game.season.neighbor.title} picks a side first, and you spell with the other."
+  </p>
+  for side in Side.all {
+    <div class="side-card {side.name}">
+      <SideLabel side={side}/>
+      <Pile apples={game.season.lawn.apples_on(@fence, side)}/>
+    </div>
+  }
+  <div class="sliders">
+    <label>
+      "Turn"
+      <input
+        type="range"
+        min="-180"
+        max="179"
+        value={(@fence.angle + 180) % 360 - 180}
+        on.input={game.plan_fence(Fence { ..@fence, angle: value.floor_mod(360) })}
+      />
+    </label>
+    <label>
+      "Slide"
+      <input
+        type="range"
+        min={-max_offset}
+        max={max_offset}
+        value={@fence.offset}
+        on.input={game.plan_fence(Fence { ..@fence, offset: value })}
+      />
+    </label>
+  </div>
+}

@@ -1,0 +1,131 @@
+// The lawn, with its fence and its apples.
+import ../game
+import ../rules/fence { Fence, Side }
+import ../rules/lawn { Apple }
+import ../rules/layout { Grip, Spot }
+import ./apples { AppleShape }
+import ./scenery { Grass, Hedge }
+import ./sides { Weather }
+
+const picture_size = 744.0
+
+// `before` is put back if the browser takes the gesture away.
+data Drag { pointer: Int, grip: Grip, before: Fence }
+
+fn spot_under(event: PointerEvent) -> Spot {
+  Spot {
+    x: (event.x / event.width - 0.5) * picture_size,
+    y: (event.y / event.height - 0.5) * picture_size,
+  }
+}
+
+pub view Garden() {
+  var drag: Drag? = none
+  live is_fencing = game.season.phase is :fencing
+
+  fn press(event: PointerEvent) {
+    if not @is_fencing or event.button != 0 or @drag is not none { return }
+    before = game.planned_fence
+    @drag = Drag { pointer: event.id, grip: layout.grip_at(spot_under(event), before), before }
+  }
+
+  fn follow(event: PointerEvent) {
+    if @drag is some(drag) and drag.pointer == event.id {
+      game.plan_fence(layout.dragged(game.planned_fence, drag.grip, spot_under(event)))
+    }
+  }
+
+  fn release(event: PointerEvent) {
+    if @drag?.pointer == event.id { @drag = none }
+  }
+
+  fn cancel(event: PointerEvent) {
+    if @drag is some(drag) and drag.pointer == event.id { game.plan_fence(drag.before) }
+    release(event)
+  }
+
+  <svg
+    class="garden"
+    class.fencing={@is_fencing}
+    viewBox="{-picture_size / 2.0} {-picture_size / 2.0} {picture_size} {picture_size}"
+    role="img"
+    aria-label="The lawn"
+    on.pointerdown={press(event)}
+    on.pointermove={follow(event)}
+    on.pointerup={release(event)}
+    on.pointercancel={cancel(event)}
+  >
+    <Grass/>
+    if game.fence is some(fence) { <Light fence={fence}/> }
+    <Hedge/>
+    if game.fence is some(fence) { <Pickets fence={fence} has_handles={@is_fencing}/> }
+    for apple in game.season.lawn.apples { <Windfall apple={apple}/> }
+    if game.fence is some(fence) {
+      for side in Side.all { <Gate fence={fence} side={side}/> }
+    }
+  </svg>
+}
+
+fn placement(fence: Fence) -> Text { "rotate({fence.angle}) translate(0 {fence.offset})" }
+
+view Light(fence: Fence) {
+  <g clip-path="url(#lawn-edge)">
+    <g transform={placement(fence)}>
+      <rect class="light sunny" x="-400" y="-600" width="800" height="600"/>
+      <rect class="light shady" x="-400" width="800" height="600"/>
+    </g>
+  </g>
+}
+
+view Pickets(fence: Fence, has_handles: Bool) {
+  live half = layout.half_length(fence)
+  live count = (@half / 21.0).to_int_clamped()
+
+  <g class="fence" transform={placement(fence)}>
+    // The pickets point up the screen, whichever way the fence runs.
+    <g transform={if 90 < fence.angle < 270 { "rotate(180)" } else { "rotate(0)" }}>
+      <path class="fence-shadow" d="M{-@half} 9H{@half}"/>
+      <path class="rails" d="M{-@half}-4H{@half}M{-@half} 6H{@half}"/>
+      for i in -@count..=@count { <path class="picket" d="M{i * 21 - 6} 13v-22l6-7l6 7v22z"/> }
+    </g>
+    <path class="grab" d="M{-@half} 0H{@half}"/>
+    for end in [-1, 1] {
+      <g class="post" transform="translate({F64(end) * @half} 0)">
+        if has_handles {
+          <circle class="handle" r="25"/>
+          <path class="arrows" d="M-6-7L0-14L6-7M0-13V13M-6 7L0 14L6 7"/>
+        } else {
+          <circle class="stump" r="15"/>
+          <circle class="stump" r="7"/>
+        }
+      </g>
+    }
+  </g>
+}
+
+view Windfall(apple: Apple) {
+  live spot = match game.fence {
+    some(fence) => layout.resting_spot(apple.at, fence)
+    none => layout.spot_of(apple.at)
+  }
+
+  <g
+    class="apple"
+    data-id="{apple.id}"
+    style.translate="{@spot.x.round_to(1)}px {@spot.y.round_to(1)}px"
+  >
+    <g class="fall" style.animation-delay="{apple.id % 14 * 45}ms">
+      <ellipse class="apple-shadow" cx="4" cy="24" rx="28" ry="11"/>
+      <AppleShape apple={apple}/>
+    </g>
+  </g>
+}
+
+view Gate(fence: Fence, side: Side) {
+  live spot = layout.gate(fence, side)
+
+  <g class="gate {side.name}" transform="translate({@spot.x.round_to(1)} {@spot.y.round_to(1)})">
+    <circle class="gate-rim" r="34"/>
+    <Weather side={side}/>
+  </g>
+}

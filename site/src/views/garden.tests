@@ -1,0 +1,69 @@
+import test_tabs { BoundingBox, BrowserTab, css, open_blank_tab, open_tab, wait }
+
+with test_tabs
+
+const garden = css(".garden")
+
+fn drawn_fence(tab: BrowserTab) -> Text { tab.attribute(css(".fence"), "transform") else "none" }
+
+fn center(box: BoundingBox) -> Spot {
+  Spot { x: box.x + box.width / 2.0, y: box.y + box.height / 2.0 }
+}
+
+// The letters that are drawn on the same side of the two posts as this gate, going by the screen.
+fn letters_drawn_with(tab: BrowserTab, gate: Str) -> Text {
+  [a, b] = tab.bounding_boxes(css(".post")).map(center) else panic("a fence has two posts")
+  var is_left = List<Bool>()
+  for box in [tab.bounding_box(css(gate))] + tab.bounding_boxes(css(".garden .skin")) {
+    is_left.push((b.x - a.x) * (center(box).y - a.y) < (b.y - a.y) * (center(box).x - a.x))
+  }
+
+  var letters = List<Text>()
+  for i, letter in tab.texts(css(".garden .letter")) {
+    if is_left[i + 1] == is_left[0] { letters.push(letter) }
+  }
+
+  letters.sorted().join(" ")
+}
+
+test "the apples that are drawn on a side are the ones that are listed for it" {
+  set_time_limit(120s)
+  tab = open_tab("/")
+  for (turn, slide) in [(0, 0), (77, -90), (-160, 130), (-45, 20)] {
+    tab.type("Turn", "{turn}")
+    tab.type("Slide", "{slide}")
+    wait(2s)
+    expect drawn_fence(tab) == "rotate({turn.floor_mod(360)}) translate(0 {slide})"
+    for side in ["sunny", "shady"] {
+      expect tab.attribute(css(".side-card.{side} .pile"), "aria-label")
+        == letters_drawn_with(tab, ".gate.{side}")
+    }
+  }
+}
+
+test "a line drawn on the grass becomes the fence, which stays when the pointer lets go" {
+  set_time_limit(120s)
+  tab = open_tab("/")
+  tab.point_at(garden, -200.0, -200.0)
+  tab.pointer_down()
+  tab.point_at(garden, 200.0, 200.0)
+  tab.pointer_up()
+  tab.point_at(garden, 0.0, 250.0)
+  expect drawn_fence(tab) == "rotate(45) translate(0 0)"
+  expect tab.value("Turn") == "45"
+}
+
+test "a second finger is ignored, and a drag that's interrupted puts the fence back" {
+  set_time_limit(120s)
+  tab = open_blank_tab()
+  tab.add_touch_screen()
+  tab.visit("/")
+  before = drawn_fence(tab)
+  tab.finger_down(garden, -200.0, -200.0)
+  tab.finger_move(garden, 200.0, 200.0)
+  tab.finger_down(garden, -200.0, 200.0, finger: 2)
+  tab.finger_move(garden, 200.0, -200.0, finger: 2)
+  expect drawn_fence(tab) == "rotate(45) translate(0 0)"
+  tab.cancel_touch()
+  expect drawn_fence(tab) == before
+}
