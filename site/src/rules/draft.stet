@@ -1,0 +1,63 @@
+// The word that the player is putting together, by typing or by picking apples.
+import ./dictionary { Dictionary }
+import ./lawn { Apple, letters_of }
+import ./round { Play, gather }
+import ./words { copies_of, longest_word, shortest_word }
+
+// Where a letter is on two apples, `picked` says which of them to spend.
+pub data Draft { text: Text = "", picked: List<Apple> = [] }
+
+pub type Verdict =
+  | blank
+  | not_letters
+  | lacking(letter: u8, copies: Int)
+  | too_short
+  | too_long
+  | unlisted
+  | good(Play)
+
+fn Draft.word(self) -> Text { @text.trim().lower_ascii() }
+
+// The apples that the draft uses, leaving out any letter that the pile can't supply.
+pub fn Draft.apples(self, pile: [Apple]) -> List<Apple> {
+  preferred = @preferred(pile)
+  var apples = List<Apple>()
+  for letter in @word().bytes {
+    found = preferred.first_where(apple => apple.letter == letter and not apples.has(apple))
+    if found is some(apple) { apples.push(apple) }
+  }
+
+  apples
+}
+
+fn Draft.preferred(self, pile: [Apple]) -> List<Apple> {
+  @picked.filter(apple => pile.has(apple)) + pile
+}
+
+// Adds an apple to the end of the word, or puts it back if it's in the word already.
+pub fn Draft.toggle(edit self, apple: Apple, pile: [Apple]) {
+  if not pile.has(apple) { return }
+  held = @apples(pile)
+  @picked = if held.has(apple) { held.filter(other => other != apple) } else { held + [apple] }
+  @text = letters_of(@picked).utf8_lossy()
+}
+
+pub fn Draft.verdict(self, dictionary: Dictionary, pile: [Apple]) -> Verdict {
+  // The page never offers to play a word that the rules would refuse.
+  claim if result is :good(play) { dictionary.all.has(play.word) and play.comes_from(pile) }
+
+  word = @word()
+  if word.is_empty() { return :blank }
+  if not word.bytes.all(letter => letter is 'a'..='z') { return :not_letters }
+  play = gather(word, @preferred(pile)) else return shortage(word, letters_of(pile))
+  if word.size < shortest_word { return :too_short }
+  if word.size > longest_word { return :too_long }
+  if dictionary.all.has(word) { :good(play) } else { :unlisted }
+}
+
+fn shortage(word: Str, letters: [u8]) -> Verdict {
+  scarce =
+    word.bytes.first_where(letter => copies_of(letter, word.bytes) > copies_of(letter, letters))
+  letter = scarce else panic("a word that can't be gathered lacks a letter")
+  :lacking(letter, copies_of(letter, letters))
+}
