@@ -6,6 +6,7 @@
   --font-heading: "Iowan Old Style", "Palatino Linotype", Palatino, Georgia, "Liberation Serif", serif;
   --radius: 0.7rem;
   --paper: light-dark(#fffcf3, #26291f);
+  --inset: light-dark(#f6eed9, #34382a);
   --rule: light-dark(#e4d8bb, #434634);
   --sunny: light-dark(#fff3c9, #3f3b1e);
   --shady: light-dark(#e0edf0, #22363c);
@@ -32,6 +33,7 @@ h1, h2, h3, p { margin: 0; }
 
 .lawn { grid-area: lawn; justify-self: center; width: min(100%, max(100dvh - 7.5rem, 20rem)); }
 .turn { grid-area: turn; }
+.neighbor { grid-area: neighbor; display: grid; gap: 0.75rem; }
 
 .sheet {
   display: grid;
@@ -52,6 +54,8 @@ h1, h2, h3, p { margin: 0; }
 .sliders { display: grid; grid-template-columns: 1fr 1fr; gap: 1rem; }
 .sliders label { display: flex; align-items: center; gap: 0.5rem; }
 .sliders input { width: 100%; min-width: 0; }
+
+@keyframes appear { from { opacity: 0; translate: 0 0.4rem; } }
 
 @media (prefers-reduced-motion: reduce) {
   * { animation: none !important; transition: none !important; }

@@ -1,5 +1,6 @@
 import ./views/dividing { Fencing }
 import ./views/garden { Garden }
+import ./views/neighbor_card { NeighborCard }
 
 view Page() {
   <div class="page">
@@ -9,6 +10,7 @@ view Page() {
     <main class="board">
       <div class="lawn"><Garden/></div>
       <section class="turn sheet"><Fencing/></section>
+      <aside class="neighbor"><NeighborCard/></aside>
     </main>
   </div>
 }
