@@ -1,16 +1,22 @@
+import widgets/tabs
+import ./game
 import ./views/dividing { Fencing }
 import ./views/garden { Garden }
+import ./views/lane { Lane }
 import ./views/neighbor_card { NeighborCard }
 
 view Page() {
   <div class="page">
     <header class="masthead">
       <h1>"Your Side of the Fence"</h1>
+      <Lane/>
     </header>
-    <main class="board">
-      <div class="lawn"><Garden/></div>
-      <section class="turn sheet"><Fencing/></section>
-      <aside class="neighbor"><NeighborCard/></aside>
+    <main>
+      <tabs.Panel id="lane" class="board">
+        <div class="lawn"><Garden key={game.season.neighbor.name}/></div>
+        <section class="turn sheet"><Fencing/></section>
+        <aside class="neighbor"><NeighborCard/></aside>
+      </tabs.Panel>
     </main>
   </div>
 }

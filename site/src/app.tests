@@ -1,4 +1,5 @@
 import test_tabs { css, open_tab }
+import ./helpers { open_rows }
 
 with test_tabs
 
@@ -7,4 +8,24 @@ test "the page opens on a lawn of fourteen apples" {
   expect tab.count(css(".garden .apple")) == 14
   expect tab.texts(css(".remark")) == ["“You cut it, and I get to pick!”"]
   expect tab.count(css(".pile .letter")) == 14
+}
+
+test "each neighbor has a lawn of its own, which lasts through a visit elsewhere and a reload" {
+  tab = open_rows(:odile, "orchard", "lawnieu")
+  letters = css(".garden .letter")
+  tab.click("Mr. Ames")
+  ames_letters = tab.texts(letters)
+  expect ames_letters.join("") != "ORCHARDLAWNIEU"
+
+  tab.reload()
+  expect tab.texts(css(".who h2")) == ["Mr. Ames"] and tab.texts(letters) == ames_letters
+  tab.click("Odile")
+  expect tab.texts(letters).join("") == "ORCHARDLAWNIEU"
+}
+
+test "a save that can't be read gives a fresh start" {
+  tab = open_tab("/")
+  tab.store(:local, "orchard", `{"current": {"season": 7}}`)
+  tab.reload()
+  expect tab.count(css(".garden .apple")) == 14 and tab.is_visible("Place your fence")
 }

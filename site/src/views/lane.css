@@ -1,0 +1,19 @@
+.lane { display: flex; gap: 0.25rem; margin: 0 auto; border: 0; box-shadow: none; --portrait-size: 2.6rem; }
+
+.lane :global([role="tab"]) {
+  position: relative;
+  display: grid;
+  justify-items: center;
+  gap: 0.1rem;
+  height: auto;
+  margin: 0;
+  padding: 0.35rem 0.6rem 0.2rem;
+  min-width: 4.6rem;
+  border: 1px solid transparent;
+  border-radius: 0.8rem;
+  box-shadow: none;
+}
+
+.lane :global([aria-selected="true"]) { border-color: var(--rule); background: var(--paper); }
+
+.name { font-size: 0.78rem; white-space: nowrap; }

@@ -1,0 +1,21 @@
+// The row of neighbors to choose from.
+import widgets/tabs
+import ../game
+import ../rules/neighbors { Neighbor }
+import ./portraits { Portrait }
+
+pub view Lane() {
+  <tabs.Tabs
+    id="lane"
+    class="lane"
+    aria-label="Neighbors, from the easiest to the hardest"
+    items={Neighbor.all}
+    selected={game.season.neighbor}
+    on.select={game.visit(value)}
+  >
+    view label(neighbor) {
+      <Portrait neighbor={neighbor}/>
+      <span class="name">{neighbor.title}</span>
+    }
+  </tabs.Tabs>
+}
