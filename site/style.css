@@ -11,6 +11,7 @@
   --sunny: light-dark(#fff3c9, #3f3b1e);
   --shady: light-dark(#e0edf0, #22363c);
   --yours: light-dark(#1f6a96, #7cc4ee);
+  --good: light-dark(#2c6b24, #a4d98a);
   --theirs: light-dark(#b5382a, #f5937f);
 }
 
@@ -46,6 +47,12 @@ h1, h2, h3, p { margin: 0; }
 }
 
 .sheet h2 { font-size: 1.35rem; }
+
+#step { outline: none; }
+button.move { min-height: 2.75rem; font-size: 1rem; }
+
+.yours .owner { color: var(--yours); }
+.theirs .owner { color: var(--theirs); }
 
 .side-card { display: grid; gap: 0.25rem; padding: 0.55rem 0.7rem; border-radius: 0.7rem; }
 .side-card.sunny { background: var(--sunny); }

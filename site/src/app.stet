@@ -1,9 +1,12 @@
+import widgets/dialog
 import widgets/tabs
 import ./game
 import ./views/dividing { Fencing }
 import ./views/garden { Garden }
 import ./views/lane { Lane }
 import ./views/neighbor_card { NeighborCard }
+import ./views/reveal { Reveal }
+import ./views/spelling { Spelling }
 
 view Page() {
   <div class="page">
@@ -14,9 +17,19 @@ view Page() {
     <main>
       <tabs.Panel id="lane" class="board">
         <div class="lawn"><Garden key={game.season.neighbor.name}/></div>
-        <section class="turn sheet"><Fencing/></section>
+        <section class="turn sheet"><Step/></section>
         <aside class="neighbor"><NeighborCard/></aside>
       </tabs.Panel>
     </main>
+    <dialog.ConfirmDialog/>
   </div>
+}
+
+view Step() {
+  match game.season.phase {
+    :fencing => <Fencing/>
+    :spelling(_, side) => <Spelling side={side}/>
+    :revealed(round) => <Reveal round={round}/>
+    :choosing(_) | :over => {}
+  }
 }

@@ -1,14 +1,24 @@
 // The page's state, and the moves that change it.
 import storage
-import ./rules/fence { Fence }
+import ./rules/dictionary { built_in }
+import ./rules/draft { Draft }
+import ./rules/fence { Fence, Side }
+import ./rules/lawn { Apple }
 import ./rules/neighbors { Neighbor }
 import ./rules/orchard { Orchard, Rivalry }
+import ./rules/round { Play }
+import ./rules/season { Refusal }
 
 const opening_fence = Fence { angle: 340, offset: 0 }
 
 // A newcomer starts with Pip, and nothing is saved until their first move.
 var first_seed = new_seed()
-live saved = storage.slot("orchard", Orchard { current: Rivalry(:pip, @first_seed) })
+
+live saved = storage.slot(
+  "orchard",
+  Orchard { current: Rivalry(:pip, @first_seed) },
+  on.outside_change: @draft = Draft {},
+)
 
 pub live season = @saved.value.current.season
 
@@ -23,11 +33,59 @@ pub live fence: Fence? = match @season.phase {
   :over => none
 }
 
+pub live your_side: Side? = match @season.phase {
+  :spelling(_, side) => side
+  :revealed(round) => round.your_side
+  :fencing | :choosing(_) | :over => none
+}
+
+// The apples that the player can spell with now.
+pub live your_apples: List<Apple> = match @season.phase {
+  :spelling(built, side) => @season.lawn.apples_on(built, side)
+  else => []
+}
+
+pub var draft = Draft {}
+pub live held_apples = @draft.apples(@your_apples)
+pub live verdict = @draft.verdict(built_in, @your_apples)
+
 pub fn plan_fence(planned: Fence) { @planned_fence = planned }
+
+pub fn type_word(text: Str) { @draft.text = text }
+
+pub fn pick(apple: Apple) { @draft.toggle(apple, @your_apples) }
+
+pub fn clear_word() {
+  @draft = Draft {}
+  move_focus()
+}
+
+pub fn divide() {
+  planned = @planned_fence
+  make_move(rivalry => rivalry.season.divide(built_in, planned))
+}
+
+pub fn spell(play: Play) { make_move(rivalry => rivalry.season.spell(built_in, play)) }
+
+fn make_move(move: pure fn(edit Rivalry) fails Refusal) {
+  // The page offers only legal moves. One is refused if another tab has just played, and then it's
+  // enough to show where that tab got to.
+  @saved.change(it => move(edit it.current)) catch _ { @saved.read_again() }
+  @draft = Draft {}
+  move_focus()
+}
+
+// The control that made a move is gone afterward. On a touch screen the field is left alone, since
+// its keyboard would cover the apples.
+fn move_focus() {
+  is_typing = @season.phase is :spelling(_, _) and not Window.matches_media("(pointer: coarse)")
+  Window.focus(if is_typing { "word" } else { "step" })
+}
 
 pub fn visit(neighbor: Neighbor) {
   seed = new_seed()
   @saved.change(it => it.visit(neighbor, seed))
+  @draft = Draft {}
 }
 
 fn new_seed() -> u32 { u32(Random.below(1_000_000_000)) }

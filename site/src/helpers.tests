@@ -15,3 +15,8 @@ pub fn open_rows(neighbor: Neighbor, top: Str, bottom: Str) -> BrowserTab {
   tab.type("Turn", "0")
   tab
 }
+
+pub fn play_word(tab: BrowserTab, word: Str) {
+  tab.type("Your word", word)
+  tab.click("Play word")
+}

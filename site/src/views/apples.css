@@ -18,6 +18,7 @@ text { fill: var(--ink); font-weight: 700; text-anchor: middle; }
   display: flex;
   align-items: center;
   gap: 1px;
+  min-width: 0;
   height: 2.4rem;
   color: var(--muted-foreground);
 }

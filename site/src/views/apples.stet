@@ -34,8 +34,12 @@ pub view Pile(apples: List<Apple>) {
   live sorted = apples.sorted_by(apple => apple.letter)
   live letters = @sorted.map(apple => capital(apple.letter)).join(" ")
 
-  <span class="pile" role="img" aria-label={if apples.is_empty() { "No apples" } else { @letters }}>
-    for apple in @sorted { <SmallApple apple={apple}/> }
-    if apples.is_empty() { "No apples" }
+  <Row apples={@sorted} label={@letters} empty="No apples"/>
+}
+
+pub view Row(apples: List<Apple>, label: Str, empty: Str) {
+  <span class="pile" role="img" aria-label={if apples.is_empty() { empty } else { label }}>
+    for apple in apples { <SmallApple apple={apple}/> }
+    if apples.is_empty() { {empty} }
   </span>
 }

@@ -1,13 +1,17 @@
 // The first half of a round, in which one neighbor divides and the other chooses.
 import ../game
 import ../rules/fence { Fence, Side, max_offset }
+import ../rules/words { shortest_word }
 import ./apples { Pile }
+import ./move_button { MoveButton }
 import ./sides { SideLabel }
 
 pub view Fencing() {
   live fence = game.planned_fence
+  live is_lopsided =
+    Side.all.any(side => game.season.lawn.apples_on(@fence, side).size < shortest_word)
 
-  <h2>"Place your fence"</h2>
+  <h2 id="step" tabindex="-1">"Place your fence"</h2>
   <p class="muted">
     "Drag a post, or draw a line across the lawn. {game.season.neighbor.title} picks a side first, and you spell with the other."
   </p>
@@ -39,4 +43,10 @@ pub view Fencing() {
       />
     </label>
   </div>
+  <MoveButton class="primary move" on.press={game.divide()}>"Build the fence"</MoveButton>
+  if @is_lopsided {
+    <p class="warning" role="status">
+      "One side has too few apples for a word, and it may be yours."
+    </p>
+  }
 }

@@ -16,9 +16,24 @@
 
 .gate-rim { fill: #fffaf0; }
 
-.apple { transition: translate 140ms ease-out; }
+.gate-rim.you { fill: #1f6a96; stroke: #fffaf0; stroke-width: 4; }
+.owner { animation: arrive 450ms; }
+.owner text, .dent-letter { fill: #fffaf0; font: 700 27px var(--font-heading); text-anchor: middle; }
+
+.apple { transition: translate 140ms ease-out, opacity 400ms; }
+.spelling .apple:not(.pickable) { opacity: 0.55; }
+.pickable { cursor: pointer; }
+
+/* An apple's halo shows that it's in the word, and also makes it easier to tap. */
+.halo { fill: #fffaf0; opacity: 0; transition: opacity 120ms; }
+.held .halo { opacity: 0.9; }
+
+.dent { fill: #12300f33; stroke: #fffaf0aa; stroke-width: 2; stroke-dasharray: 5 6; }
+.spent .carry { scale: 0.4; opacity: 0; transition: translate 700ms ease-in, scale 700ms ease-in, opacity 150ms 600ms; }
 .apple-shadow { fill: #12300f; opacity: 0.25; }
 .fall { animation: fall 700ms backwards; }
+
+@keyframes arrive { 0% { scale: 0.3; } 60% { scale: 1.25; } }
 
 @keyframes fall {
   0% { translate: 0 -150px; scale: 1.5; opacity: 0; animation-timing-function: ease-in; }

@@ -3,7 +3,9 @@ import ../game
 import ../rules/fence { Fence, Side }
 import ../rules/lawn { Apple }
 import ../rules/layout { Grip, Spot }
-import ./apples { AppleShape }
+import ../rules/talk
+import ./apples { AppleShape, capital }
+import ./portraits { Face }
 import ./scenery { Grass, Hedge }
 import ./sides { Weather }
 
@@ -47,6 +49,7 @@ pub view Garden() {
   <svg
     class="garden"
     class.fencing={@is_fencing}
+    class.spelling={game.season.phase is :spelling(_, _)}
     viewBox="{-picture_size / 2.0} {-picture_size / 2.0} {picture_size} {picture_size}"
     role="img"
     aria-label="The lawn"
@@ -109,23 +112,61 @@ view Windfall(apple: Apple) {
     none => layout.spot_of(apple.at)
   }
 
+  live is_spent = game.season.phase is :revealed(round) and round.spent().has(apple)
+
+  // A spent apple is carried off to its owner's gate.
+  live carried = match game.fence {
+    some(fence) if @is_spent => layout.gate(fence, fence.side_of(apple.at))
+    else => @spot
+  }
+
   <g
     class="apple"
+    class.pickable={game.your_apples.has(apple)}
+    class.held={game.held_apples.has(apple)}
+    class.spent={@is_spent}
     data-id="{apple.id}"
     style.translate="{@spot.x.round_to(1)}px {@spot.y.round_to(1)}px"
+    on.mousedown={event.prevent_default()}
+    on.click={game.pick(apple)}
   >
-    <g class="fall" style.animation-delay="{apple.id % 14 * 45}ms">
-      <ellipse class="apple-shadow" cx="4" cy="24" rx="28" ry="11"/>
-      <AppleShape apple={apple}/>
+    if @is_spent {
+      <circle class="dent" r="27"/>
+      <text class="dent-letter" y="11">{capital(apple.letter)}</text>
+    }
+    <g
+      class="carry"
+      style.translate="{(@carried.x - @spot.x).round_to(1)}px {(@carried.y - @spot.y).round_to(1)}px"
+    >
+      <g class="fall" style.animation-delay="{apple.id % 14 * 45}ms">
+        <ellipse class="apple-shadow" cx="4" cy="24" rx="28" ry="11"/>
+        <circle class="halo" r="41"/>
+        <AppleShape apple={apple}/>
+      </g>
     </g>
   </g>
 }
 
+// A gate shows its side's weather until the side has an owner.
 view Gate(fence: Fence, side: Side) {
   live spot = layout.gate(fence, side)
 
   <g class="gate {side.name}" transform="translate({@spot.x.round_to(1)} {@spot.y.round_to(1)})">
-    <circle class="gate-rim" r="34"/>
-    <Weather side={side}/>
+    if game.your_side is none {
+      <circle class="gate-rim" r="34"/>
+      <Weather side={side}/>
+    } else if game.your_side == side {
+      <g class="owner">
+        <circle class="gate-rim you" r="36"/>
+        <text y="9">"You"</text>
+      </g>
+    } else {
+      <g class="owner">
+        <circle class="gate-rim" r="44"/>
+        <g transform="scale(0.8)">
+          <Face neighbor={game.season.neighbor} cue={talk.cue_for(game.season)}/>
+        </g>
+      </g>
+    }
   </g>
 }

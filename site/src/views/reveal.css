@@ -1,0 +1,10 @@
+.side-card { animation: appear 400ms backwards; }
+.side-card:nth-of-type(2) { animation-delay: 250ms; }
+
+.line { display: flex; align-items: center; justify-content: space-between; gap: 0.75rem; }
+.points { font-family: var(--font-heading); font-size: 1.6rem; }
+
+dl { display: grid; gap: 0; margin: 0; font-size: 0.9rem; }
+dt { color: var(--muted-foreground); font-weight: 400; }
+dd { margin: 0; white-space: nowrap; }
+dd b { letter-spacing: 0.05em; }

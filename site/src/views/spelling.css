@@ -1,0 +1,23 @@
+.rack { display: flex; flex-wrap: wrap; justify-content: center; gap: 0.1rem; --apple-size: 2.6rem; }
+.rack button { padding: 0; width: auto; border-radius: 50%; transition: opacity 120ms, scale 120ms; }
+.rack button[aria-pressed="true"] { background: none; opacity: 0.3; scale: 0.85; }
+
+form { display: grid; gap: 0.5rem; }
+
+#word {
+  width: 100%;
+  height: 3.1rem;
+  font-family: var(--font-heading);
+  font-size: 1.7rem;
+  font-weight: 700;
+  letter-spacing: 0.18em;
+  text-align: center;
+  text-transform: uppercase;
+}
+
+#verdict { min-height: 1.5em; color: var(--muted-foreground); text-align: center; }
+#verdict.good { color: var(--good); font-weight: 600; }
+
+.buttons { display: flex; gap: 0.5rem; }
+.buttons button { min-height: 2.75rem; }
+.buttons .primary { flex: 1; }

@@ -1,0 +1,97 @@
+// The second half of a round, in which the player spells a word.
+import widgets/dialog
+import ../game
+import ../rules/draft { Verdict }
+import ../rules/fence { Side }
+import ../rules/round { Play }
+import ../rules/words { length_bonus, longest_word, shortest_word }
+import ./apples { SmallApple, capital }
+
+pub view Spelling(side: Side) {
+  live season = game.season
+
+  <h2 id="step" tabindex="-1">"Spell a word"</h2>
+  <p class="muted outcome">
+    if @season.is_your_fence() {
+      "{@season.neighbor.title} took the {side.opposite().name} side, so the {side.name} side is yours."
+    } else {
+      "You took the {side.name} side, and left {@season.neighbor.title} the {side.opposite().name} side."
+    }
+  </p>
+  <Rack side={side}/>
+  <form on.submit={if game.verdict is :good(play) { game.spell(play) }}>
+    <input
+      id="word"
+      aria-label="Your word"
+      aria-describedby="verdict"
+      autocomplete="off"
+      autocapitalize="none"
+      spellcheck="false"
+      value={game.draft.text}
+      on.input={game.type_word(value)}
+    />
+    <p id="verdict" role="status" class.good={game.verdict is :good(_)}>{advice(game.verdict)}</p>
+    <div class="buttons">
+      <button class="primary" disabled={game.verdict is not :good(_)}>"Play word"</button>
+      <button type="button" disabled={game.draft.text.is_empty()} on.click={game.clear_word()}>
+        "Clear"
+      </button>
+      <button type="button" class="ghost" on.click={await offer_pass()}>"Pass"</button>
+    </div>
+  </form>
+}
+
+view Rack(side: Side) {
+  <div class="rack side-card {side.name}" role="group" aria-label="Your apples">
+    for apple in game.your_apples.sorted_by(apple => apple.letter) {
+      // Stopping the mousedown leaves the focus in the field, so that Enter still plays the word.
+      <button
+        type="button"
+        class="plain"
+        aria-label={capital(apple.letter)}
+        aria-pressed={game.held_apples.has(apple)}
+        on.mousedown={event.prevent_default()}
+        on.click={game.pick(apple)}
+      >
+        <SmallApple apple={apple}/>
+      </button>
+    }
+    if game.your_apples.is_empty() { <p class="muted">"There are no apples on your side."</p> }
+  </div>
+}
+
+fn offer_pass() {
+  asked_in = game.season
+  detail = "You'll score nothing, and your apples will stay on the grass."
+  is_sure = await dialog.confirm(
+    "Pass this round?",
+    detail: detail,
+    accept: "Score nothing",
+    decline: "Keep looking",
+  )
+
+  // Another tab may have played on while the question was open.
+  if is_sure and game.season == asked_in { game.spell(Play {}) }
+}
+
+fn advice(verdict: Verdict) -> Text {
+  match verdict {
+    :blank if game.your_apples.size < shortest_word =>
+      "That's too few apples for a word, so you'll have to pass."
+    :blank => "Type a word, or pick its apples in order."
+    :not_letters => "Use only the letters A to Z."
+    :lacking(letter, 0) => "There's no {capital(letter)} on your side."
+    :lacking(letter, copies) =>
+      "There's only {copies} of the letter {capital(letter)} on your side."
+    :too_short => "A word needs at least {shortest_word} letters."
+    :too_long => "A word can have {longest_word} letters at most."
+    :unlisted => "That isn't in the word list."
+    :good(play) => worth(play)
+  }
+}
+
+fn worth(play: Play) -> Text {
+  bonus = length_bonus(play.word.size)
+  total = "{play.word.upper_ascii()} scores {play.score()}"
+  if bonus == 0 { "{total}." } else { "{total}, including {bonus} for its length." }
+}
