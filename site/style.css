@@ -58,6 +58,25 @@ button.move { min-height: 2.75rem; font-size: 1rem; }
 .side-card.sunny { background: var(--sunny); }
 .side-card.shady { background: var(--shady); }
 
+button.side-card {
+  grid-template-columns: minmax(0, 1fr);
+  justify-content: stretch;
+  height: auto;
+  box-shadow: inset 0 0 0 1px var(--rule);
+}
+
+button.side-card:hover { box-shadow: inset 0 0 0 2px var(--primary); }
+
+.offer { display: flex; align-items: center; justify-content: space-between; }
+
+.take {
+  padding: 0.2rem 0.75rem;
+  border-radius: 1rem;
+  background: var(--primary);
+  color: var(--primary-foreground);
+  font-weight: 600;
+}
+
 .sliders { display: grid; grid-template-columns: 1fr 1fr; gap: 1rem; }
 .sliders label { display: flex; align-items: center; gap: 0.5rem; }
 .sliders input { width: 100%; min-width: 0; }

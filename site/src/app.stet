@@ -1,11 +1,12 @@
 import widgets/dialog
 import widgets/tabs
 import ./game
-import ./views/dividing { Fencing }
+import ./views/dividing { Choosing, Fencing }
 import ./views/garden { Garden }
 import ./views/lane { Lane }
 import ./views/neighbor_card { NeighborCard }
 import ./views/reveal { Reveal }
+import ./views/scoreboard { Scoreboard }
 import ./views/spelling { Spelling }
 
 view Page() {
@@ -16,6 +17,7 @@ view Page() {
     </header>
     <main>
       <tabs.Panel id="lane" class="board">
+        <Scoreboard/>
         <div class="lawn"><Garden key={game.season.neighbor.name}/></div>
         <section class="turn sheet"><Step/></section>
         <aside class="neighbor"><NeighborCard/></aside>
@@ -28,8 +30,9 @@ view Page() {
 view Step() {
   match game.season.phase {
     :fencing => <Fencing/>
+    :choosing(fence) => <Choosing fence={fence}/>
     :spelling(_, side) => <Spelling side={side}/>
     :revealed(round) => <Reveal round={round}/>
-    :choosing(_) | :over => {}
+    :over => {}
   }
 }

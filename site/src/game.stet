@@ -65,7 +65,14 @@ pub fn divide() {
   make_move(rivalry => rivalry.season.divide(built_in, planned))
 }
 
+pub fn choose(side: Side) { make_move(rivalry => rivalry.season.choose(side)) }
+
 pub fn spell(play: Play) { make_move(rivalry => rivalry.season.spell(built_in, play)) }
+
+pub fn next_round() {
+  make_move(rivalry => rivalry.season.next_round(built_in))
+  @planned_fence = opening_fence
+}
 
 fn make_move(move: pure fn(edit Rivalry) fails Refusal) {
   // The page offers only legal moves. One is refused if another tab has just played, and then it's

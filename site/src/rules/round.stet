@@ -80,6 +80,9 @@ fn share(dictionary: Dictionary, vocabulary: [Text], pile: [Apple], play: Play) 
   Share { play, best, neighbors_best: best_word(vocabulary, letters) }
 }
 
+// How far the player outscored the neighbor, which is negative if the neighbor won.
+pub fn Round.lead(self) -> Int { @yours.play.score() - @theirs.play.score() }
+
 pub fn Round.spent(self) -> List<Apple> { @yours.play.apples + @theirs.play.apples }
 
 pub proof fn nobody_spends_anothers_apple(round: Round) {

@@ -53,6 +53,8 @@ pub fn Season.your_score(self) -> Int { @rounds().sum(round => round.yours.play.
 
 pub fn Season.their_score(self) -> Int { @rounds().sum(round => round.theirs.play.score()) }
 
+pub fn Season.lead(self) -> Int { @your_score() - @their_score() }
+
 // The player builds a fence, and is left the side that the neighbor doesn't want.
 pub fn Season.divide(edit self, dictionary: Dictionary, fence: Fence) {
   spec wanted = choose_side((old @neighbor).vocabulary(dictionary), old @lawn, fence)

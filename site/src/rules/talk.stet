@@ -10,13 +10,13 @@ pub fn cue_for(season: Season) -> Cue {
     :fencing => :waiting
     :choosing(_) => :offering
     :spelling(_, _) => :thinking
-    :revealed(round) => reaction(round.theirs.play.score() - round.yours.play.score())
-    :over => reaction(season.their_score() - season.your_score())
+    :revealed(round) => reaction(round.lead())
+    :over => reaction(season.lead())
   }
 }
 
-fn reaction(lead: Int) -> Cue {
-  if lead > 0 { :pleased } else if lead < 0 { :beaten } else { :level }
+fn reaction(your_lead: Int) -> Cue {
+  if your_lead < 0 { :pleased } else if your_lead > 0 { :beaten } else { :level }
 }
 
 pub table introduction(neighbor: Neighbor) -> Str {

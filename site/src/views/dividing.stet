@@ -50,3 +50,16 @@ pub view Fencing() {
     </p>
   }
 }
+
+pub view Choosing(fence: Fence) {
+  <h2 id="step" tabindex="-1">"Pick a side"</h2>
+  <p class="muted">
+    "{game.season.neighbor.title} built this fence, so you choose first. Which side has the better word for you?"
+  </p>
+  for side in Side.all {
+    <MoveButton class="plain side-card {side.name}" on.press={game.choose(side)}>
+      <span class="offer"><SideLabel side={side}/><span class="take">"Take it"</span></span>
+      <Pile apples={game.season.lawn.apples_on(fence, side)}/>
+    </MoveButton>
+  }
+}

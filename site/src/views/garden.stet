@@ -49,6 +49,7 @@ pub view Garden() {
   <svg
     class="garden"
     class.fencing={@is_fencing}
+    class.choosing={game.season.phase is :choosing(_)}
     class.spelling={game.season.phase is :spelling(_, _)}
     viewBox="{-picture_size / 2.0} {-picture_size / 2.0} {picture_size} {picture_size}"
     role="img"
@@ -69,13 +70,30 @@ pub view Garden() {
   </svg>
 }
 
+fn claim_side(event: PointerEvent, side: Side) {
+  if game.season.phase is :choosing(_) and event.click_count <= 1 { game.choose(side) }
+}
+
 fn placement(fence: Fence) -> Text { "rotate({fence.angle}) translate(0 {fence.offset})" }
 
 view Light(fence: Fence) {
   <g clip-path="url(#lawn-edge)">
     <g transform={placement(fence)}>
-      <rect class="light sunny" x="-400" y="-600" width="800" height="600"/>
-      <rect class="light shady" x="-400" width="800" height="600"/>
+      <rect
+        class="light sunny"
+        on.click={claim_side(event, :sunny)}
+        x="-400"
+        y="-600"
+        width="800"
+        height="600"
+      />
+      <rect
+        class="light shady"
+        on.click={claim_side(event, :shady)}
+        x="-400"
+        width="800"
+        height="600"
+      />
     </g>
   </g>
 }
@@ -151,7 +169,11 @@ view Windfall(apple: Apple) {
 view Gate(fence: Fence, side: Side) {
   live spot = layout.gate(fence, side)
 
-  <g class="gate {side.name}" transform="translate({@spot.x.round_to(1)} {@spot.y.round_to(1)})">
+  <g
+    class="gate {side.name}"
+    on.click={claim_side(event, side)}
+    transform="translate({@spot.x.round_to(1)} {@spot.y.round_to(1)})"
+  >
     if game.your_side is none {
       <circle class="gate-rim" r="34"/>
       <Weather side={side}/>

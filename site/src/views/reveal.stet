@@ -2,13 +2,15 @@
 import ../game
 import ../rules/fence { Side }
 import ../rules/round { Round, Share }
+import ../rules/season { round_count }
 import ../rules/words { score }
 import ./apples { Row }
+import ./move_button { MoveButton }
 import ./sides { SideLabel }
 
 pub view Reveal(round: Round) {
   live name = game.season.neighbor.title
-  live lead = round.yours.play.score() - round.theirs.play.score()
+  live lead = round.lead()
 
   <h2 id="step" tabindex="-1">
     if @lead > 0 {
@@ -28,6 +30,9 @@ pub view Reveal(round: Round) {
     side={round.your_side.opposite()}
     share={round.theirs}
   ></Harvest>
+  <MoveButton class="primary move" on.press={game.next_round()}>
+    if game.season.rounds().size == round_count { "End the season" } else { "Next round" }
+  </MoveButton>
 }
 
 view Harvest(owner: Str, side: Side, share: Share, children: view(), ...div) {
