@@ -4,9 +4,11 @@ import ./game
 import ./views/dividing { Choosing, Fencing }
 import ./views/garden { Garden }
 import ./views/lane { Lane }
+import ./views/ledger { Ledger }
 import ./views/neighbor_card { NeighborCard }
 import ./views/reveal { Reveal }
 import ./views/scoreboard { Scoreboard }
+import ./views/season_end { SeasonEnd }
 import ./views/spelling { Spelling }
 
 view Page() {
@@ -18,7 +20,11 @@ view Page() {
     <main>
       <tabs.Panel id="lane" class="board">
         <Scoreboard/>
-        <div class="lawn"><Garden key={game.season.neighbor.name}/></div>
+        if game.season.phase is :over {
+          <Ledger/>
+        } else {
+          <div class="lawn"><Garden key={game.season.neighbor.name}/></div>
+        }
         <section class="turn sheet"><Step/></section>
         <aside class="neighbor"><NeighborCard/></aside>
       </tabs.Panel>
@@ -33,6 +39,6 @@ view Step() {
     :choosing(fence) => <Choosing fence={fence}/>
     :spelling(_, side) => <Spelling side={side}/>
     :revealed(round) => <Reveal round={round}/>
-    :over => {}
+    :over => <SeasonEnd/>
   }
 }

@@ -20,17 +20,18 @@ live saved = storage.slot(
   on.outside_change: @draft = Draft {},
 )
 
-pub live season = @saved.value.current.season
+pub live orchard = @saved.value
+pub live rivalry = @orchard.current
+pub live season = @rivalry.season
 
 // The fence that the player is still placing.
 pub var planned_fence = opening_fence
 
-// The fence that's on the lawn now. There's none once the season is over.
-pub live fence: Fence? = match @season.phase {
-  :fencing => @planned_fence
+// The fence that's on the lawn now.
+pub live fence = match @season.phase {
+  :fencing | :over => @planned_fence
   :choosing(built) | :spelling(built, _) => built
   :revealed(round) => round.fence
-  :over => none
 }
 
 pub live your_side: Side? = match @season.phase {
@@ -62,16 +63,21 @@ pub fn clear_word() {
 
 pub fn divide() {
   planned = @planned_fence
-  make_move(rivalry => rivalry.season.divide(built_in, planned))
+  make_move(it => it.season.divide(built_in, planned))
 }
 
-pub fn choose(side: Side) { make_move(rivalry => rivalry.season.choose(side)) }
+pub fn choose(side: Side) { make_move(it => it.season.choose(side)) }
 
-pub fn spell(play: Play) { make_move(rivalry => rivalry.season.spell(built_in, play)) }
+pub fn spell(play: Play) { make_move(it => it.season.spell(built_in, play)) }
 
 pub fn next_round() {
-  make_move(rivalry => rivalry.season.next_round(built_in))
+  make_move(it => it.season.next_round(built_in))
   @planned_fence = opening_fence
+}
+
+pub fn rematch() {
+  seed = new_seed()
+  make_move(it => it.rematch(seed))
 }
 
 fn make_move(move: pure fn(edit Rivalry) fails Refusal) {
@@ -93,6 +99,12 @@ pub fn visit(neighbor: Neighbor) {
   seed = new_seed()
   @saved.change(it => it.visit(neighbor, seed))
   @draft = Draft {}
+}
+
+// A visit from a button that's gone afterward.
+pub fn call_on(neighbor: Neighbor) {
+  visit(neighbor)
+  move_focus()
 }
 
 fn new_seed() -> u32 { u32(Random.below(1_000_000_000)) }

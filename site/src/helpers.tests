@@ -1,6 +1,7 @@
 // What the page tests share.
 import json
-import test_tabs { BrowserTab, open_tab }
+import test_tabs { BrowserTab, css, open_tab }
+import ./rules/dictionary { built_in }
 import ./rules/helpers { rows }
 import ./rules/neighbors { Neighbor }
 
@@ -19,4 +20,31 @@ pub fn open_rows(neighbor: Neighbor, top: Str, bottom: Str) -> BrowserTab {
 pub fn play_word(tab: BrowserTab, word: Str) {
   tab.type("Your word", word)
   tab.click("Play word")
+}
+
+pub fn pass(tab: BrowserTab) {
+  tab.click("Pass")
+  tab.click("Score nothing")
+}
+
+// Builds the fence as it stands, or else takes the sunny side of the neighbor's.
+pub fn settle_fence(tab: BrowserTab) {
+  tab.click(if tab.is_visible("Build the fence") { "Build the fence" } else { css("button.sunny") })
+}
+
+// These two are plain versions of the rules, and share no code with them.
+pub fn slow_score(word: Str) -> Int {
+  points = "12221322153121125111133535"
+  word.bytes.sum(letter => Int(points[letter - 'a'] - '0')) + 2 * max(word.size - 4, 0)
+}
+
+pub fn slow_best_word(letters: Str) -> Text {
+  var best = ""
+  for word in built_in.all {
+    var left: List<u8> = letters.bytes
+    for letter in word.bytes { left.remove(left.find(letter) else break) }
+    if left.size == letters.size - word.size and slow_score(word) > slow_score(best) { best = word }
+  }
+
+  best
 }

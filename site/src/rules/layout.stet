@@ -3,8 +3,6 @@ import ./fence { Angle, Fence, Point, Side, lawn_radius, max_offset }
 
 pub data Spot { x: F64, y: F64 }
 
-pub fn spot_of(point: Point) -> Spot { Spot { x: F64(point.x), y: F64(point.y) } }
-
 fn Spot.distance_to(self, other: Spot) -> F64 { (@x - other.x).hypot(@y - other.y) }
 
 // The spot that's `along` a line through the center at this angle, and `depth` to its shady side.
@@ -21,6 +19,9 @@ fn depth_of(spot: Spot, angle: Angle) -> F64 {
 fn toward(side: Side) -> F64 {
   if side == :sunny { -1.0 } else { 1.0 }
 }
+
+// The SVG transform that carries a level line through the center onto the fence.
+pub fn placement(fence: Fence) -> Text { "rotate({fence.angle}) translate(0 {fence.offset})" }
 
 pub fn half_length(fence: Fence) -> F64 {
   F64(lawn_radius * lawn_radius - fence.offset * fence.offset).sqrt()

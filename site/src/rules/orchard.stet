@@ -1,12 +1,30 @@
 // All that the page remembers: how things stand with each neighbor.
 import json { Json }
 import ./neighbors { Neighbor }
-import ./season { Season }
+import ./season { Refusal, Season }
 
-pub data Rivalry is Json { season: Season }
+// `earlier_leads` has how far ahead the player finished each season before this one.
+pub data Rivalry is Json { season: Season, earlier_leads: List<Int> = [] }
 
 pub fn Rivalry.new(neighbor: Neighbor, seed: u32) -> Rivalry {
   Rivalry { season: Season(neighbor, seed) }
+}
+
+// The player's lead at the end of each season that has finished.
+pub fn Rivalry.leads(self) -> List<Int> {
+  if @season.phase is :over { @earlier_leads + [@season.lead()] } else { @earlier_leads }
+}
+
+pub fn Rivalry.wins(self) -> Int { @leads().count(lead => lead > 0) }
+
+pub fn Rivalry.rematch(edit self, seed: u32) {
+  // A season can't be walked out of, and starting the next doesn't change the record.
+  claim succeeds == (old @season.phase is :over)
+  claim @leads() == old @leads()
+
+  if @season.phase is not :over { fail Refusal.out_of_turn }
+  @earlier_leads = @leads()
+  @season = Season(@season.neighbor, seed)
 }
 
 // `current` is with the neighbor who's being visited, and the rest wait as they were left.

@@ -2,7 +2,7 @@
 import ../game
 import ../rules/fence { Fence, Side }
 import ../rules/lawn { Apple }
-import ../rules/layout { Grip, Spot }
+import ../rules/layout { Grip, Spot, placement }
 import ../rules/talk
 import ./apples { AppleShape, capital }
 import ./portraits { Face }
@@ -60,21 +60,17 @@ pub view Garden() {
     on.pointercancel={cancel(event)}
   >
     <Grass/>
-    if game.fence is some(fence) { <Light fence={fence}/> }
+    <Light fence={game.fence}/>
     <Hedge/>
-    if game.fence is some(fence) { <Pickets fence={fence} has_handles={@is_fencing}/> }
-    for apple in game.season.lawn.apples { <Windfall apple={apple}/> }
-    if game.fence is some(fence) {
-      for side in Side.all { <Gate fence={fence} side={side}/> }
-    }
+    <Pickets fence={game.fence} has_handles={@is_fencing}/>
+    for apple in game.season.lawn.apples { <Windfall apple={apple} fence={game.fence}/> }
+    for side in Side.all { <Gate fence={game.fence} side={side}/> }
   </svg>
 }
 
 fn claim_side(event: PointerEvent, side: Side) {
   if game.season.phase is :choosing(_) and event.click_count <= 1 { game.choose(side) }
 }
-
-fn placement(fence: Fence) -> Text { "rotate({fence.angle}) translate(0 {fence.offset})" }
 
 view Light(fence: Fence) {
   <g clip-path="url(#lawn-edge)">
@@ -124,19 +120,12 @@ view Pickets(fence: Fence, has_handles: Bool) {
   </g>
 }
 
-view Windfall(apple: Apple) {
-  live spot = match game.fence {
-    some(fence) => layout.resting_spot(apple.at, fence)
-    none => layout.spot_of(apple.at)
-  }
-
+view Windfall(apple: Apple, fence: Fence) {
+  live spot = layout.resting_spot(apple.at, fence)
   live is_spent = game.season.phase is :revealed(round) and round.spent().has(apple)
 
   // A spent apple is carried off to its owner's gate.
-  live carried = match game.fence {
-    some(fence) if @is_spent => layout.gate(fence, fence.side_of(apple.at))
-    else => @spot
-  }
+  live carried = if @is_spent { layout.gate(fence, fence.side_of(apple.at)) } else { @spot }
 
   <g
     class="apple"

@@ -17,3 +17,4 @@
 .lane :global([aria-selected="true"]) { border-color: var(--rule); background: var(--paper); }
 
 .name { font-size: 0.78rem; white-space: nowrap; }
+.prize { position: absolute; top: 1.2rem; left: calc(50% + 0.6rem); --rosette-size: 1.3rem; }

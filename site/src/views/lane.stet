@@ -3,6 +3,7 @@ import widgets/tabs
 import ../game
 import ../rules/neighbors { Neighbor }
 import ./portraits { Portrait }
+import ./season_end { Rosette }
 
 pub view Lane() {
   <tabs.Tabs
@@ -16,6 +17,9 @@ pub view Lane() {
     view label(neighbor) {
       <Portrait neighbor={neighbor}/>
       <span class="name">{neighbor.title}</span>
+      if (game.orchard.with_neighbor(neighbor)?.wins() else 0) > 0 {
+        <span class="prize" role="img" aria-label="beaten"><Rosette/></span>
+      }
     }
   </tabs.Tabs>
 }

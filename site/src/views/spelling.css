@@ -15,6 +15,9 @@ form { display: grid; gap: 0.5rem; }
   text-transform: uppercase;
 }
 
+/* The page's own red would look like an error here. */
+#word:focus { border-color: var(--yours); outline-color: var(--yours); }
+
 #verdict { min-height: 1.5em; color: var(--muted-foreground); text-align: center; }
 #verdict.good { color: var(--good); font-weight: 600; }
 

@@ -1,0 +1,63 @@
+import test_tabs { BrowserTab, css }
+import ../helpers { open_rows, pass, play_word, settle_fence, slow_best_word, slow_score }
+
+with test_tabs
+
+fn letters(tab: BrowserTab, within: Str) -> Text {
+  tab.texts(css("{within} .letter")).join("").lower_ascii()
+}
+
+fn cell(word: Str) -> Text {
+  if word.is_empty() { "–" } else { "{word.upper_ascii()} {slow_score(word)}" }
+}
+
+test "a season is won, and its totals and its ledger match what was played" {
+  set_time_limit(120s)
+  tab = open_rows(:pip, "orchard", "quizeat")
+  var cells = List<Text>(), yours = 0, theirs = 0, possible = 0
+  for round in 1..=8 {
+    expect tab.is_visible("Round {round} of 8")
+    expect tab.is_visible("Build the fence") == (round % 2 == 1)
+    settle_fence(tab)
+    best = slow_best_word(letters(tab, ".rack"))
+    their_best = slow_best_word(letters(tab, ".apple:not(.pickable)"))
+
+    // One pass makes the points that were found differ from the points that were there.
+    word = if round == 3 { "" } else { best }
+    if word.is_empty() { pass(tab) } else { play_word(tab, word) }
+    their_word = letters(tab, ".theirs")
+    cells += [cell(word), cell(best), cell(their_word), cell(their_best)]
+    yours += slow_score(word)
+    theirs += slow_score(their_word)
+    possible += slow_score(best)
+    expect tab.texts(css(".total strong")) == ["{yours}", "{theirs}"]
+    tab.click(if round < 8 { "Next round" } else { "End the season" })
+  }
+
+  expect tab.texts(css(".ledger td > span:not(.round)")) == cells
+  expect tab.is_visible("You win the season by {yours - theirs}")
+  expect tab.texts(css(".summary")) == [
+    "You found {yours} of the {possible} points that lay on your sides. Your finest word was ORCHARD.",
+  ]
+  expect tab.is_visible("You’ve won 1 of 1 season against Pip.")
+
+  tab.click("Call on Captain Rook")
+  expect tab.is_visible("Round 1 of 8") and tab.texts(css(".who h2")) == ["Captain Rook"]
+  tab.click(css(".lane .name", text: "Pip"))
+  tab.click("Play another season")
+  expect tab.texts(css(".total strong")) == ["0", "0"] and tab.count(css(".lane .rosette")) == 1
+}
+
+test "a season of passes is lost, and wins no rosette" {
+  set_time_limit(120s)
+  tab = open_rows(:odile, "orchard", "quizeat")
+  for round in 1..=8 {
+    settle_fence(tab)
+    pass(tab)
+    tab.click(if round < 8 { "Next round" } else { "End the season" })
+  }
+
+  expect tab.is_visible("Odile wins the season by {tab.texts(css(".total strong"))[1]}")
+  expect tab.is_visible("You’ve won 0 of 1 season against Odile.")
+  expect tab.count(css(".rosette")) == 0
+}
