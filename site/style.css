@@ -69,6 +69,8 @@ button.side-card:hover { box-shadow: inset 0 0 0 2px var(--primary); }
 
 .offer { display: flex; align-items: center; justify-content: space-between; }
 
+.eyed { color: var(--theirs); font-size: 0.82rem; font-weight: 600; }
+
 .take {
   padding: 0.2rem 0.75rem;
   border-radius: 1rem;

@@ -6,6 +6,7 @@ import ./views/garden { Garden }
 import ./views/lane { Lane }
 import ./views/ledger { Ledger }
 import ./views/neighbor_card { NeighborCard }
+import ./views/notes { Notes }
 import ./views/reveal { Reveal }
 import ./views/scoreboard { Scoreboard }
 import ./views/season_end { SeasonEnd }
@@ -26,7 +27,7 @@ view Page() {
           <div class="lawn"><Garden key={game.season.neighbor.name}/></div>
         }
         <section class="turn sheet"><Step/></section>
-        <aside class="neighbor"><NeighborCard/></aside>
+        <aside class="neighbor"><NeighborCard/><Notes/></aside>
       </tabs.Panel>
     </main>
     <dialog.ConfirmDialog/>

@@ -4,10 +4,11 @@ import ./rules/dictionary { built_in }
 import ./rules/draft { Draft }
 import ./rules/fence { Fence, Side }
 import ./rules/lawn { Apple }
-import ./rules/neighbors { Neighbor }
+import ./rules/neighbors { Habit, Neighbor }
 import ./rules/orchard { Orchard, Rivalry }
 import ./rules/round { Play }
 import ./rules/season { Refusal }
+import ./rules/strategy
 
 const opening_fence = Fence { angle: 340, offset: 0 }
 
@@ -40,6 +41,21 @@ pub live your_side: Side? = match @season.phase {
   :fencing | :choosing(_) | :over => none
 }
 
+// Working out a neighbor's habit earns a look at which side it would take of the planned fence.
+live can_foresee = @rivalry.notebook.is_solved and @season.phase is :fencing
+
+live words_in_reach: List<Text> = if @can_foresee {
+  strategy.words_on(@season.neighbor.vocabulary(built_in), @season.lawn)
+} else {
+  []
+}
+
+pub live eyed_side: Side? = if @can_foresee {
+  strategy.choose_side(@words_in_reach, @season.lawn, @planned_fence)
+} else {
+  none
+}
+
 // The apples that the player can spell with now.
 pub live your_apples: List<Apple> = match @season.phase {
   :spelling(built, side) => @season.lawn.apples_on(built, side)
@@ -68,7 +84,7 @@ pub fn divide() {
 
 pub fn choose(side: Side) { make_move(it => it.season.choose(side)) }
 
-pub fn spell(play: Play) { make_move(it => it.season.spell(built_in, play)) }
+pub fn spell(play: Play) { make_move(it => it.spell(built_in, play)) }
 
 pub fn next_round() {
   make_move(it => it.season.next_round(built_in))
@@ -94,6 +110,8 @@ fn move_focus() {
   is_typing = @season.phase is :spelling(_, _) and not Window.matches_media("(pointer: coarse)")
   Window.focus(if is_typing { "word" } else { "step" })
 }
+
+pub fn guess(habit: Habit) { @saved.change(it => it.current.notebook.guess(habit)) }
 
 pub fn visit(neighbor: Neighbor) {
   seed = new_seed()

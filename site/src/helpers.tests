@@ -5,13 +5,17 @@ import ./rules/dictionary { built_in }
 import ./rules/helpers { rows }
 import ./rules/neighbors { Neighbor }
 
-const first_round =
-  `{"current": {"season": {"neighbor": ?, "seed": 1, "lawn": ?, "phase": "fencing", "past": []}}}`
+const first_round = """
+  \{"current": \{
+    "season": \{"neighbor": ?, "seed": 1, "lawn": ?, "phase": "fencing", "past": []},
+    "notebook": \{"neighbor": ?}
+  }}
+  """
 
 // Opens a season's first round on a lawn of two rows, with a level fence planned between them.
 pub fn open_rows(neighbor: Neighbor, top: Str, bottom: Str) -> BrowserTab {
   tab = open_tab("/")
-  tab.store(:local, "orchard", json.fill(first_round, neighbor, rows(top, bottom)))
+  tab.store(:local, "orchard", json.fill(first_round, neighbor, rows(top, bottom), neighbor))
   tab.reload()
   tab.type("Turn", "0")
   tab

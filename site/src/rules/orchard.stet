@@ -1,13 +1,21 @@
 // All that the page remembers: how things stand with each neighbor.
 import json { Json }
+import ./dictionary { Dictionary }
 import ./neighbors { Neighbor }
+import ./notebook { Notebook }
+import ./round { Play }
 import ./season { Refusal, Season }
 
 // `earlier_leads` has how far ahead the player finished each season before this one.
-pub data Rivalry is Json { season: Season, earlier_leads: List<Int> = [] }
+pub data Rivalry is Json { season: Season, notebook: Notebook, earlier_leads: List<Int> = [] }
 
 pub fn Rivalry.new(neighbor: Neighbor, seed: u32) -> Rivalry {
-  Rivalry { season: Season(neighbor, seed) }
+  Rivalry { season: Season(neighbor, seed), notebook: Notebook(neighbor) }
+}
+
+pub fn Rivalry.spell(edit self, dictionary: Dictionary, play: Play) {
+  @season.spell(dictionary, play)
+  if @season.phase is :revealed(round) { @notebook.note(round) }
 }
 
 // The player's lead at the end of each season that has finished.

@@ -17,7 +17,12 @@ pub view Fencing() {
   </p>
   for side in Side.all {
     <div class="side-card {side.name}">
-      <SideLabel side={side}/>
+      <span class="offer">
+        <SideLabel side={side}/>
+        if game.eyed_side == side {
+          <span class="eyed">"{game.season.neighbor.title} would take this"</span>
+        }
+      </span>
       <Pile apples={game.season.lawn.apples_on(@fence, side)}/>
     </div>
   }

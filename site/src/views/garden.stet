@@ -68,6 +68,7 @@ pub view Garden() {
   </svg>
 }
 
+// Clicking the picture is a shortcut. Each thing that it does also has a button beside the lawn.
 fn claim_side(event: PointerEvent, side: Side) {
   if game.season.phase is :choosing(_) and event.click_count <= 1 { game.choose(side) }
 }
@@ -77,6 +78,7 @@ view Light(fence: Fence) {
     <g transform={placement(fence)}>
       <rect
         class="light sunny"
+        role="presentation"
         on.click={claim_side(event, :sunny)}
         x="-400"
         y="-600"
@@ -85,6 +87,7 @@ view Light(fence: Fence) {
       />
       <rect
         class="light shady"
+        role="presentation"
         on.click={claim_side(event, :shady)}
         x="-400"
         width="800"
@@ -135,6 +138,7 @@ view Windfall(apple: Apple, fence: Fence) {
     data-id="{apple.id}"
     style.translate="{@spot.x.round_to(1)}px {@spot.y.round_to(1)}px"
     on.mousedown={event.prevent_default()}
+    role="presentation"
     on.click={game.pick(apple)}
   >
     if @is_spent {
@@ -160,12 +164,19 @@ view Gate(fence: Fence, side: Side) {
 
   <g
     class="gate {side.name}"
+    role="presentation"
     on.click={claim_side(event, side)}
     transform="translate({@spot.x.round_to(1)} {@spot.y.round_to(1)})"
   >
     if game.your_side is none {
       <circle class="gate-rim" r="34"/>
       <Weather side={side}/>
+      if game.eyed_side == side {
+        <g transform="translate(34 -16) scale(0.52)">
+          <circle class="gate-rim" r="56"/>
+          <Face neighbor={game.season.neighbor} cue={:pleased}/>
+        </g>
+      }
     } else if game.your_side == side {
       <g class="owner">
         <circle class="gate-rim you" r="36"/>

@@ -1,0 +1,56 @@
+// What the player has seen of one neighbor's vocabulary, and their guesses at the habit behind it.
+import json { Json }
+import ./neighbors { Habit, Neighbor }
+import ./round { Round }
+import ./words { score }
+
+// The notebook holds this many of each kind of word, and the oldest make way.
+const page_size = 12
+
+pub type Notebook {
+  pub readonly neighbor: Neighbor,
+  pub readonly known: List<Text> = [],
+  pub readonly missed: List<Text> = [],
+  pub readonly ruled_out: List<Habit> = [],
+  pub readonly is_solved: Bool = false,
+  pub readonly may_guess: Bool = false,
+}
+  // The notebook never leads the player away from the truth.
+  claim every word in @missed { not @neighbor.habit.allows(word) }
+  claim not @ruled_out.has(@neighbor.habit)
+
+pub Notebook is Json
+
+pub fn Notebook.new(neighbor: Neighbor) -> Notebook { Notebook { neighbor } }
+
+// Writes down what a round revealed, which earns one guess.
+pub fn Notebook.note(edit self, round: Round) {
+  for share in [round.theirs, round.yours] {
+    if not share.neighbors_best.is_empty() { @known = with_word(@known, share.neighbors_best) }
+
+    // A word can also be missed for being uncommon, which says nothing about the habit.
+    for word in [share.play.word, share.best] {
+      was_missed = score(word) > score(share.neighbors_best)
+      if was_missed and not @neighbor.habit.allows(word) { @missed = with_word(@missed, word) }
+    }
+  }
+
+  @may_guess = true
+}
+
+fn with_word(page: [Text], word: Str) -> List<Text> {
+  claim every written in result { written == word or page.has(written) }
+
+  var written = page.filter(other => other != word)
+  written.push(word)
+  written[max(written.size - page_size, 0)..]
+}
+
+pub fn Notebook.guess(edit self, habit: Habit) {
+  claim @is_solved == (old @is_solved or (old @may_guess and habit == @neighbor.habit))
+  claim not @may_guess
+
+  if not @may_guess { return }
+  @may_guess = false
+  if habit == @neighbor.habit { @is_solved = true } else { @ruled_out.push(habit) }
+}

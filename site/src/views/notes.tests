@@ -1,0 +1,61 @@
+import test_tabs { BrowserTab, css }
+import ../helpers { open_rows, pass, play_word, settle_fence }
+
+with test_tabs
+
+fn guess(tab: BrowserTab, hunch: Str) {
+  tab.type(css("select"), hunch)
+  tab.click("Try this hunch")
+}
+
+fn open_first_reveal() -> BrowserTab {
+  tab = open_rows(:pip, "orchard", "quizeat")
+  expect tab.count(css("select")) == 0
+  tab.click("Build the fence")
+  play_word(tab, "chord")
+  tab
+}
+
+fn pass_next_round(tab: BrowserTab) {
+  tab.click("Next round")
+  settle_fence(tab)
+  pass(tab)
+}
+
+test "the notebook lists what this neighbor found and missed" {
+  tab = open_first_reveal()
+  expect tab.texts(css(".known li")) == ["quiz", "arch"]
+  expect tab.texts(css(".missed li")) == ["chord", "orchard"]
+  tab.click("Bella")
+  expect tab.count(css(".notebook li")) == 0
+}
+
+test "a wrong hunch uses up the round's guess, even after a reload" {
+  tab = open_first_reveal()
+  guess(tab, "have no S in them")
+  tab.reload()
+  expect tab.is_disabled(css("select")) and not tab.is_visible("Try this hunch")
+  expect tab.is_visible(
+    "No, it isn't that they have no S in them. Guess again after another round."
+  )
+
+  pass_next_round(tab)
+  guess(tab, "have four letters or fewer")
+  expect tab.is_visible("Pip knows only words that have four letters or fewer.")
+}
+
+test "once the habit is known, the side that the neighbor would take is marked, and it's right" {
+  turn = each("-20", "160", "70")
+  tab = open_first_reveal()
+  pass_next_round(tab)
+  tab.click("Next round")
+  tab.type("Turn", turn)
+  expect tab.count(css(".eyed")) == 0
+
+  guess(tab, "have four letters or fewer")
+  expect tab.texts(css(".eyed")) == ["Pip would take this"]
+  eyed = if tab.count(css(".side-card.sunny .eyed")) == 1 { "sunny" } else { "shady" }
+  expect tab.count(css(".gate.{eyed} .face")) == 1
+  tab.click("Build the fence")
+  expect tab.has_text(css(".outcome"), "Pip took the {eyed} side")
+}
