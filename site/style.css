@@ -23,6 +23,7 @@ h1, h2, h3, p { margin: 0; }
 .page { max-width: 92rem; margin: 0 auto; padding: 0.75rem 1.25rem 1.25rem; }
 
 .masthead { display: flex; align-items: center; gap: 0.5rem 1.5rem; margin-bottom: 0.75rem; }
+.masthead p { margin: 0; font-size: 0.85rem; }
 .masthead h1 { font-size: 1.7rem; font-style: italic; white-space: nowrap; }
 
 .board {
@@ -32,7 +33,7 @@ h1, h2, h3, p { margin: 0; }
   align-items: start;
 }
 
-.lawn { grid-area: lawn; justify-self: center; width: min(100%, max(100dvh - 7.5rem, 20rem)); }
+.lawn { grid-area: lawn; justify-self: center; width: min(100%, max(100dvh - 9.5rem, 22rem)); }
 .turn { grid-area: turn; }
 .neighbor { grid-area: neighbor; display: grid; gap: 0.75rem; }
 
@@ -82,6 +83,26 @@ button.side-card:hover { box-shadow: inset 0 0 0 2px var(--primary); }
 .sliders { display: grid; grid-template-columns: 1fr 1fr; gap: 1rem; }
 .sliders label { display: flex; align-items: center; gap: 0.5rem; }
 .sliders input { width: 100%; min-width: 0; }
+
+@media (width < 72rem) {
+  .board { grid-template: "lawn score" auto "lawn turn" 1fr "neighbor neighbor" auto / minmax(0, 1fr) 21rem; }
+  .neighbor { grid-template-columns: 1fr 1.5fr; align-items: start; }
+}
+
+@media (width < 62rem) {
+  .masthead { flex-wrap: wrap; justify-content: space-between; }
+}
+
+@media (width < 46rem) {
+  .page { padding: 0.5rem 0.6rem 1rem; }
+  .masthead { gap: 0.25rem 0.5rem; margin-bottom: 0.5rem; }
+  .masthead h1 { font-size: 1.35rem; }
+  .board { grid-template: "score" "lawn" "turn" "neighbor" / minmax(0, 1fr); gap: 0.5rem; }
+  .lawn { width: min(100%, max(100dvh - 22rem, 21rem)); }
+  .lawn > ul { display: none; }
+  .neighbor { grid-template-columns: minmax(0, 1fr); }
+  .sheet { gap: 0.5rem; padding: 0.75rem; }
+}
 
 @keyframes appear { from { opacity: 0; translate: 0 0.4rem; } }
 

@@ -3,6 +3,7 @@ import widgets/tabs
 import ./game
 import ./views/dividing { Choosing, Fencing }
 import ./views/garden { Garden }
+import ./views/help { Help, Legend }
 import ./views/lane { Lane }
 import ./views/ledger { Ledger }
 import ./views/neighbor_card { NeighborCard }
@@ -15,8 +16,12 @@ import ./views/spelling { Spelling }
 view Page() {
   <div class="page">
     <header class="masthead">
-      <h1>"Your Side of the Fence"</h1>
+      <hgroup>
+        <h1>"Your Side of the Fence"</h1>
+        <p class="wide-only">"A word game. One divides, the other chooses."</p>
+      </hgroup>
       <Lane/>
+      <Help/>
     </header>
     <main>
       <tabs.Panel id="lane" class="board">
@@ -24,7 +29,7 @@ view Page() {
         if game.season.phase is :over {
           <Ledger/>
         } else {
-          <div class="lawn"><Garden key={game.season.neighbor.name}/></div>
+          <div class="lawn"><Garden key={game.season.neighbor.name}/><Legend/></div>
         }
         <section class="turn sheet"><Step/></section>
         <aside class="neighbor"><NeighborCard/><Notes/></aside>

@@ -29,3 +29,22 @@ test "a save that can't be read gives a fresh start" {
   tab.reload()
   expect tab.count(css(".garden .apple")) == 14 and tab.is_visible("Place your fence")
 }
+
+test "the rules open and close, and give the apples' values" {
+  tab = open_tab("/")
+  tab.click("How to play")
+  expect tab.is_visible("One divides, and the other chooses")
+  expect tab.texts(css("dialog .legend .points")) == ["1", "2", "3", "5"]
+  tab.press("escape")
+  expect not tab.is_visible("One divides, and the other chooses")
+}
+
+test "each step of a round fits a small phone" {
+  set_time_limit(120s)
+  tab = open_rows(:captain, "orchard", "quizeat")
+  tab.resize(340, 700)
+  for step in ["Build the fence", "Pass", "Score nothing", "Next round", css("button.sunny")] {
+    expect not tab.overflows_horizontally(css("html"))
+    tab.click(step)
+  }
+}

@@ -18,3 +18,13 @@
 
 .name { font-size: 0.78rem; white-space: nowrap; }
 .prize { position: absolute; top: 1.2rem; left: calc(50% + 0.6rem); --rosette-size: 1.3rem; }
+
+@media (width < 62rem) {
+  .lane { order: 1; justify-content: center; width: 100%; }
+}
+
+@media (width < 46rem) {
+  .lane { gap: 0; --portrait-size: 2.3rem; }
+  .lane :global([role="tab"]) { flex: 1 1 auto; min-width: 0; padding: 0.25rem 0.1rem 0.15rem; }
+  .name { font-size: 0.68rem; }
+}

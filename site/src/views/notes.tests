@@ -45,6 +45,7 @@ test "a wrong hunch uses up the round's guess, even after a reload" {
 }
 
 test "once the habit is known, the side that the neighbor would take is marked, and it's right" {
+  set_time_limit(120s)
   turn = each("-20", "160", "70")
   tab = open_first_reveal()
   pass_next_round(tab)

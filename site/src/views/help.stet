@@ -1,0 +1,60 @@
+import icons { Icon }
+import widgets/dialog
+import ../rules/dictionary { built_in }
+import ../rules/fence { Point }
+import ../rules/lawn { Apple }
+import ../rules/season { round_count }
+import ../rules/words { bonus_per_letter, longest_word, shortest_word, variety_of }
+import ./apples { SmallApple }
+
+pub view Help() {
+  var is_open = false
+
+  <button type="button" class="help" aria-label="How to play" on.click={@is_open = true}>
+    <Icon name={icons.circle_help}/>
+    <span class="wide-only">"How to play"</span>
+  </button>
+  if @is_open {
+    <dialog.Dialog aria-label="How to play" on.close={@is_open = false}>
+      <div class="rules">
+        <h2 tabindex="-1" autofocus>"One divides, and the other chooses"</h2>
+        <ol>
+          <li>
+            <strong>"Divide. "</strong>
+            "Run a straight fence across the lawn. Drag a post to swing it, drag the rail to slide it, or draw a new line."
+          </li>
+          <li>
+            <strong>"Choose. "</strong>
+            "Your neighbor takes the side that has the best word they know, and you get the other."
+          </li>
+          <li>
+            <strong>"Spell. "</strong>
+            "You each make one word of {shortest_word} to {longest_word} letters from your own apples. The list has {built_in.all.size.with_commas()} words, in American spelling."
+          </li>
+          <li>
+            <strong>"Swap. "</strong>
+            "Unused apples stay, more fall, and the roles reverse. The higher total after {round_count} rounds wins the season."
+          </li>
+        </ol>
+        <Legend/>
+        <h3>"Know your neighbor"</h3>
+        <p>
+          "Each neighbor sticks to everyday words, and only to one kind of those. Read your notebook, and listen to how they talk. Then leave them a side that they’ll like, and keep a better word that they can’t see."
+        </p>
+        <button type="button" class="primary" on.click={@is_open = false}>"Back to the lawn"</button>
+      </div>
+    </dialog.Dialog>
+  }
+}
+
+pub view Legend() {
+  <ul class="legend" aria-label="Scoring">
+    for letter in "ebkz".bytes {
+      <li>
+        <SmallApple apple={Apple { id: 18, letter, at: Point { x: 0, y: 0 } }}/>
+        {variety_of(letter).points.with_noun("point", "points")}
+      </li>
+    }
+    <li>"+{bonus_per_letter} for each letter after the fourth"</li>
+  </ul>
+}
