@@ -6,6 +6,7 @@
   --font-heading: "Iowan Old Style", "Palatino Linotype", Palatino, Georgia, "Liberation Serif", serif;
   --radius: 0.7rem;
   --paper: light-dark(#fffcf3, #26291f);
+  --popover: var(--paper);
   --inset: light-dark(#f6eed9, #34382a);
   --rule: light-dark(#e4d8bb, #434634);
   --sunny: light-dark(#fff3c9, #3f3b1e);
@@ -99,6 +100,9 @@ button.side-card:hover { box-shadow: inset 0 0 0 2px var(--primary); }
   .masthead h1 { font-size: 1.35rem; }
   .board { grid-template: "score" "lawn" "turn" "neighbor" / minmax(0, 1fr); gap: 0.5rem; }
   .lawn { width: min(100%, max(100dvh - 22rem, 21rem)); }
+  .board:has(table) { grid-template-areas: "score" "turn" "lawn" "neighbor"; }
+  /* This brings the button that builds the fence up to the first screen. */
+  .planned, .sliders { order: 1; }
   .lawn > ul { display: none; }
   .neighbor { grid-template-columns: minmax(0, 1fr); }
   .sheet { gap: 0.5rem; padding: 0.75rem; }

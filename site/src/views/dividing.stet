@@ -16,11 +16,11 @@ pub view Fencing() {
     "Drag a post, or draw a line across the lawn. {game.season.neighbor.title} picks a side first, and you spell with the other."
   </p>
   for side in Side.all {
-    <div class="side-card {side.name}">
+    <div class="planned side-card {side.name}">
       <span class="offer">
         <SideLabel side={side}/>
         if game.eyed_side == side {
-          <span class="eyed">"{game.season.neighbor.title} would take this"</span>
+          <span class="eyed">"{game.season.neighbor.title}’s pick"</span>
         }
       </span>
       <Pile apples={game.season.lawn.apples_on(@fence, side)}/>

@@ -34,7 +34,7 @@
 .halo { fill: #fffaf0; opacity: 0; transition: opacity 120ms; }
 .held .halo { opacity: 0.9; }
 
-.dent { fill: #12300f33; stroke: #fffaf0aa; stroke-width: 2; stroke-dasharray: 5 6; }
+.dent { fill: #12300f77; stroke: #fffaf0aa; stroke-width: 2; stroke-dasharray: 5 6; }
 .spent .carry { scale: 0.4; opacity: 0; transition: translate 700ms ease-in, scale 700ms ease-in, opacity 150ms 600ms; }
 .apple-shadow { fill: #12300f; opacity: 0.25; }
 .fall { animation: fall 700ms backwards; }

@@ -41,7 +41,9 @@ pub view Help() {
         <p>
           "Each neighbor sticks to everyday words, and only to one kind of those. Read your notebook, and listen to how they talk. Then leave them a side that they’ll like, and keep a better word that they can’t see."
         </p>
-        <button type="button" class="primary" on.click={@is_open = false}>"Back to the lawn"</button>
+        <button type="button" class="primary" on.click={@is_open = false}>
+          "Back to the lawn"
+        </button>
       </div>
     </dialog.Dialog>
   }

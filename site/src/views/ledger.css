@@ -1,13 +1,13 @@
 .ledger { grid-area: lawn; animation: appear 400ms; }
 .ledger :global(table) { background: none; }
 .ledger :global(:is(th, td)) { padding: 0.35rem 0.4rem; background: none; }
-.ledger :global(th) { white-space: normal; }
+.ledger :global(:is(th, td):first-child) { width: 5.5rem; text-align: start; }
 
 .round { display: flex; align-items: center; gap: 0.5rem; }
-.word { font-family: var(--font-heading); font-size: 1.05em; letter-spacing: 0.03em; }
-span.yours { color: var(--yours); font-weight: 700; }
-span.theirs { color: var(--theirs); font-weight: 700; }
-.best { color: var(--muted-foreground); }
+strong { display: block; font: 700 1.1rem var(--font-heading); letter-spacing: 0.03em; }
+strong.yours { color: var(--yours); }
+strong.theirs { color: var(--theirs); }
+small { color: var(--muted-foreground); }
 
 .plan { width: 3.2rem; flex: none; }
 .plan circle { fill: #9dc27c; }
@@ -15,3 +15,10 @@ span.theirs { color: var(--theirs); font-weight: 700; }
 .plan .yours { fill: #1f6a96; }
 .plan .theirs { fill: #b5382a; }
 .plan path { stroke: #6b4a26; stroke-width: 24; }
+
+@media (width < 46rem) {
+  .ledger :global(:is(th, td):first-child) { width: auto; }
+  .plan { width: 2.4rem; }
+  strong { font-size: 0.9rem; letter-spacing: 0; }
+  small { white-space: normal; }
+}

@@ -4,10 +4,10 @@ import extra/data_table
 import ../game
 import ../rules/fence { lawn_radius }
 import ../rules/layout
-import ../rules/round { Round }
+import ../rules/round { Round, Share }
 import ../rules/words { score }
 
-data Entry { round: Int, yours: Text, your_best: Text, theirs: Text, their_best: Text }
+data Entry { round: Int, yours: Text, theirs: Text }
 Entry is fields.Fields
 
 fn entries(rounds: [Round]) -> List<Entry> {
@@ -16,9 +16,7 @@ fn entries(rounds: [Round]) -> List<Entry> {
     found.push(Entry {
       round: i + 1,
       yours: played.yours.play.word,
-      your_best: played.yours.best,
       theirs: played.theirs.play.word,
-      their_best: played.theirs.best,
     })
   }
 
@@ -29,9 +27,7 @@ pub view Ledger() {
   live columns = [
     data_table.column("round", "Round", sortable: false),
     data_table.column("yours", "You", sortable: false),
-    data_table.column("your_best", "Best on your side", sortable: false),
     data_table.column("theirs", game.season.neighbor.title, sortable: false),
-    data_table.column("their_best", "Best on theirs", sortable: false),
   ]
   live table = data_table.table(entries(game.season.past), entry => "{entry.round}", @columns)
 
@@ -39,28 +35,24 @@ pub view Ledger() {
     <h2>"The season’s harvest"</h2>
     <data_table.Table table={@table} label="Rounds" cards={false}>
       view cell(entry, field) {
+        played = game.season.past.get(entry.round - 1) else return
         match field {
-          "round" => <span class="round">
-            "{entry.round}"
-            if game.season.past.get(entry.round - 1) is some(played) { <Plan played={played}/> }
-          </span>
-          "yours" => <Word class="yours" word={entry.yours}/>
-          "theirs" => <Word class="theirs" word={entry.theirs}/>
-          else => <Word class="best" word={@table.cell_text(entry, field)}/>
+          "yours" => <Words class="yours" share={played.yours}/>
+          "theirs" => <Words class="theirs" share={played.theirs}/>
+          else => <span class="round">"{entry.round}" <Plan played={played}/></span>
         }
       }
     </data_table.Table>
   </section>
 }
 
-view Word(word: Str, ...span) {
-  <span ...>
-    if word.is_empty() {
-      "–"
-    } else {
-      <span class="word">{word.upper_ascii()}</span> " {score(word)}"
-    }
-  </span>
+view Words(share: Share, ...strong) {
+  <strong ...>{with_score(share.play.word)}</strong>
+  <small>"Best: {with_score(share.best)}"</small>
+}
+
+fn with_score(word: Str) -> Text {
+  if word.is_empty() { "no word" } else { "{word.upper_ascii()} {score(word)}" }
 }
 
 // A small map of a round, with the apples that each player spent.

@@ -64,7 +64,7 @@ view Hunch() {
     }
     <p class="muted" role="status">
       if @notebook.may_guess {
-        "You get one guess each round. Y doesn’t count as a vowel."
+        "You get one guess each round. The vowels are A, E, I, O and U."
       } else if @notebook.ruled_out.last() is some(wrong) {
         "No, it isn't that they {wrong.description}. Guess again after another round."
       }

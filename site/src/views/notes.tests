@@ -54,7 +54,7 @@ test "once the habit is known, the side that the neighbor would take is marked, 
   expect tab.count(css(".eyed")) == 0
 
   guess(tab, "have four letters or fewer")
-  expect tab.texts(css(".eyed")) == ["Pip would take this"]
+  expect tab.texts(css(".eyed")) == ["Pip’s pick"]
   eyed = if tab.count(css(".side-card.sunny .eyed")) == 1 { "sunny" } else { "shady" }
   expect tab.count(css(".gate.{eyed} .face")) == 1
   tab.click("Build the fence")

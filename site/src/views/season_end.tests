@@ -8,13 +8,14 @@ fn letters(tab: BrowserTab, within: Str) -> Text {
 }
 
 fn cell(word: Str) -> Text {
-  if word.is_empty() { "–" } else { "{word.upper_ascii()} {slow_score(word)}" }
+  if word.is_empty() { "no word" } else { "{word.upper_ascii()} {slow_score(word)}" }
 }
 
 test "a season is won, and its totals and its ledger match what was played" {
   set_time_limit(120s)
   tab = open_rows(:pip, "orchard", "quizeat")
   var cells = List<Text>(), yours = 0, theirs = 0, possible = 0
+  var your_apples = 0, their_apples = 0
   for round in 1..=8 {
     expect tab.is_visible("Round {round} of 8")
     expect tab.is_visible("Build the fence") == (round % 2 == 1)
@@ -26,15 +27,21 @@ test "a season is won, and its totals and its ledger match what was played" {
     word = if round == 3 { "" } else { best }
     if word.is_empty() { pass(tab) } else { play_word(tab, word) }
     their_word = letters(tab, ".theirs")
-    cells += [cell(word), cell(best), cell(their_word), cell(their_best)]
+    cells += [cell(word), "Best: {cell(best)}", cell(their_word), "Best: {cell(their_best)}"]
     yours += slow_score(word)
     theirs += slow_score(their_word)
+    your_apples += word.size
+    their_apples += their_word.size
     possible += slow_score(best)
     expect tab.texts(css(".total strong")) == ["{yours}", "{theirs}"]
     tab.click(if round < 8 { "Next round" } else { "End the season" })
   }
 
-  expect tab.texts(css(".ledger td > span:not(.round)")) == cells
+  expect tab.texts(css(".ledger strong, .ledger small")) == cells
+  expect (tab.count(css(".plan .yours")), tab.count(css(".plan .theirs")))
+    == (your_apples, their_apples)
+  expect tab.attribute(css("tbody tr:first-child .plan path"), "transform")
+    == "rotate(0) translate(0 0)"
   expect tab.is_visible("You win the season by {yours - theirs}")
   expect tab.texts(css(".summary")) == [
     "You found {yours} of the {possible} points that lay on your sides. Your finest word was ORCHARD.",
@@ -60,4 +67,7 @@ test "a season of passes is lost, and wins no rosette" {
   expect tab.is_visible("Odile wins the season by {tab.texts(css(".total strong"))[1]}")
   expect tab.is_visible("You’ve won 0 of 1 season against Odile.")
   expect tab.count(css(".rosette")) == 0
+
+  tab.resize(360, 700)
+  expect tab.bounding_box(css("table")).width <= tab.bounding_box(css(".ledger")).width
 }
