@@ -1,5 +1,5 @@
 import test_tabs { css, open_tab }
-import ./helpers { open_rows }
+import ./helpers { open_rows, pass, play_word, settle_fence }
 
 with test_tabs
 
@@ -47,4 +47,50 @@ test "each step of a round fits a small phone" {
     expect not tab.overflows_horizontally(css("html"))
     tab.click(step)
   }
+}
+
+test "a double click on one move doesn't make the next as well" {
+  set_time_limit(120s)
+  tab = open_rows(:pip, "orchard", "quizeat")
+  settle_fence(tab)
+  pass(tab)
+  tab.click("Next round")
+  settle_fence(tab)
+  pass(tab)
+  clicked = tab.bounding_box("Next round")
+  tab.double_click("Next round")
+  expect tab.is_visible("Round 3 of 8") and tab.is_visible("Place your fence")
+  expect tab.bounding_box("Build the fence").overlaps(clicked)
+}
+
+test "a second tab follows the game, and its stale pass doesn't throw away a later round" {
+  set_time_limit(120s)
+  first = open_rows(:pip, "orchard", "quizeat")
+  second = open_tab("/")
+  first.click("Build the fence")
+  second.type("Your word", "car")
+  second.click("Pass")
+
+  play_word(first, "orchard")
+  first.click("Next round")
+  settle_fence(first)
+  second.click("Score nothing")
+  for tab in [first, second] {
+    expect tab.texts(css(".total strong")) == ["16", "12"] and tab.value("Your word") == ""
+  }
+}
+
+test "the game goes on when the browser can't save it" {
+  tab = open_rows(:pip, "orchard", "quizeat")
+  tab.set_storage_full(true)
+  tab.click("Build the fence")
+  play_word(tab, "orchard")
+  expect tab.texts(css(".total strong")) == ["16", "12"]
+}
+
+test "clicking and typing at random doesn't break the page" {
+  set_time_limit(120s)
+  tab = open_tab("/")
+  tab.run_random_steps(80)
+  expect tab.count(css(".garden .apple")) == 14
 }

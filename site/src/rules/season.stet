@@ -73,7 +73,7 @@ pub fn Season.divide(edit self, dictionary: Dictionary, fence: Fence) {
 // The player takes a side of the neighbor's fence.
 pub fn Season.choose(edit self, side: Side) {
   claim match old @phase {
-    :choosing(fence) => succeeds and @phase == :spelling(fence, side) and @lawn == old @lawn
+    :choosing(fence) => succeeds and self == Season { ..old self, phase: :spelling(fence, side) }
     else => fails and identical(self, old self)
   }
 

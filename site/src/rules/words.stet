@@ -36,6 +36,7 @@ pub fn score(word: Str) -> Int {
 
 pub fn copies_of(letter: u8, letters: [u8]) -> Int { letters.count(other => other == letter) }
 
+// No letter may be used more often than it's there.
 pub fn can_spell(word: Str, letters: [u8]) -> Bool {
   word.bytes.all(letter => copies_of(letter, word.bytes) <= copies_of(letter, letters))
 }
