@@ -29,7 +29,7 @@ cacao cacti cactus cad caddy cads cagey calendar calf callow callus calmly came 
 canny capable capacity carbon cardinal careful careless carnage carp carps carriage casually
 catapult category catnip cattle catty caught causal cautious caveat caviar celery cellular central
 certain chaff chagrin chaos chaotic chap chaps chard chassis chaste cheaply checkout chemical chess
-chic chiefly child children chili china chink chinks chirpy choral chose chosen chrome ciao circa
+chic chiefly child children chili china chirpy choral chose chosen chrome ciao circa
 circular citric citrus civic civics civil clad clarity classify clay cleanly cleanup clearly clergy
 cleverly closely clueless clumsily clung coarsely cobalt coed coeds cognac coherent coincide coke
 coldly colic collapse colorful comely commence commonly complain complete complex composer compound

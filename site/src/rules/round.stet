@@ -65,6 +65,7 @@ pub fn Round.new(
   claim result.theirs.best == best_word(dictionary.all, their_letters)
   claim result.yours.neighbors_best == best_word(known, your_letters)
   claim result.theirs.neighbors_best == result.theirs.play.word
+
   // The neighbor never makes a word up, or beats the word that's revealed as the best.
   claim result.theirs.play.word.is_empty() or dictionary.all.has(result.theirs.play.word)
   claim result.theirs.play.score() <= words.score(result.theirs.best)

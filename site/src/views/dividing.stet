@@ -3,7 +3,6 @@ import ../game
 import ../rules/fence { Fence, Side, max_offset }
 import ../rules/words { shortest_word }
 import ./apples { Pile }
-import ./move_button { MoveButton }
 import ./sides { SideLabel }
 
 pub view Fencing() {
@@ -48,7 +47,7 @@ pub view Fencing() {
       />
     </label>
   </div>
-  <MoveButton class="primary move" on.press={game.divide()}>"Build the fence"</MoveButton>
+  <button type="button" class="primary move" on.click={game.divide()}>"Build the fence"</button>
   if @is_lopsided {
     <p class="warning" role="status">
       "One side has too few apples for a word, and it may be yours."
@@ -62,9 +61,9 @@ pub view Choosing(fence: Fence) {
     "{game.season.neighbor.title} built this fence, so you choose first. Which side has the better word for you?"
   </p>
   for side in Side.all {
-    <MoveButton class="plain side-card {side.name}" on.press={game.choose(side)}>
+    <button type="button" class="plain side-card {side.name}" on.click={game.choose(side)}>
       <span class="offer"><SideLabel side={side}/><span class="take">"Take it"</span></span>
       <Pile apples={game.season.lawn.apples_on(fence, side)}/>
-    </MoveButton>
+    </button>
   }
 }

@@ -5,7 +5,6 @@ import ../rules/round { Round, Share }
 import ../rules/season { round_count }
 import ../rules/words { score }
 import ./apples { Row }
-import ./move_button { MoveButton }
 import ./sides { SideLabel }
 
 pub view Reveal(round: Round) {
@@ -30,9 +29,9 @@ pub view Reveal(round: Round) {
     side={round.your_side.opposite()}
     share={round.theirs}
   ></Harvest>
-  <MoveButton class="primary move" on.press={game.next_round()}>
+  <button type="button" class="primary move" on.click={game.next_round()}>
     if game.season.rounds().size == round_count { "End the season" } else { "Next round" }
-  </MoveButton>
+  </button>
 }
 
 view Harvest(owner: Str, side: Side, share: Share, children: view(), ...div) {

@@ -1,7 +1,6 @@
 import ../game
 import ../rules/neighbors { Neighbor }
 import ../rules/words { score }
-import ./move_button { MoveButton }
 
 pub view SeasonEnd() {
   live season = game.season
@@ -30,17 +29,18 @@ pub view SeasonEnd() {
     </p>
   </div>
   if @next is some(neighbor) and @season.lead() > 0 {
-    <MoveButton class="primary move" on.press={game.call_on(neighbor)}>
+    <button type="button" class="primary move" on.click={game.call_on(neighbor)}>
       "Call on {neighbor.title}"
-    </MoveButton>
+    </button>
   }
-  <MoveButton
+  <button
+    type="button"
     class="move"
     class.primary={@next is none or @season.lead() <= 0}
-    on.press={game.rematch()}
+    on.click={game.rematch()}
   >
     "Play another season"
-  </MoveButton>
+  </button>
 }
 
 pub view Rosette() {
