@@ -55,3 +55,21 @@ test "a reload in the middle of a round doesn't take a move back" {
   expect tab.texts(css(".rack .letter")).join("") == "ACDHORR"
   expect tab.attribute(css(".fence"), "transform") == "rotate(0) translate(0 0)"
 }
+
+test "clicking the grass in front of a gate takes that gate's side" {
+  set_time_limit(120s)
+  side = each(Side.all)
+  tab = open_first_reveal()
+  tab.click("Next round")
+  wait(2s)
+  (lawn, gate) = (tab.bounding_box(css(".garden")), tab.bounding_box(css(".gate.{side.name}")))
+
+  // This goes four fifths of the way from the lawn's center to the gate.
+  scale = 0.8 * 744.0 / lawn.width
+  x = (gate.x + gate.width / 2.0 - lawn.x - lawn.width / 2.0) * scale
+  y = (gate.y + gate.height / 2.0 - lawn.y - lawn.height / 2.0) * scale
+  tab.point_at(css(".garden"), x, y)
+  tab.pointer_down()
+  tab.pointer_up()
+  expect tab.texts(css(".gate.{side.name}")) == ["You"]
+}

@@ -41,6 +41,15 @@ test "the apples that are drawn on a side are the ones that are listed for it" {
   }
 }
 
+test "the light falls on the sunny side, and the shade on the other" {
+  set_time_limit(120s)
+  tab = open_tab("/")
+  tab.type("Turn", "0")
+  (sunny, shady) = (tab.bounding_box(css(".light.sunny")), tab.bounding_box(css(".light.shady")))
+  expect center(sunny).y < center(shady).y
+  expect tab.bounding_box(css(".gate.sunny")).y < tab.bounding_box(css(".gate.shady")).y
+}
+
 test "a line drawn on the grass becomes the fence, which stays when the pointer lets go" {
   set_time_limit(120s)
   tab = open_tab("/")

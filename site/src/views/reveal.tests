@@ -25,3 +25,14 @@ test "a neighbor who knows longer words takes the other side of the same fence" 
   expect tab.texts(css(".yours dt")) == ["★ Best word there", "Best that Dr. Quince knows"]
   expect tab.texts(css(".yours dd")) == ["QUIZ 12", "QUIET 11"]
 }
+
+test "a round that's won or tied says so, and is marked on the scoreboard" {
+  (bottom, word, heading, mark) = each(
+    ("quizeat", "orchard", "You win the round by 4", "won"),
+    ("lawniuu", "lawn", "The round is a tie", "tied"),
+  )
+  tab = open_rows(:pip, "orchard", bottom)
+  tab.click("Build the fence")
+  play_word(tab, word)
+  expect tab.texts(css("#step")) == [heading] and tab.count(css(".pip.{mark}")) == 1
+}
