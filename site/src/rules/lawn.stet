@@ -12,7 +12,11 @@ const spacing = 82
 
 pub data Apple is Json { key id: Size, letter: Letter, at: Point }
 
-pub fn letters_of(apples: [Apple]) -> List<u8> { apples.map(apple => u8(apple.letter)) }
+pub fn letters_of(apples: [Apple]) -> List<u8> {
+  claim result.size == apples.size and every i in 0..apples.size { result[i] == apples[i].letter }
+
+  apples.map(apple => u8(apple.letter))
+}
 
 pub type Lawn { pub readonly apples: List<Apple>, next_id: Size }
   claim @apples.size == apple_count

@@ -89,7 +89,13 @@ fn share(dictionary: Dictionary, vocabulary: [Text], pile: [Apple], play: Play) 
 // How far the player outscored the neighbor, which is negative if the neighbor won.
 pub fn Round.lead(self) -> Int { @yours.play.score() - @theirs.play.score() }
 
-pub fn Round.spent(self) -> List<Apple> { @yours.play.apples + @theirs.play.apples }
+pub fn Round.spent(self) -> List<Apple> {
+  claim every apple: Apple {
+    result.has(apple) == (@yours.play.apples.has(apple) or @theirs.play.apples.has(apple))
+  }
+
+  @yours.play.apples + @theirs.play.apples
+}
 
 pub proof fn nobody_spends_anothers_apple(round: Round) {
   claim every apple in round.yours.play.apples {

@@ -94,7 +94,7 @@ pub fn Season.spell(edit self, dictionary: Dictionary, play: Play) {
     @phase == :revealed(Round(dictionary, @neighbor, @lawn, fence, side, play))
   }
 
-  claim @lawn == old @lawn and @past == old @past
+  claim self == Season { ..old self, phase: @phase }
   claim if fails { identical(self, old self) }
 
   :spelling(fence, side) = @phase else fail Refusal.out_of_turn
@@ -112,6 +112,7 @@ pub fn Season.next_round(edit self, dictionary: Dictionary) {
     }
   }
 
+  claim @neighbor == old @neighbor
   claim if succeeds { @phase is :fencing | :choosing(_) | :over }
   claim if fails { identical(self, old self) }
 
