@@ -3,20 +3,29 @@ import json
 import test_tabs { BrowserTab, css, open_tab }
 import ./rules/dictionary { built_in }
 import ./rules/helpers { rows }
+import ./rules/lawn { Lawn }
 import ./rules/neighbors { Neighbor }
+import ./rules/round { Round }
+import ./rules/season { Phase }
 
-const first_round = """
+const saved_game = """
   \{"current": \{
-    "season": \{"neighbor": ?, "seed": 1, "lawn": ?, "phase": "fencing", "past": []},
+    "season": \{"neighbor": ?, "seed": 1, "lawn": ?, "phase": ?, "past": ?},
     "notebook": \{"neighbor": ?}
   }}
   """
 
+// Opens a game that was saved at this point in a season.
+pub fn open_saved(neighbor: Neighbor, lawn: Lawn, phase: Phase, past: List<Round>) -> BrowserTab {
+  tab = open_tab("/")
+  tab.store(:local, "orchard", json.fill(saved_game, neighbor, lawn, phase, past, neighbor))
+  tab.reload()
+  tab
+}
+
 // Opens a season's first round on a lawn of two rows, with a level fence planned between them.
 pub fn open_rows(neighbor: Neighbor, top: Str, bottom: Str) -> BrowserTab {
-  tab = open_tab("/")
-  tab.store(:local, "orchard", json.fill(first_round, neighbor, rows(top, bottom), neighbor))
-  tab.reload()
+  tab = open_saved(neighbor, rows(top, bottom), :fencing, [])
   tab.type("Turn", "0")
   tab
 }

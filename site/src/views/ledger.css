@@ -16,9 +16,10 @@ small { color: var(--muted-foreground); }
 .plan .theirs { fill: #b5382a; }
 .plan path { stroke: #6b4a26; stroke-width: 24; }
 
-@media (width < 46rem) {
+@media (width < 62rem) {
+  .ledger :global(:is(th, td)) { padding-inline: 0.2rem; }
   .ledger :global(:is(th, td):first-child) { width: auto; }
   .plan { width: 2.4rem; }
-  strong { font-size: 0.9rem; letter-spacing: 0; }
+  strong { font-size: 0.9rem; letter-spacing: 0; white-space: normal; }
   small { white-space: normal; }
 }

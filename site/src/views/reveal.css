@@ -1,4 +1,5 @@
-.side-card { animation: appear 400ms backwards; }
+/* The column keeps to the card's width, so that a long word's apples shrink to fit it. */
+.side-card { grid-template-columns: minmax(0, 1fr); animation: appear 400ms backwards; }
 .side-card:nth-of-type(2) { animation-delay: 250ms; }
 
 .line { display: flex; align-items: center; justify-content: space-between; gap: 0.75rem; }
