@@ -5,8 +5,17 @@ import ./words { longest_word, shortest_word }
 // The player may spell any word in `all`. A neighbor's vocabulary is a part of `everyday`.
 pub type Dictionary { pub readonly all: List<Text>, pub readonly everyday: List<Text> }
   claim every word in @everyday { @all.has(word) }
+  // Whatever is listed can be typed, and has from 3 to 8 letters.
+  claim every word in @all { is_well_formed(word) }
+
+fn is_well_formed(word: Str) -> Bool {
+  3 <= word.size <= 8 and word.bytes.all(letter => letter is 'a'..='z')
+}
 
 pub fn Dictionary.new(everyday: [Text], uncommon: [Text]) -> Dictionary {
+  require everyday.all(word => is_well_formed(word)) and uncommon.all(word => is_well_formed(word))
+  claim result.everyday == everyday and result.all == everyday + uncommon
+
   // The everyday words come first, so that one of them is the best word if there's a tie.
   Dictionary { all: everyday + uncommon, everyday }
 }

@@ -1,8 +1,8 @@
 // The word that the player is putting together, by typing or by picking apples.
 import ./dictionary { Dictionary }
-import ./lawn { Apple, letters_of }
+import ./lawn { Apple, are_distinct, letters_of }
 import ./round { Play, gather }
-import ./words { copies_of, longest_word, shortest_word }
+import ./words { can_spell, copies_of, longest_word, shortest_word }
 
 // Where a letter is on two apples, `picked` says which of them to spend.
 pub data Draft { text: Text = "", picked: List<Apple> = [] }
@@ -30,8 +30,11 @@ pub fn Draft.apples(self, pile: [Apple]) -> List<Apple> {
   apples
 }
 
+// The pile, with the apples that were picked at its front.
 fn Draft.preferred(self, pile: [Apple]) -> List<Apple> {
-  @picked.filter(apple => pile.has(apple)) + pile
+  claim is_permutation(result, pile)
+
+  pile.sorted_by(apple => @picked.find(apple) else @picked.size)
 }
 
 // Adds an apple to the end of the word, or puts it back if it's in the word already.
@@ -43,8 +46,17 @@ pub fn Draft.toggle(edit self, apple: Apple, pile: [Apple]) {
 }
 
 pub fn Draft.verdict(self, dictionary: Dictionary, pile: [Apple]) -> Verdict {
-  // The page never offers to play a word that the rules would refuse.
+  require are_distinct(pile)
+  spec typed = @text.trim().lower_ascii()
+
+  // The page never offers to play a word that the rules would refuse, or another than was typed.
   claim if result is :good(play) { dictionary.all.has(play.word) and play.comes_from(pile) }
+  claim if result is :good(play) { play.word == typed }
+
+  // Nor does it hold back a listed word that the apples can spell.
+  claim if dictionary.all.has(typed) and can_spell(typed, letters_of(pile)) { result is :good(_) }
+
+  claim never panics
 
   word = @word()
   if word.is_empty() { return :blank }

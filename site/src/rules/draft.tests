@@ -34,3 +34,24 @@ test "an apple from over the fence can't be picked" {
   draft.toggle(sample.apples[12], sample.apples[..7])
   expect draft.text == "or"
 }
+
+type FewLetters = u8 where 'a' <= it <= 'c'
+
+test "the apples that are shown as held are the ones that a good word spends" (
+  letters: [FewLetters; 14],
+  picks: List<u8>,
+) {
+  text = letters.map(letter => u8(letter)).utf8_lossy()
+  pile = rows(text[..7], text[7..]).apples[..8]
+  var draft = Draft {}, held = List<Apple>()
+  for pick in picks {
+    apple = pile[pick % 8]
+    draft.toggle(apple, pile)
+    if held.find(apple) is some(at) { held.remove(at) } else { held.push(apple) }
+    expect draft.apples(pile) == held
+    if held.size >= 3 {
+      expect draft.verdict(Dictionary([draft.text], []), pile)
+        == :good(Play { word: draft.text, apples: held })
+    }
+  }
+}

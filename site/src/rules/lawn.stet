@@ -18,9 +18,16 @@ pub fn letters_of(apples: [Apple]) -> List<u8> {
   apples.map(apple => u8(apple.letter))
 }
 
+pub fn are_distinct(apples: [Apple]) -> Bool {
+  every later in 0..apples.size {
+    every earlier in 0..later { apples[earlier].id != apples[later].id }
+  }
+}
+
 pub type Lawn { pub readonly apples: List<Apple>, next_id: Size }
   claim @apples.size == apple_count
   claim every apple in @apples { apple.id < @next_id }
+  claim are_distinct(@apples)
 
 pub Lawn is Json
 
@@ -28,6 +35,7 @@ pub fn Lawn.new(edit rng: Rng) -> Lawn { topped_up([], 0, edit rng) }
 
 pub fn Lawn.apples_on(self, fence: Fence, side: Side) -> List<Apple> {
   claim every apple in result { @apples.has(apple) and fence.side_of(apple.at) == side }
+  claim are_distinct(result)
 
   @apples.filter(apple => fence.side_of(apple.at) == side)
 }
@@ -49,6 +57,7 @@ pub fn Lawn.after(self, spent: [Apple], edit rng: Rng) -> Lawn {
 
 fn topped_up(left: [Apple], first_id: Size, edit rng: Rng) -> Lawn {
   proved require left.size <= apple_count and every apple in left { apple.id < first_id }
+  proved require are_distinct(left)
   claim every apple in left { result.apples.has(apple) }
   claim every apple in result.apples { left.has(apple) or apple.id >= first_id }
 

@@ -1,3 +1,5 @@
+import json
+import ./helpers { rows }
 import ./words { copies_of, is_vowel }
 
 fn expect_playable(lawn: Lawn) {
@@ -39,4 +41,10 @@ test "spent apples are replaced, and the rest stay where they were" {
   after = before.after(before.apples[..3], edit rng)
   expect after.apples[..11] == before.apples[3..]
   expect after.apples[11..].map(apple => apple.id) == [14, 15, 16]
+}
+
+test "a saved lawn that has one apple twice can't be read" {
+  saved = json.encode(rows("orchard", "lawniuu"))
+  expect json.try_decode<Lawn>(saved) is not none
+  expect json.try_decode<Lawn>(saved.replace(`"id":13`, `"id":12`)) is none
 }

@@ -1,10 +1,13 @@
 // All that the page remembers: how things stand with each neighbor.
 import json { Json }
 import ./dictionary { Dictionary }
+import ./draft { Draft }
+import ./lawn { letters_of }
 import ./neighbors { Neighbor }
 import ./notebook { Notebook }
-import ./round { Play }
+import ./round { Play, Round }
 import ./season { Refusal, Season }
+import ./words { can_spell }
 
 // `earlier_leads` has how far ahead the player finished each season before this one.
 pub data Rivalry is Json { season: Season, notebook: Notebook, earlier_leads: List<Int> = [] }
@@ -14,8 +17,42 @@ pub fn Rivalry.new(neighbor: Neighbor, seed: u32) -> Rivalry {
 }
 
 pub fn Rivalry.spell(edit self, dictionary: Dictionary, play: Play) {
+  spec before = old @season
+  spec is_listed = play.word.is_empty() or dictionary.all.has(play.word)
+  claim match before.phase {
+    :spelling(fence, side) =>
+      succeeds == (is_listed and play.comes_from(before.lawn.apples_on(fence, side)))
+    else => fails
+  }
+
+  claim if succeeds and before.phase is :spelling(fence, side) {
+    @season.phase == :revealed(Round(dictionary, before.neighbor, before.lawn, fence, side, play))
+  }
+
+  claim @season.neighbor == before.neighbor and @season.past == before.past
+  claim @earlier_leads == old @earlier_leads
+  claim if fails { identical(self, old self) }
+
   @season.spell(dictionary, play)
   if @season.phase is :revealed(round) { @notebook.note(round) }
+}
+
+// This takes the page's path from what's typed to what's played.
+pub fn accepts_a_listed_word_of_your_apples(
+  take rivalry: Rivalry,
+  dictionary: Dictionary,
+  draft: Draft,
+) -> Bool {
+  claim succeeds and result
+
+  :spelling(fence, side) = rivalry.season.phase else return true
+  yours = rivalry.season.lawn.apples_on(fence, side)
+  word = draft.text.trim().lower_ascii()
+  if not dictionary.all.has(word) or not can_spell(word, letters_of(yours)) { return true }
+
+  :good(play) = draft.verdict(dictionary, yours) else return false
+  rivalry.spell(dictionary, play)
+  rivalry.season.phase is :revealed(round) and round.yours.play.word == word
 }
 
 // The player's lead at the end of each season that has finished.

@@ -2,10 +2,10 @@
 import json { Json }
 import ./dictionary { Dictionary }
 import ./fence { Fence, Side }
-import ./lawn { Apple, Lawn, letters_of }
+import ./lawn { Apple, Lawn, are_distinct, letters_of }
 import ./neighbors { Neighbor }
 import ./strategy { letters_on }
-import ./words { best_word }
+import ./words { best_word, can_spell, copies_of }
 
 // A word and the apples that spell it. Someone who passes plays the empty word.
 pub data Play is Json { word: Text = "", apples: List<Apple> = [] }
@@ -21,13 +21,56 @@ pub fn Play.comes_from(self, pile: [Apple]) -> Bool {
 // Takes an apple for each letter, and prefers those that come first in the pile.
 pub fn gather(word: Str, pile: [Apple]) -> Play? {
   claim if result is some(play) { play.word == word and play.comes_from(pile) }
+  claim if are_distinct(pile) { (result is not none) == can_spell(word, letters_of(pile)) }
 
   var apples = List<Apple>()
-  for letter in word.bytes {
-    apples.push(try pile.first_where(apple => apple.letter == letter and not apples.has(apple)))
+  for at, letter in word.bytes {
+    invariant if are_distinct(pile) {
+      every each_letter: u8 {
+        taken(each_letter, apples, pile) == copies_of(each_letter, word.bytes[..at])
+      }
+    }
+
+    proof all_are_taken(letter, apples, pile)
+    next = try pile.first_where(apple => apple.letter == letter and not apples.has(apple))
+    prove every each_letter: u8 {
+      if are_distinct(pile) {
+        taken(each_letter, apples + [next], pile)
+          == taken(each_letter, apples, pile) + Int(each_letter == letter)
+      }
+    } by {
+      one_more_is_taken(each_letter, apples, next, pile)
+    }
+
+    apples.push(next)
+  }
+
+  prove every letter: u8 {
+    taken(letter, apples, pile) <= copies_of(letter, letters_of(pile))
+  } by {
+    all_are_taken(letter, apples, pile)
   }
 
   Play { word, apples }
+}
+
+// How many of the pile's apples with this letter are in the hand.
+spec fn taken(letter: u8, hand: [Apple], pile: [Apple]) -> Int {
+  pile.count(apple => apple.letter == letter and hand.has(apple))
+}
+
+proof fn all_are_taken(letter: u8, hand: [Apple], pile: [Apple]) {
+  claim taken(letter, hand, pile) <= copies_of(letter, letters_of(pile))
+  claim if pile.all(apple => apple.letter != letter or hand.has(apple)) {
+    taken(letter, hand, pile) == copies_of(letter, letters_of(pile))
+  }
+}
+
+proof fn one_more_is_taken(letter: u8, hand: [Apple], next: Apple, pile: [Apple]) {
+  require pile.has(next) and not hand.has(next)
+  claim if are_distinct(pile) {
+    taken(letter, hand + [next], pile) == taken(letter, hand, pile) + Int(letter == next.letter)
+  }
 }
 
 // What's revealed about one side: the best word on the list, and the best that the neighbor knows.
@@ -66,6 +109,8 @@ pub fn Round.new(
   claim result.yours.neighbors_best == best_word(known, your_letters)
   claim result.theirs.neighbors_best == result.theirs.play.word
 
+  claim never panics
+
   // The neighbor never makes a word up, or beats the word that's revealed as the best.
   claim result.theirs.play.word.is_empty() or dictionary.all.has(result.theirs.play.word)
   claim result.theirs.play.score() <= words.score(result.theirs.best)
@@ -103,4 +148,14 @@ pub proof fn nobody_spends_anothers_apple(round: Round) {
   }
 
   claim every apple in round.theirs.play.apples { round.fence.side_of(apple.at) != round.your_side }
+}
+
+pub proof fn each_letter_costs_an_apple_of_the_lawn(round: Round) {
+  claim every play in [round.yours.play, round.theirs.play] {
+    play.apples.size == play.word.size and every i, apple in play.apples {
+      round.lawn.apples.has(apple)
+        and apple.letter == play.word[i]
+        and not play.apples[..i].has(apple)
+    }
+  }
 }

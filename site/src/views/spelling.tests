@@ -1,5 +1,7 @@
 import test_tabs { BrowserTab, css, role }
-import ../helpers { open_rows }
+import ../helpers { open_rows, open_saved, play_word }
+import ../rules/fence { Fence }
+import ../rules/helpers as lawns { rows }
 
 with test_tabs
 
@@ -37,6 +39,16 @@ test "a word that can't be played says why, and Enter doesn't play it" {
   expect advice_on(tab, "chord") == "CHORD scores 10, including 2 for its length."
   tab.press("enter")
   expect tab.is_visible("Pip wins the round by 2")
+}
+
+test "the shortest and longest words are played, and so is one that no neighbor knows" {
+  (word, points) = each(("tin", "+3"), ("strained", "+17"), ("sestina", "+13"))
+  whole_lawn = Fence { angle: 0, offset: 220 }
+  tab = open_saved(:pip, rows("strains", "edoubly"), :spelling(whole_lawn, :sunny), [])
+  expect advice_on(tab, "industrys") == "A word can have 8 letters at most."
+  play_word(tab, word)
+  expect tab.texts(css(".yours .letter")).join("") == word.upper_ascii()
+  expect tab.texts(css(".yours .played strong")) == [points]
 }
 
 test "apples are picked on the lawn or in the rack, but not from over the fence" {
