@@ -58,6 +58,7 @@ claim every a: Neighbor {
 // A vocabulary depends on nothing but the neighbor and the list, so play can't change it.
 pub fn Neighbor.vocabulary(self, dictionary: Dictionary) -> List<Text> {
   claim every word in result { dictionary.all.has(word) and @habit.allows(word) }
+  claim every word in result { dictionary.everyday.has(word) }
   claim every word in dictionary.everyday { result.has(word) == @habit.allows(word) }
 
   dictionary.everyday.filter(word => @habit.allows(word))

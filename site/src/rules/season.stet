@@ -112,6 +112,11 @@ pub fn Season.next_round(edit self, dictionary: Dictionary) {
     }
   }
 
+  // The neighbor fences the new lawn, with only its own words in mind.
+  claim if succeeds and @phase is :choosing(fence) {
+    fence == build_fence(@neighbor.vocabulary(dictionary), @lawn)
+  }
+
   claim @neighbor == old @neighbor
   claim if succeeds { @phase is :fencing | :choosing(_) | :over }
   claim if fails { identical(self, old self) }

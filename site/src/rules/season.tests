@@ -37,6 +37,21 @@ test "a round is counted once, both while it's revealed and afterward" {
   expect season.next_round(few_words) fails Refusal.out_of_turn
 }
 
+test "a neighbor fences for the words that it knows, and not for better ones that it doesn't" {
+  // A steep fence leaves CAT and DOG whole, and a level one AUDIO and VUGGY, which score more.
+  dictionary = Dictionary(list("cat dog audio vuggy"), [])
+  for (neighbor, wanted) in [(Neighbor.pip, "cat dog"), (:quince, "audio vuggy")] {
+    var season = Season { ..Season(neighbor, 1), lawn: rows("caiiudo", "tuvgyug") }
+    season.divide(Dictionary([], []), level)
+    season.spell(Dictionary([], []), Play {})
+    season.next_round(dictionary)
+    :choosing(fence) = season.phase else panic("the second fence is the neighbor's")
+    known = neighbor.vocabulary(dictionary)
+    found = Side.all.map(side => best_word(known, letters_on(season.lawn, fence, side)))
+    expect found.sorted() == list(wanted)
+  }
+}
+
 test "any season can be played to its end, and saved at every step" (
   neighbor: Neighbor,
   seed: u32,

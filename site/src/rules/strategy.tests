@@ -24,6 +24,20 @@ test "a neighbor fences so that it has a word on either side" {
   expect found.sorted() == ["cat", "dog"]
 }
 
+test "the ninety fences are at every tenth degree, through the middle and to either side of it" {
+  fences = fences_to_try()
+  expect fences.size == 90 and Set.of(fences).size == 90
+  expect fences.all(fence => fence.angle < 180 and fence.angle % 10 == 0)
+  expect fences.all(fence => fence.offset is -60 | -30 | 0 | 30 | 60)
+}
+
+test "a neighbor with no word to protect shares out the apples as evenly as it can" (seed: Int) {
+  var rng = random.new(seed)
+  lawn = Lawn(edit rng)
+  gaps = fences_to_try().map(fence => (lawn.apples_on(fence, :sunny).size - 7).abs())
+  expect (lawn.apples_on(build_fence([], lawn), :sunny).size - 7).abs() == gaps.min()
+}
+
 test "leaving out the words that the lawn can't spell changes no choice" (
   seed: Int,
   neighbor: Neighbor,
