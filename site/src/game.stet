@@ -8,7 +8,6 @@ import ./rules/neighbors { Habit, Neighbor }
 import ./rules/orchard { Orchard, Rivalry }
 import ./rules/round { Play }
 import ./rules/season { Refusal }
-import ./rules/strategy
 
 const opening_fence = Fence { angle: 340, offset: 0 }
 
@@ -41,20 +40,9 @@ pub live your_side: Side? = match @season.phase {
   :fencing | :choosing(_) | :over => none
 }
 
-// Working out a neighbor's habit earns a look at which side it would take of the planned fence.
-live can_foresee = @rivalry.notebook.is_solved and @season.phase is :fencing
-
-live words_in_reach: List<Text> = if @can_foresee {
-  strategy.words_on(@season.neighbor.vocabulary(built_in), @season.lawn)
-} else {
-  []
-}
-
-pub live eyed_side: Side? = if @can_foresee {
-  strategy.choose_side(@words_in_reach, @season.lawn, @planned_fence)
-} else {
-  none
-}
+// The forecast has its own value so that dragging the fence doesn't search the whole list again.
+live forecast = @rivalry.forecast(built_in)
+pub live eyed_side = @forecast?.pick(@planned_fence)
 
 // The apples that the player can spell with now.
 pub live your_apples: List<Apple> = match @season.phase {

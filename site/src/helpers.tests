@@ -11,21 +11,31 @@ import ./rules/season { Phase }
 const saved_game = """
   \{"current": \{
     "season": \{"neighbor": ?, "seed": 1, "lawn": ?, "phase": ?, "past": ?},
-    "notebook": \{"neighbor": ?}
+    "notebook": \{"neighbor": ?, "is_solved": ?}
   }}
   """
 
 // Opens a game that was saved at this point in a season.
-pub fn open_saved(neighbor: Neighbor, lawn: Lawn, phase: Phase, past: List<Round>) -> BrowserTab {
+pub fn open_saved(
+  neighbor: Neighbor,
+  lawn: Lawn,
+  phase: Phase,
+  past: List<Round>,
+  is_solved: Bool = false,
+) -> BrowserTab {
   tab = open_tab("/")
-  tab.store(:local, "orchard", json.fill(saved_game, neighbor, lawn, phase, past, neighbor))
+  tab.store(
+    :local,
+    "orchard",
+    json.fill(saved_game, neighbor, lawn, phase, past, neighbor, is_solved),
+  )
   tab.reload()
   tab
 }
 
 // Opens a season's first round on a lawn of two rows, with a level fence planned between them.
-pub fn open_rows(neighbor: Neighbor, top: Str, bottom: Str) -> BrowserTab {
-  tab = open_saved(neighbor, rows(top, bottom), :fencing, [])
+pub fn open_rows(neighbor: Neighbor, top: Str, bottom: Str, is_solved: Bool = false) -> BrowserTab {
+  tab = open_saved(neighbor, rows(top, bottom), :fencing, [], is_solved: is_solved)
   tab.type("Turn", "0")
   tab
 }

@@ -2,6 +2,7 @@
 import json { Json }
 import ./dictionary { Dictionary }
 import ./draft { Draft }
+import ./forecast { Forecast }
 import ./lawn { letters_of }
 import ./neighbors { Neighbor }
 import ./notebook { Notebook }
@@ -53,6 +54,15 @@ pub fn accepts_a_listed_word_of_your_apples(
   :good(play) = draft.verdict(dictionary, yours) else return false
   rivalry.spell(dictionary, play)
   rivalry.season.phase is :revealed(round) and round.yours.play.word == word
+}
+
+// Working out a neighbor's habit earns a look at which side it would take of a planned fence.
+pub fn Rivalry.forecast(self, dictionary: Dictionary) -> Forecast? {
+  claim (result is not none) == (@notebook.is_solved and @season.phase is :fencing)
+  claim if result is some(forecast) { forecast == Forecast(@season, dictionary) }
+
+  if not @notebook.is_solved or @season.phase is not :fencing { return none }
+  Forecast(@season, dictionary)
 }
 
 // The player's lead at the end of each season that has finished.

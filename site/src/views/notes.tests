@@ -1,5 +1,7 @@
 import test_tabs { BrowserTab, css }
 import ../helpers { open_rows, pass, play_word, settle_fence }
+import ../rules/fence { Side }
+import ../rules/neighbors { Neighbor }
 
 with test_tabs
 
@@ -59,4 +61,31 @@ test "once the habit is known, the side that the neighbor would take is marked, 
   expect tab.count(css(".gate.{eyed} .face")) == 1
   tab.click("Build the fence")
   expect tab.has_text(css(".outcome"), "Pip took the {eyed} side")
+}
+
+fn eyed_sides(tab: BrowserTab) -> List<Side> {
+  Side.all.filter(side => tab.count(css(".side-card.{side.name} .eyed")) == 1)
+}
+
+// Someone who knew every word would take ORCHARD over QUIZ, and so would Dr. Quince.
+test "the marked side goes by the neighbor's own words, and follows the fence as it turns" {
+  (neighbor, wanted) = each((Neighbor.pip, Side.shady), (Neighbor.quince, Side.sunny))
+  tab = open_rows(neighbor, "orchard", "quizeat", is_solved: true)
+  expect eyed_sides(tab) == [wanted]
+  tab.type("Turn", "-180")
+  expect eyed_sides(tab) == [wanted.opposite()]
+  tab.click("Build the fence")
+  expect tab.has_text(css(".outcome"), "{neighbor.title} took the {wanted.opposite().name} side")
+}
+
+test "knowing one neighbor's habit shows nothing of another's pick, or of a fence that it built" {
+  tab = open_rows(:pip, "orchard", "quizeat", is_solved: true)
+  tab.click("Bella")
+  expect eyed_sides(tab) == [] and tab.count(css(".gate .face")) == 0
+  tab.click("Pip")
+  expect tab.count(css(".gate .face")) == 1
+  tab.click("Build the fence")
+  pass(tab)
+  tab.click("Next round")
+  expect tab.count(css(".gate .face")) == 0
 }
