@@ -44,7 +44,7 @@ pub proof fn every_apple_is_on_exactly_one_side(lawn: Lawn, fence: Fence) {
   spec sunny = lawn.apples_on(fence, :sunny)
   spec shady = lawn.apples_on(fence, :shady)
   claim every apple in lawn.apples { sunny.has(apple) != shady.has(apple) }
-  claim sunny.size + shady.size == apple_count
+  claim sunny.size + shady.size == 14
 }
 
 // Returns the lawn once the spent apples have been carried off, and as many more have fallen.

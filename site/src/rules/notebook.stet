@@ -25,6 +25,14 @@ pub fn Notebook.new(neighbor: Neighbor) -> Notebook { Notebook { neighbor } }
 
 // Writes down what a round revealed, which earns one guess.
 pub fn Notebook.note(edit self, round: Round) {
+  spec found = [round.theirs.neighbors_best, round.yours.neighbors_best]
+  claim every word in @known {
+    (old @known).has(word) or (found.has(word) and not word.is_empty())
+  }
+
+  claim @may_guess and @neighbor == old @neighbor
+  claim @is_solved == old @is_solved and @ruled_out == old @ruled_out
+
   for share in [round.theirs, round.yours] {
     if not share.neighbors_best.is_empty() { @known = with_word(@known, share.neighbors_best) }
 
@@ -49,6 +57,7 @@ fn with_word(page: [Text], word: Str) -> List<Text> {
 pub fn Notebook.guess(edit self, habit: Habit) {
   claim @is_solved == (old @is_solved or (old @may_guess and habit == @neighbor.habit))
   claim not @may_guess
+  claim @neighbor == old @neighbor and @known == old @known and @missed == old @missed
 
   if not @may_guess { return }
   @may_guess = false

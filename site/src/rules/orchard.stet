@@ -14,6 +14,8 @@ import ./words { can_spell }
 pub data Rivalry is Json { season: Season, notebook: Notebook, earlier_leads: List<Int> = [] }
 
 pub fn Rivalry.new(neighbor: Neighbor, seed: u32) -> Rivalry {
+  claim result.season.neighbor == neighbor and result.notebook.neighbor == neighbor
+
   Rivalry { season: Season(neighbor, seed), notebook: Notebook(neighbor) }
 }
 
@@ -31,8 +33,17 @@ pub fn Rivalry.spell(edit self, dictionary: Dictionary, play: Play) {
   }
 
   claim @season.neighbor == before.neighbor and @season.past == before.past
-  claim @earlier_leads == old @earlier_leads
+  claim @earlier_leads == old @earlier_leads and @notebook.neighbor == old @notebook.neighbor
   claim if fails { identical(self, old self) }
+
+  // A round earns a guess, and the notebook never credits the neighbor with a word it doesn't know.
+  claim if succeeds {
+    @notebook.may_guess and @notebook.is_solved == old @notebook.is_solved
+  }
+
+  claim every word in @notebook.known {
+    (old @notebook.known).has(word) or before.neighbor.vocabulary(dictionary).has(word)
+  }
 
   @season.spell(dictionary, play)
   if @season.phase is :revealed(round) { @notebook.note(round) }
@@ -76,6 +87,12 @@ pub fn Rivalry.rematch(edit self, seed: u32) {
   // A season can't be walked out of, and starting the next doesn't change the record.
   claim succeeds == (old @season.phase is :over)
   claim @leads() == old @leads()
+  claim @notebook == old @notebook
+  claim if succeeds {
+    @season == Season(old @season.neighbor, seed)
+  } else {
+    identical(self, old self)
+  }
 
   if @season.phase is not :over { fail Refusal.out_of_turn }
   @earlier_leads = @leads()
@@ -93,9 +110,15 @@ pub fn Orchard.with_neighbor(self, neighbor: Neighbor) -> Rivalry? {
 // The seed is used only on a first visit.
 pub fn Orchard.visit(edit self, neighbor: Neighbor, seed: u32) {
   claim @current.season.neighbor == neighbor
+  claim @current == (old @with_neighbor(neighbor) else Rivalry(neighbor, seed))
+
+  // Nothing that was played against anyone else is lost.
+  claim every other: Neighbor {
+    other == neighbor or @with_neighbor(other) == old @with_neighbor(other)
+  }
 
   if @current.season.neighbor == neighbor { return }
   arriving = @with_neighbor(neighbor) else Rivalry(neighbor, seed)
   @waiting.retain(rivalry => rivalry.season.neighbor != neighbor)
-  @waiting.push(replace(edit @current, arriving))
+  @waiting.insert(0, replace(edit @current, arriving))
 }

@@ -7,6 +7,7 @@ import ./lawn { Lawn }
 import ./neighbors { Neighbor }
 import ./round { Play, Round }
 import ./strategy { build_fence, choose_side }
+import ./words
 
 pub const round_count = 8
 
@@ -38,6 +39,8 @@ pub type Season {
 pub Season is Json
 
 pub fn Season.new(neighbor: Neighbor, seed: u32) -> Season {
+  claim result.neighbor == neighbor and result.phase is :fencing and result.past.is_empty()
+
   var rng = random.stream(seed, 0)
   Season { neighbor, seed, lawn: Lawn(edit rng), phase: :fencing, past: [] }
 }
@@ -94,6 +97,12 @@ pub fn Season.spell(edit self, dictionary: Dictionary, play: Play) {
     @phase == :revealed(Round(dictionary, @neighbor, @lawn, fence, side, play))
   }
 
+  // Each player's total goes up by their own word.
+  claim if succeeds and @phase is :revealed(round) {
+    @your_score() == old @your_score() + words.score(play.word)
+      and @their_score() == old @their_score() + words.score(round.theirs.play.word)
+  }
+
   claim self == Season { ..old self, phase: @phase }
   claim if fails { identical(self, old self) }
 
@@ -118,7 +127,9 @@ pub fn Season.next_round(edit self, dictionary: Dictionary) {
   }
 
   claim @neighbor == old @neighbor
+  claim @your_score() == old @your_score() and @their_score() == old @their_score()
   claim if succeeds { @phase is :fencing | :choosing(_) | :over }
+  claim (@phase is :over) == (@past.size == 8)
   claim if fails { identical(self, old self) }
 
   :revealed(round) = @phase else fail Refusal.out_of_turn
