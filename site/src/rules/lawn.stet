@@ -3,6 +3,7 @@ import json { Json }
 import random { Rng }
 import ./fence { Fence, Point, Side }
 import ./windfall { Letter }
+import ./words { copies_of, is_vowel }
 
 pub const apple_count = 14
 
@@ -31,7 +32,26 @@ pub type Lawn { pub readonly apples: List<Apple>, next_id: Size }
 
 pub Lawn is Json
 
-pub fn Lawn.new(edit rng: Rng) -> Lawn { topped_up([], 0, edit rng) }
+// There are five vowels, and no letter three times. That isn't a claim on the type, so that tests
+// can lay out other lawns.
+pub spec fn Lawn.is_well_mixed(self) -> Bool {
+  letters_of(@apples).count(is_vowel) == 5
+    and every letter: u8 { copies_of(letter, letters_of(@apples)) <= 2 }
+}
+
+// Whether more apples could make these into a lawn that's well mixed.
+spec fn leaves_room(letters: [u8]) -> Bool {
+  vowels = letters.count(is_vowel)
+  vowels <= 5
+    and letters.size - vowels <= apple_count - 5
+    and every letter: u8 { copies_of(letter, letters) <= 2 }
+}
+
+pub fn Lawn.new(edit rng: Rng) -> Lawn {
+  claim result.is_well_mixed()
+
+  topped_up([], 0, edit rng)
+}
 
 pub fn Lawn.apples_on(self, fence: Fence, side: Side) -> List<Apple> {
   claim every apple in result { @apples.has(apple) and fence.side_of(apple.at) == side }
@@ -51,8 +71,19 @@ pub proof fn every_apple_is_on_exactly_one_side(lawn: Lawn, fence: Fence) {
 pub fn Lawn.after(self, spent: [Apple], edit rng: Rng) -> Lawn {
   // An apple stays, with its letter and in its place, unless it was spent.
   claim every apple in @apples { result.apples.has(apple) == not spent.has(apple) }
+  claim if @is_well_mixed() { result.is_well_mixed() }
 
-  topped_up(@apples.filter(apple => not spent.has(apple)), @next_id, edit rng)
+  left = @apples.filter(apple => not spent.has(apple))
+  proof spending_adds_no_letter(@apples, spent)
+  topped_up(left, @next_id, edit rng)
+}
+
+proof fn spending_adds_no_letter(apples: [Apple], spent: [Apple]) {
+  spec before = letters_of(apples)
+  spec after = letters_of(apples.filter(apple => not spent.has(apple)))
+  claim after.count(is_vowel) <= before.count(is_vowel)
+  claim after.size - after.count(is_vowel) <= before.size - before.count(is_vowel)
+  claim every letter: u8 { copies_of(letter, after) <= copies_of(letter, before) }
 }
 
 fn topped_up(left: [Apple], first_id: Size, edit rng: Rng) -> Lawn {
@@ -60,9 +91,12 @@ fn topped_up(left: [Apple], first_id: Size, edit rng: Rng) -> Lawn {
   proved require are_distinct(left)
   claim every apple in left { result.apples.has(apple) }
   claim every apple in result.apples { left.has(apple) or apple.id >= first_id }
+  claim if leaves_room(letters_of(left)) { result.is_well_mixed() }
 
   var apples: List<Apple> = left, next_id = first_id
   while apples.size < apple_count {
+    invariant if leaves_room(letters_of(left)) { leaves_room(letters_of(apples)) }
+
     letter = windfall.next_letter(letters_of(apples), edit rng)
     apples.push(Apple { id: next_id, letter, at: roomy_spot(apples, edit rng) })
     next_id += 1

@@ -40,6 +40,7 @@ pub Season is Json
 
 pub fn Season.new(neighbor: Neighbor, seed: u32) -> Season {
   claim result.neighbor == neighbor and result.phase is :fencing and result.past.is_empty()
+  claim result.lawn.is_well_mixed()
 
   var rng = random.stream(seed, 0)
   Season { neighbor, seed, lawn: Lawn(edit rng), phase: :fencing, past: [] }
@@ -120,6 +121,8 @@ pub fn Season.next_round(edit self, dictionary: Dictionary) {
       @lawn.apples.has(apple) == not round.spent().has(apple)
     }
   }
+
+  claim if (old @lawn).is_well_mixed() { @lawn.is_well_mixed() }
 
   // The neighbor fences the new lawn, with only its own words in mind.
   claim if succeeds and @phase is :choosing(fence) {

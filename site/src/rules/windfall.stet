@@ -15,6 +15,9 @@ const wanted_vowels = 5
 const max_copies = 2
 
 pub fn next_letter(on_grass: [u8], edit rng: Rng) -> Letter {
+  claim is_vowel(result) == (on_grass.count(is_vowel) < 5)
+  claim copies_of(result, on_grass) < 2
+
   pool = if on_grass.count(is_vowel) < wanted_vowels { vowels } else { consonants }
   welcome = pool.bytes.filter(letter => is_welcome(letter, on_grass))
   rng.choice(welcome) else panic("a lawn is too small to use up a pool")
