@@ -55,15 +55,17 @@ pub fn settle_fence(tab: BrowserTab) {
   tab.click(if tab.is_visible("Build the fence") { "Build the fence" } else { css("button.sunny") })
 }
 
-// These two are plain versions of the rules, and share no code with them.
+// These are plain versions of the rules, and share no code with them.
 pub fn slow_score(word: Str) -> Int {
   points = "12221322153121125111133535"
   word.bytes.sum(letter => Int(points[letter - 'a'] - '0')) + 2 * max(word.size - 4, 0)
 }
 
-pub fn slow_best_word(letters: Str) -> Text {
+pub fn slow_best_word(letters: Str) -> Text { slow_best_of(built_in.all, letters) }
+
+pub fn slow_best_of(words: [Text], letters: Str) -> Text {
   var best = ""
-  for word in built_in.all {
+  for word in words {
     var left: List<u8> = letters.bytes
     for letter in word.bytes { left.remove(left.find(letter) else break) }
     if left.size == letters.size - word.size and slow_score(word) > slow_score(best) { best = word }

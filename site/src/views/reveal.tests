@@ -1,5 +1,8 @@
-import test_tabs { css }
-import ../helpers { open_rows, play_word }
+import test_tabs { BrowserTab, css }
+import ../helpers { open_rows, open_saved, pass, play_word, settle_fence, slow_best_of, slow_score }
+import ../rules/dictionary { built_in }
+import ../rules/helpers as lawns { level, rows }
+import ../rules/neighbors { Neighbor }
 
 with test_tabs
 
@@ -35,4 +38,63 @@ test "a round that's won or tied says so, and is marked on the scoreboard" {
   tab.click("Build the fence")
   play_word(tab, word)
   expect tab.texts(css("#step")) == [heading] and tab.count(css(".pip.{mark}")) == 1
+}
+
+test "the best word on the neighbor's side is shown when the neighbor didn't know it" {
+  tab = open_saved(:pip, rows("orchard", "quizeat"), :spelling(level, :shady), [])
+  play_word(tab, "quiz")
+  expect tab.texts(css(".theirs .letter")).join("") == "ARCH"
+  expect tab.texts(css(".theirs dl")) == ["Best word there ORCHARD 16"]
+}
+
+test "a word that ties with the best is starred as the best, and a lesser one isn't" {
+  (word, shown) = each(("tacit", "★ Best word there TACIT 8"), ("tact", "Best word there ATTIC 8"))
+  tab = open_saved(:pip, rows("attiicu", "quizeat"), :spelling(level, :sunny), [])
+  play_word(tab, word)
+  expect tab.texts(css(".yours dl .line"))[0] == shown
+}
+
+test "a side that has no word shows none, and passing there earns no star" {
+  tab = open_saved(:pip, rows("vvwwkkq", "quizeat"), :spelling(level, :sunny), [])
+  pass(tab)
+  expect tab.texts(css(".yours dl .line")) == ["Best word there none", "Best that Pip knows none"]
+}
+
+// This shares no code with the habits in neighbors.stet.
+fn slow_vocabulary(neighbor: Neighbor) -> List<Text> {
+  built_in.everyday.filter(word => match neighbor {
+    :pip => word.size < 5
+    :captain => word.bytes.count(letter => "aeiou".bytes.has(letter)) == 1
+    :bella => "aeiou".bytes.has(word[word.size - 1])
+    :odile => not word.contains("e")
+    :ames => word[0] < 'g'
+    :quince => word.size > 4
+  })
+}
+
+fn letters(tab: BrowserTab, within: Str) -> Text {
+  tab.texts(css("{within} .letter")).join("").lower_ascii()
+}
+
+fn with_score(word: Str) -> Text {
+  if word.is_empty() { "none" } else { "{word.upper_ascii()} {slow_score(word)}" }
+}
+
+test "each neighbor takes and plays the best word that it knows, whoever divides" {
+  set_time_limit(120s)
+  neighbor = each(Neighbor.all)
+  known = slow_vocabulary(neighbor)
+  tab = open_rows(neighbor, "strewed", "bachiou")
+  for round in 1..=3 {
+    settle_fence(tab)
+    (yours, theirs) = (letters(tab, ".rack"), letters(tab, ".apple:not(.pickable)"))
+    (left_behind, played) = (slow_best_of(known, yours), slow_best_of(known, theirs))
+    if round != 2 { expect slow_score(played) >= slow_score(left_behind) }
+
+    pass(tab)
+    expect letters(tab, ".theirs") == played
+    expect tab.texts(css(".yours dd"))
+      == [with_score(slow_best_of(built_in.all, yours)), with_score(left_behind)]
+    tab.click("Next round")
+  }
 }

@@ -1,5 +1,10 @@
 import test_tabs { BrowserTab, css }
-import ../helpers { open_rows, pass, play_word, settle_fence, slow_best_word, slow_score }
+import ../helpers {
+  open_rows, open_saved, pass, play_word, settle_fence, slow_best_word, slow_score,
+}
+import ../rules/dictionary { built_in }
+import ../rules/helpers as lawns { level, rows }
+import ../rules/round { Round, gather }
 
 with test_tabs
 
@@ -70,4 +75,18 @@ test "a season of passes is lost, and wins no rosette" {
 
   tab.resize(360, 700)
   expect tab.bounding_box(css("table")).width <= tab.bounding_box(css(".ledger")).width
+}
+
+test "a tied season says so, and isn't counted as a win" {
+  lawn = rows("orchard", "lawniuu")
+  play = gather("lawn", lawn.apples_on(level, :shady)) else panic("LAWN is there")
+  tab = open_saved(
+    :pip,
+    lawn,
+    :over,
+    List.filled(8, Round(built_in, :pip, lawn, level, :shady, play)),
+  )
+  expect tab.texts(css(".total strong")) == ["48", "48"] and tab.is_visible("The season is a tie")
+  expect tab.is_visible("You’ve won 0 of 1 season against Pip.")
+  expect tab.count(css(".rosette")) == 0 and not tab.is_visible("Call on Captain Rook")
 }
