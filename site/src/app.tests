@@ -1,4 +1,4 @@
-import test_tabs { css, open_tab }
+import test_tabs { BrowserTab, css, open_tab }
 import ./helpers { open_rows, pass, play_word, settle_fence }
 
 with test_tabs
@@ -28,6 +28,19 @@ test "a save that can't be read gives a fresh start" {
   tab.store(:local, "orchard", `{"current": {"season": 7}}`)
   tab.reload()
   expect tab.count(css(".garden .apple")) == 14 and tab.is_visible("Place your fence")
+}
+
+test "a newcomer's first move is made on the lawn that they saw, whatever the storage held" {
+  (saved, is_full) = each<(Text?, Bool)>((none, false), (none, true), ("not a game", false))
+  tab = open_tab("/")
+  tab.store(:local, "orchard", saved)
+  tab.set_storage_full(is_full)
+  tab.reload()
+  letters = tab.texts(css(".garden .letter"))
+  tab.click("Build the fence")
+  expect tab.is_visible("Spell a word") and tab.texts(css(".garden .letter")) == letters
+  pass(tab)
+  expect tab.is_visible("Next round")
 }
 
 test "the rules open and close, and give the apples' values" {
@@ -78,6 +91,50 @@ test "a second tab follows the game, and its stale pass doesn't throw away a lat
   for tab in [first, second] {
     expect tab.texts(css(".total strong")) == ["16", "12"] and tab.value("Your word") == ""
   }
+}
+
+// Another tab plays these moves while this one is frozen, and so doesn't hear of them.
+fn miss_moves(tab: BrowserTab, moves: fn(BrowserTab)) {
+  other = open_tab("/", browser: "other")
+  other.store(:local, "orchard", tab.stored(:local, "orchard"))
+  other.reload()
+  moves(other)
+  tab.store(:local, "orchard", other.stored(:local, "orchard"), is_heard: false)
+}
+
+test "a tab that was frozen doesn't build its fence on another neighbor's lawn" {
+  tab = open_rows(:pip, "orchard", "quizeat")
+  miss_moves(tab, other => other.click("Bella"))
+  tab.click("Build the fence")
+  expect tab.texts(css(".who h2")) == ["Bella"] and tab.is_visible("Place your fence")
+}
+
+test "a tab that was frozen doesn't pass a later round" {
+  tab = open_rows(:pip, "orchard", "quizeat")
+  tab.click("Build the fence")
+  miss_moves(tab, other => {
+    play_word(other, "orchard")
+    other.click("Next round")
+    settle_fence(other)
+  })
+
+  pass(tab)
+  expect tab.is_visible("Round 2 of 8") and tab.is_visible("Spell a word")
+}
+
+test "a tab that was frozen doesn't spend the guess about another neighbor" {
+  tab = open_rows(:pip, "orchard", "quizeat")
+  tab.click("Build the fence")
+  pass(tab)
+  miss_moves(tab, other => {
+    other.click("Bella")
+    settle_fence(other)
+    pass(other)
+  })
+
+  tab.type(css("select"), "have four letters or fewer")
+  tab.click("Try this hunch")
+  expect tab.texts(css(".who h2")) == ["Bella"] and tab.is_visible("Try this hunch")
 }
 
 test "the game goes on when the browser can't save it" {

@@ -85,11 +85,21 @@ pub fn rematch() {
 }
 
 fn make_move(move: pure fn(edit Rivalry) fails Refusal) {
-  // The page offers only legal moves. One is refused if another tab has just played, and then it's
-  // enough to show where that tab got to.
-  @saved.change(it => move(edit it.current)) catch _ { @saved.read_again() }
+  change_rivalry(move)
   @draft = Draft {}
   move_focus()
+}
+
+// The page offers only legal moves, but another tab may have played without this one hearing of it.
+// A change that was meant for an earlier board is dropped, and the page catches up.
+fn change_rivalry(change: pure fn(edit Rivalry) fails Refusal) {
+  shown = @season
+  @saved.change(it => {
+    if it.current.season != shown { fail Refusal.out_of_turn }
+    change(edit it.current)
+  }) catch _ {
+    @saved.read_again()
+  }
 }
 
 // The control that made a move is gone afterward. On a touch screen the field is left alone, since
@@ -99,7 +109,7 @@ fn move_focus() {
   Window.focus(if is_typing { "word" } else { "step" })
 }
 
-pub fn guess(habit: Habit) { @saved.change(it => it.current.notebook.guess(habit)) }
+pub fn guess(habit: Habit) { change_rivalry(it => it.notebook.guess(habit)) }
 
 pub fn visit(neighbor: Neighbor) {
   seed = new_seed()
