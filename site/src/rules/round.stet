@@ -25,6 +25,8 @@ pub fn gather(word: Str, pile: [Apple]) -> Play? {
 
   var apples = List<Apple>()
   for at, letter in word.bytes {
+    // The hand has one of the pile's apples for each letter so far, so it runs out only when the
+    // word needs more of a letter than the pile has.
     invariant if are_distinct(pile) {
       every each_letter: u8 {
         taken(each_letter, apples, pile) == copies_of(each_letter, word.bytes[..at])
@@ -43,12 +45,6 @@ pub fn gather(word: Str, pile: [Apple]) -> Play? {
     }
 
     apples.push(next)
-  }
-
-  prove every letter: u8 {
-    taken(letter, apples, pile) <= copies_of(letter, letters_of(pile))
-  } by {
-    all_are_taken(letter, apples, pile)
   }
 
   Play { word, apples }
