@@ -35,33 +35,62 @@ The brief left these open:
 
 ## The rules that it keeps
 
-These are proved, for every call that returns:
+### Proved
+
+These hold for every call of the rules that returns:
 
 - **Every apple lies on exactly one side** of any fence.
-- **An apple can be spent only by its side's owner,** and only once in a word. That's a claim on the
-  type of a round, so it also holds for one that's read from a save.
-- **Your word is accepted** when it's your turn to spell, it's on the list and its apples are yours,
-  and not otherwise. A refused move leaves the season as it was.
+- **An apple can be spent only by its side's owner,** only once in a word, and only as its own letter.
+  That's a claim on the type of a round, so it also holds for one that's read from a save.
+- **Your word is accepted** when it's your turn to spell, it's on the list and your apples can spell
+  it, and not otherwise. That runs from the text that you typed to the word that's played, whichever
+  apples you picked. A refused move leaves the season as it was.
 - **The neighbor chooses by the best word in its own vocabulary.** It never leaves you a side with a
-  word that it knows and that beats its best on the side it took, and it plays that best word. Its
-  vocabulary is exactly the everyday words that suit its habit, whatever has been played.
-- **The word that's revealed as a side's best** is on the list, can be spelled there, and is beaten
-  by no other that can. If there's no such word, none is shown.
+  word that it knows and that beats its best on the side it took, it breaks ties as above, and it
+  plays that best word. Its vocabulary is exactly the everyday words that suit its habit, whatever
+  has been played.
+- **The neighbor fences by its own vocabulary too.** None of the fences that it tries has a better
+  worse side than the one that it builds.
+- **The preview of the neighbor's pick comes true,** for any fence. There is one just when you've
+  guessed the habit and are placing a fence.
+- **The best word that's recorded for a side** is on the list, can be spelled there, and is beaten by
+  no other that can. If there's no such word, none is recorded.
 - **Unused apples stay,** with their letters and in their places. Spent ones go, and the lawn is
-  made up to fourteen again.
-- **The roles reverse** each round, and a season ends after eight.
-- **The notebook** lists a word as missed only if it breaks the neighbor's habit, and never rules out
-  the true habit.
+  made up to fourteen again, with five vowels and no letter three times.
+- **The roles reverse** each round, and a season ends after eight. Each total goes up by its owner's
+  word, once.
+- **The notebook** lists a word as found only if the neighbor knows it, and as missed only if it
+  breaks the habit. It never rules out the true habit, and a guess uses up the one that a round earns.
+- **Nothing is lost** by visiting another neighbor, and a new season keeps the notebook and the record.
 
-Those proofs take some definitions as given, which are only tested: which side of a line a point is
-on, what each letter scores, whether some letters can spell a word, and which words a habit allows.
-That the neighbor can always pick up the apples for its best word is tested, and checked on every call.
+### Where the proofs stop
 
-These are only tested too: the endings in the word list, where apples fall and with which letters,
-how a neighbor places its fence, the notebook's found words, the preview of the neighbor's pick,
-the totals, saving, and all that the page draws. One page test plays a whole season, and compares its
-words and figures with a plain version of the rules. Others try interrupted drags, double clicks,
-reloads, two tabs, full storage and a phone's screen.
+They take some definitions as given, which are only tested: which side of a line a point is on, what
+a word scores, which letters are vowels, whether some letters can spell a word, and which words a
+habit allows. They don't show that a move ends. Judging your word and working out a reveal are proved
+not to panic, but that an apple always finds a letter and a place to fall is only tested.
+
+They cover site/src/rules. That the page hands those rules the right list, apples and fence, and
+draws their answers, is only tested.
+
+### Checked as it's built or run
+
+The build stops if a listed word isn't 3 to 8 small letters. A save is checked as it's read, and one
+that breaks the claims on a lawn, a round, a season or a notebook gives a fresh start. That doesn't
+check its scores, its best words or its mix of letters, so those can be edited by hand.
+
+### Only tested
+
+- The endings in the word list, where apples fall, and the rest of how their letters are drawn.
+- Which 90 fences a neighbor tries, and that among equals it prefers an even split.
+- That the notebook does write down what was found and missed, and who won a round or a season.
+- Saving, and that a tab which has fallen behind another makes no move on a board that it isn't showing.
+- All that the page draws. That includes starring your own word as the best when it ties with it.
+
+One page test plays a whole season, and another plays each neighbor, and both compare words and
+figures with a plain version of the rules. Others try interrupted drags, double clicks, reloads, two
+tabs and full storage. The rack, the reveal and the ledger are tried with the widest words in windows
+from 320 to 1280 pixels wide, in the fonts of the machine that runs the tests.
 
 ## The code
 
