@@ -1,6 +1,7 @@
 // A fence that's being placed, or a word that's being spelled, waits until it's played.
 import test_tabs { BrowserTab, css, open_tab }
 import ./helpers { open_rows, pass, settle_fence }
+import ./rules/neighbors { Neighbor }
 
 with test_tabs
 
@@ -50,4 +51,69 @@ test "a newcomer's first fence, and the lawn that it was planned on, outlast a r
   tab.type("Turn", "77")
   tab.reload()
   expect planned(tab) == ("77", "0") and tab.texts(css(".garden .letter")) == letters
+}
+
+type Host = Neighbor where it is :pip | :bella
+type Mark = Int where 1 <= it <= 26
+type MoveCount = Int where 1 <= it <= 7
+
+type Step = begin(Mark) | play(MoveCount) | visit(Host) | visit_in_other_tab(Host) | reload
+
+fn is_spelling(tab: BrowserTab) -> Bool { tab.count(css("#word")) == 1 }
+
+// Slides the fence or types a letter, whichever the turn allows, and returns what should show.
+fn begin(tab: BrowserTab, mark: Mark) -> Text {
+  if tab.is_visible("Build the fence") {
+    tab.type("Slide", "{mark}")
+    "{mark}"
+  } else if is_spelling(tab) {
+    letter = "abcdefghijklmnopqrstuvwxyz"[mark - 1..mark]
+    tab.type("Your word", letter)
+    letter
+  } else {
+    ""
+  }
+}
+
+fn begun(tab: BrowserTab) -> Text {
+  if is_spelling(tab) { return tab.value("Your word") }
+  if tab.is_visible("Build the fence") and tab.value("Slide") != "0" { return tab.value("Slide") }
+  ""
+}
+
+fn play_on(tab: BrowserTab) {
+  if is_spelling(tab) {
+    pass(tab)
+  } else if tab.count(css(".turn .move")) == 1 {
+    tab.click(css(".turn .move"))
+  } else {
+    settle_fence(tab)
+  }
+}
+
+test "each lawn shows just what was begun on it since its last move, whatever came between" (
+  steps: [Step; 10],
+) {
+  set_time_limit(120s)
+  tab = open_rows(:pip, "orchard", "quizeat")
+  other = open_tab("/")
+  var host = Neighbor.pip, expected = Map<Neighbor, Text>()
+  for step in steps {
+    match step {
+      :begin(mark) => expected[host] = begin(tab, mark)
+      :play(count) => {
+        for _ in 0..count { play_on(tab) }
+        expected[host] = ""
+      }
+      :visit(neighbor) | :visit_in_other_tab(neighbor) => {
+        (if step is :visit(_) { tab } else { other }).click(
+          css(".lane .name", text: neighbor.title)
+        )
+        host = neighbor
+      }
+      :reload => tab.reload()
+    }
+
+    expect begun(tab) == (expected.get(host) else "")
+  }
 }
