@@ -8,24 +8,24 @@ import ./rules/neighbors { Habit, Neighbor }
 import ./rules/orchard { Orchard, Rivalry }
 import ./rules/round { Play }
 import ./rules/season { Refusal }
+import ./rules/sketchbook { Sketch, Sketchbook }
 
-const opening_fence = Fence { angle: 340, offset: 0 }
-
-// A newcomer starts with Pip, and nothing is saved until their first move.
+// A newcomer starts with Pip, and nothing is saved until they begin their first move.
 var first_seed = new_seed()
 
-live saved = storage.slot(
-  "orchard",
-  Orchard { current: Rivalry(:pip, @first_seed) },
-  on.outside_change: @draft = Draft {},
-)
+live saved = storage.slot("orchard", Orchard { current: Rivalry(:pip, @first_seed) })
 
 pub live orchard = @saved.value
 pub live rivalry = @orchard.current
 pub live season = @rivalry.season
 
+// Sketches change with every drag and key, so they're saved apart from the far larger orchard. If
+// the browser can't save, the next move says so.
+live sketches = storage.slot("sketches", Sketchbook(), shows_notice: false)
+live sketch = @sketches.value.sketch_for(@season.turn())
+
 // The fence that the player is still placing.
-pub var planned_fence = opening_fence
+pub live planned_fence = @sketch.fence
 
 // The fence that's on the lawn now.
 pub live fence = match @season.phase {
@@ -50,19 +50,33 @@ pub live your_apples: List<Apple> = match @season.phase {
   else => []
 }
 
-pub var draft = Draft {}
+pub live draft = @sketch.draft
 pub live held_apples = @draft.apples(@your_apples)
 pub live verdict = @draft.verdict(built_in, @your_apples)
 
-pub fn plan_fence(planned: Fence) { @planned_fence = planned }
+pub fn plan_fence(planned: Fence) { keep(Sketch { ..@sketch, fence: planned }) }
 
-pub fn type_word(text: Str) { @draft.text = text }
+pub fn type_word(text: Str) { keep(Sketch { ..@sketch, draft: Draft { ..@draft, text } }) }
 
-pub fn pick(apple: Apple) { @draft.toggle(apple, @your_apples) }
+pub fn pick(apple: Apple) {
+  var changed = copy @sketch
+  changed.draft.toggle(apple, @your_apples)
+  keep(changed)
+}
 
 pub fn clear_word() {
-  @draft = Draft {}
+  keep(Sketch { ..@sketch, draft: Draft {} })
   move_focus()
+}
+
+fn keep(changed: Sketch) {
+  turn = @season.turn()
+  @sketches.change(it => it.keep(turn, changed))
+
+  // A newcomer's sketch is no use without the lawn that it was made on.
+  if @saved.found is none {
+    @saved.change(_ => {})
+  }
 }
 
 pub fn divide() {
@@ -74,10 +88,7 @@ pub fn choose(side: Side) { make_move(it => it.season.choose(side)) }
 
 pub fn spell(play: Play) { make_move(it => it.spell(built_in, play)) }
 
-pub fn next_round() {
-  make_move(it => it.season.next_round(built_in))
-  @planned_fence = opening_fence
-}
+pub fn next_round() { make_move(it => it.season.next_round(built_in)) }
 
 pub fn rematch() {
   seed = new_seed()
@@ -86,7 +97,6 @@ pub fn rematch() {
 
 fn make_move(move: pure fn(edit Rivalry) fails Refusal) {
   change_rivalry(move)
-  @draft = Draft {}
   move_focus()
 }
 
@@ -114,7 +124,6 @@ pub fn guess(habit: Habit) { change_rivalry(it => it.notebook.guess(habit)) }
 pub fn visit(neighbor: Neighbor) {
   seed = new_seed()
   @saved.change(it => it.visit(neighbor, seed))
-  @draft = Draft {}
 }
 
 // A visit from a button that's gone afterward.

@@ -1,11 +1,12 @@
 // The word that the player is putting together, by typing or by picking apples.
+import json { Json }
 import ./dictionary { Dictionary }
 import ./lawn { Apple, are_distinct, letters_of }
 import ./round { Play, gather }
 import ./words { can_spell, copies_of, longest_word, shortest_word }
 
 // Where a letter is on two apples, `picked` says which of them to spend.
-pub data Draft { text: Text = "", picked: List<Apple> = [] }
+pub data Draft is Json { text: Text = "", picked: List<Apple> = [] }
 
 pub type Verdict =
   | blank

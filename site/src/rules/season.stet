@@ -46,6 +46,11 @@ pub fn Season.new(neighbor: Neighbor, seed: u32) -> Season {
   Season { neighbor, seed, lawn: Lawn(edit rng), phase: :fencing, past: [] }
 }
 
+// This tells one round of one season from every other.
+pub data Turn is Json { neighbor: Neighbor, seed: u32, round: Size }
+
+pub fn Season.turn(self) -> Turn { Turn { neighbor: @neighbor, seed: @seed, round: @past.size } }
+
 pub fn Season.is_your_fence(self) -> Bool { @past.size % 2 == 0 }
 
 // The rounds whose words have been played.

@@ -27,6 +27,7 @@ pub view Spelling(side: Side) {
       autocomplete="off"
       autocapitalize="none"
       spellcheck="false"
+      maxlength="40"
       value={game.draft.text}
       on.input={game.type_word(value)}
     />
