@@ -1,4 +1,5 @@
 // A fence that's being placed, or a word that's being spelled, waits until it's played.
+import random
 import test_tabs { BrowserTab, css, open_tab }
 import ./helpers { open_rows, pass, settle_fence }
 import ./rules/neighbors { Neighbor }
@@ -53,16 +54,10 @@ test "a newcomer's first fence, and the lawn that it was planned on, outlast a r
   expect planned(tab) == ("77", "0") and tab.texts(css(".garden .letter")) == letters
 }
 
-type Host = Neighbor where it is :pip | :bella
-type Mark = Int where 1 <= it <= 26
-type MoveCount = Int where 1 <= it <= 7
-
-type Step = begin(Mark) | play(MoveCount) | visit(Host) | visit_in_other_tab(Host) | reload
-
 fn is_spelling(tab: BrowserTab) -> Bool { tab.count(css("#word")) == 1 }
 
 // Slides the fence or types a letter, whichever the turn allows, and returns what should show.
-fn begin(tab: BrowserTab, mark: Mark) -> Text {
+fn begin(tab: BrowserTab, mark: Int) -> Text {
   if tab.is_visible("Build the fence") {
     tab.type("Slide", "{mark}")
     "{mark}"
@@ -91,29 +86,36 @@ fn play_on(tab: BrowserTab) {
   }
 }
 
-test "each lawn shows just what was begun on it since its last move, whatever came between" (
-  steps: [Step; 10],
-) {
+test "each lawn shows just what was begun on it since its last move, whatever came between" {
   set_time_limit(120s)
-  tab = open_rows(:pip, "orchard", "quizeat")
-  other = open_tab("/")
+  var rng = random.new(each(0..4))
+  tabs = [open_rows(:pip, "orchard", "quizeat"), open_tab("/")]
   var host = Neighbor.pip, expected = Map<Neighbor, Text>()
-  for step in steps {
-    match step {
-      :begin(mark) => expected[host] = begin(tab, mark)
-      :play(count) => {
-        for _ in 0..count { play_on(tab) }
+  for _ in 0..50 {
+    tab = tabs[rng.below(2)]
+    match rng.below(8) {
+      0..=2 => expected[host] = begin(tab, rng.between(1, 26))
+      3..=4 => {
+        for _ in 0..rng.between(1, 7) { play_on(tab) }
         expected[host] = ""
       }
-      :visit(neighbor) | :visit_in_other_tab(neighbor) => {
-        (if step is :visit(_) { tab } else { other }).click(
-          css(".lane .name", text: neighbor.title)
-        )
-        host = neighbor
+      5..=6 => {
+        host = if host == :pip { :bella } else { :pip }
+        tab.click(css(".lane .name", text: host.title))
       }
-      :reload => tab.reload()
+      else => tab.reload()
     }
 
-    expect begun(tab) == (expected.get(host) else "")
+    for each_tab in tabs { expect begun(each_tab) == (expected.get(host) else "") }
   }
+}
+
+test "a fence can be placed and a word typed when the browser can't save them" {
+  tab = open_rows(:pip, "orchard", "quizeat")
+  tab.set_storage_full(true)
+  tab.type("Slide", "35")
+  tab.click("Build the fence")
+  tab.type("Your word", "car")
+  expect tab.attribute(css(".fence"), "transform") == "rotate(0) translate(0 35)"
+  expect tab.texts(css("#verdict")) == ["CAR scores 4."]
 }
