@@ -73,3 +73,16 @@ test "clicking the grass in front of a gate takes that gate's side" {
   tab.pointer_up()
   expect tab.texts(css(".gate.{side.name}")) == ["You"]
 }
+
+test "on a phone, the warning about a lopsided fence is on the screen with the button" {
+  set_time_limit(120s)
+  tab = open_rows(:pip, "orchard", "quizeat")
+  tab.resize(375, 667)
+  tab.point_at(css(".garden"), -100.0, 215.0)
+  tab.pointer_down()
+  tab.point_at(css(".garden"), 100.0, 215.0)
+  tab.pointer_up()
+  warning = tab.bounding_box(css(".warning"))
+  expect tab.bounding_box("Build the fence").y < 667.0
+  expect warning.y + warning.height < 667.0
+}
