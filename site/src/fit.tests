@@ -96,3 +96,27 @@ test "the ledger fits a season of the widest words" {
 
   expect scrolls_at == []
 }
+
+fn depth_in_card(tab: BrowserTab, target: Str) -> F64 {
+  tab.bounding_box(target).y - tab.bounding_box(css(".turn")).y
+}
+
+// Whoever scrolls down to the button has then seen the warning, however short the window is.
+test "the warning comes just before the button, and doesn't move the slider that brought it on" {
+  set_time_limit(120s)
+  tab = open_rows(:captain, "orchard", "quizeat")
+  var misplaced_at = List<Int>(), slider_moves_at = List<Int>()
+  for width in widths {
+    tab.resize(width, 700)
+    tab.type("Slide", "0")
+    slider = depth_in_card(tab, "Slide")
+    tab.type("Slide", "220")
+    if not depth_in_card(tab, "Slide").is_near(slider, 0.5) { slider_moves_at.push(width) }
+
+    warning = tab.bounding_box(css(".warning"))
+    gap = tab.bounding_box("Build the fence").y - warning.y - warning.height
+    if not 0.0 <= gap <= 16.0 { misplaced_at.push(width) }
+  }
+
+  expect (misplaced_at, slider_moves_at) == ([], [])
+}
