@@ -103,6 +103,9 @@ button.side-card:hover { box-shadow: inset 0 0 0 2px var(--primary); }
   .board:has(table) { grid-template-areas: "score" "turn" "lawn" "neighbor"; }
   /* This brings the button that builds the fence up to the first screen. */
   .planned, .sliders { order: 1; }
+  /* The warning takes the place of the directions, so that it pushes nothing down. */
+  .directions, .directions ~ .warning { grid-area: 2 / 1; align-self: end; }
+  .directions:has(~ .warning) { visibility: hidden; }
   .lawn > ul { display: none; }
   .neighbor { grid-template-columns: minmax(0, 1fr); }
   .sheet { gap: 0.5rem; padding: 0.75rem; }

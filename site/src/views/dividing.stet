@@ -11,7 +11,7 @@ pub view Fencing() {
     Side.all.any(side => game.season.lawn.apples_on(@fence, side).size < shortest_word)
 
   <h2 id="step" tabindex="-1">"Place your fence"</h2>
-  <p class="muted">
+  <p class="muted directions">
     "Drag a post, or draw a line across the lawn. {game.season.neighbor.title} picks a side first, and you spell with the other."
   </p>
   for side in Side.all {
@@ -47,12 +47,12 @@ pub view Fencing() {
       />
     </label>
   </div>
-  <button type="button" class="primary move" on.click={game.divide()}>"Build the fence"</button>
   if @is_lopsided {
     <p class="warning" role="status">
       "One side has too few apples for a word, and it may be yours."
     </p>
   }
+  <button type="button" class="primary move" on.click={game.divide()}>"Build the fence"</button>
 }
 
 pub view Choosing(fence: Fence) {
