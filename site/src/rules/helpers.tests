@@ -14,6 +14,23 @@ pub fn rows(top: Str, bottom: Str) -> Lawn {
     apples.push(Apple { id, letter, at })
   }
 
+  lawn_of(apples)
+}
+
+// Fourteen apples as near to the hedge as they can fall, with id 0 at the bottom.
+pub fn ring(letters: Str) -> Lawn {
+  var apples = List<Apple>()
+  for id, letter in letters.bytes {
+    turn = (F64(id) * 360.0 / 14.0).to_radians()
+    x = (255.0 * turn.sin()).to_int_clamped(-255, 255)
+    y = (255.0 * turn.cos()).to_int_clamped(-255, 255)
+    apples.push(Apple { id, letter, at: fence.Point { x, y } })
+  }
+
+  lawn_of(apples)
+}
+
+fn lawn_of(apples: List<Apple>) -> Lawn {
   json.decode<Lawn>(`{"next_id": 14, "apples": ` + json.encode(apples) + "}")
 }
 

@@ -1,4 +1,6 @@
 import test_tabs { BoundingBox, BrowserTab, css, open_blank_tab, open_tab, wait }
+import ../helpers { open_saved }
+import ../rules/helpers as lawns { ring }
 
 with test_tabs
 
@@ -75,4 +77,15 @@ test "a second finger is ignored, and a drag that's interrupted puts the fence b
   expect drawn_fence(tab) == "rotate(45) translate(0 0)"
   tab.cancel_touch()
   expect drawn_fence(tab) == before
+}
+
+test "an apple that has rolled up to a gate can be picked by its letter" {
+  set_time_limit(120s)
+  along_the_hedge = Fence { angle: 0, offset: 220 }
+  tab = open_saved(:pip, ring("orchardquizeat"), :spelling(along_the_hedge, :shady), [])
+  wait(2s)
+  tab.point_at(garden, 0.0, 302.0)
+  tab.pointer_down()
+  tab.pointer_up()
+  expect tab.value("Your word") == "o"
 }
