@@ -1,6 +1,7 @@
 import test_tabs { BoundingBox, BrowserTab, css, open_blank_tab, open_tab, wait }
 import ../helpers { open_saved }
 import ../rules/helpers as lawns { ring }
+import ../rules/season { Phase }
 
 with test_tabs
 
@@ -88,4 +89,28 @@ test "an apple that has rolled up to a gate can be picked by its letter" {
   tab.pointer_down()
   tab.pointer_up()
   expect tab.value("Your word") == "o"
+}
+
+// The gates show the weather and the neighbor's pick while you fence, and their owners afterward.
+test "nothing is drawn over an apple's letter, even at the lawn's edge" {
+  set_time_limit(120s)
+  fence = each(Fence { angle: 0, offset: 220 }, Fence { angle: 283, offset: -220 })
+  your_side = each<Side?>(none, :sunny, :shady)
+  lawn = ring("orchardquizeat")
+  phase: Phase = if your_side is some(side) { :spelling(fence, side) } else { :fencing }
+  tab = open_saved(:pip, lawn, phase, [], is_solved: true)
+  tab.set_reduced_motion(true)
+  if your_side is none {
+    tab.type("Turn", "{(fence.angle + 180) % 360 - 180}")
+    tab.type("Slide", "{fence.offset}")
+  }
+
+  // Pointing at an element fails if something else is on top there.
+  for apple in lawn.apples {
+    for (x, y) in [(0.1, 0.25), (0.9, 0.25), (0.1, 0.75), (0.9, 0.75)] {
+      letter = css(".apple[data-id='{apple.id}'] .letter")
+      box = tab.bounding_box(letter)
+      expect tab.point_at(letter, x * box.width, y * box.height) succeeds
+    }
+  }
 }
