@@ -63,8 +63,9 @@ pub view Garden() {
     <Light fence={game.fence}/>
     <Hedge/>
     <Pickets fence={game.fence} has_handles={@is_fencing}/>
-    for apple in game.season.lawn.apples { <Windfall apple={apple} fence={game.fence}/> }
     for side in Side.all { <Gate fence={game.fence} side={side}/> }
+    // The apples come last, since one can roll up to a gate, and its letter has to show.
+    for apple in game.season.lawn.apples { <Windfall apple={apple} fence={game.fence}/> }
   </svg>
 }
 
