@@ -20,3 +20,10 @@ test "regular endings aren't put on irregular words" {
     expect not built_in.all.has(word)
   }
 }
+
+test "an awkward stem gives its real forms, and no made-up one" {
+  listed = "dopeyer dopeyest priceyer unwinded deepses dopier dopiest pricier priciest unwound deeps".words()
+    .list()
+    .filter(word => built_in.all.has(word))
+  expect listed.join(" ") == "dopier dopiest pricier priciest unwound deeps"
+}
