@@ -27,3 +27,44 @@ test "an awkward stem gives its real forms, and no made-up one" {
     .filter(word => built_in.all.has(word))
   expect listed.join(" ") == "dopier dopiest pricier priciest unwound deeps"
 }
+
+// The tests below look for a stem that's in the wrong file, where it would get the wrong endings.
+fn stems_in(file: Str) -> List<Text> { file.words().list().map(stem => "{stem}") }
+
+test "no adjective has an -ey that its degrees would drop" {
+  expect stems_in(adjectives).filter(stem => stem.ends_with("ey")) == []
+}
+
+test "no noun is already a plural" {
+  singulars = Set.of(stems_in(nouns) + stems_in(verbs) + stems_in(adjectives))
+  plurals = stems_in(nouns).filter(stem => {
+    stem.strip_suffix("s") is some(one) and not one.ends_with("s") and singulars.has(one)
+  })
+
+  expect plurals == []
+}
+
+fn without_prefix(stem: Str) -> Text {
+  for prefix in "be for mis out over re un up".words() {
+    if stem.strip_prefix(prefix) is some(root) and root.size >= 3 { return root }
+  }
+
+  stem
+}
+
+test "no regular verb is built on an irregular one, but for those whose past is in -ed as well" {
+  irregular = stems_in(irregular_verbs) + stems_in(irregular_doubling_verbs)
+  roots = Set.of(irregular + irregular.map(stem => without_prefix(stem)))
+  regular = stems_in(verbs) + stems_in(doubling_verbs)
+  expect regular.filter(stem => roots.has(without_prefix(stem))) == ["belie", "relay", "wind"]
+}
+
+test "a short stem with one vowel before its last letter doubles that letter" {
+  undoubled = stems_in(verbs) + stems_in(irregular_verbs) + stems_in(adjectives)
+  short = undoubled.filter(stem => {
+    is_closed = words.is_vowel(stem[stem.size - 2]) and not "wxy".bytes.has(stem[stem.size - 1])
+    is_closed and stem.bytes.count(words.is_vowel) == 1
+  })
+
+  expect short == []
+}
