@@ -6,7 +6,7 @@ calm catchy chalky chatty cheap cheeky cheery cheesy chewy chilly choosy choppy 
 clammy classy clean clear clever close cloudy clumsy coarse cocky cold comfy cool corny costly coy
 cozy crabby crafty cranky crazy creaky creamy creepy crisp crispy crude cruel crusty cuddly curly
 curt curvy cushy cute
-daft dainty damp dank dark deadly deaf dear deep deft dense dewy dingy dire dirty dizzy dopey dowdy
+daft dainty damp dank dark deadly deaf dear deep deft dense dewy dingy dire dirty dizzy dowdy
 dreamy dreary dressy droll drowsy dry dull dumb dumpy dusky dusty
 early earthy easy edgy eerie empty
 faint fair false fancy fast fatty faulty feeble feisty few fierce fiery filthy fine firm fishy
@@ -27,7 +27,7 @@ moldy moody mossy mousy muddy muggy murky mushy musky musty
 narrow nasty near neat needy nerdy new nice nifty nimble nippy noble noisy nosy nutty
 odd oily old
 pale paltry pasty patchy peppy perky pesky petty phony picky pithy plain plucky plump plush polite
-poor portly posh pretty pricey proud pudgy puffy pulpy puny pure pushy
+poor portly posh pretty proud pudgy puffy pulpy puny pure pushy
 quaint queasy quick quiet quirky
 racy rainy rank rare rash raspy ratty raw ready remote rich ripe risky ritzy rocky roomy rosy rough
 round rowdy ruddy rude runny rusty

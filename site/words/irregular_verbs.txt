@@ -16,5 +16,5 @@ rise
 say see seek sell send shake shoot shrink sing sink slay sleep slide sling slink smite speak speed
 spend spread spring stand steal stick sting stink stride strike string swear sweep swing
 take teach tear tell think throw thrust tread
-unbend unbind unmake uphold
+unbend unbind unmake unwind uphold
 waylay wear weep wring write

@@ -56,7 +56,7 @@ curtain curtsy cushion cusp custard custom cutie cutlass cutlet cutout cutter cy
 cynic cypress cyst czar
 dabbler dad daddy dagger dahlia dairy daisy dale dame damper damsel damson dancer dandy danger
 dasher dater day daybed deacon dealer dean death debacle debater debt debtor debut decade decibel
-decimal decker decoder decoy deed deeps defect defense deficit degree deity dell delta demo demon
+decimal decker decoder decoy deed defect defense deficit degree deity dell delta demo demon
 den denial denier denim density dentist denture depot depth deputy derby descent desk desktop despot
 dessert destiny device devil devotee dew dialect dialog diamond diaper diary diction diesel dieter
 digest digger digit dike dilemma dime dimmer dimple din diner dinghy dinner diode diploma dipole

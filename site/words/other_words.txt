@@ -41,13 +41,14 @@ crudely cruelly crummy crux cryptic cubic cultural cumin cunning curious currenc
 customer cutely cyclic cylinder
 daily dais dapper darkly darkness data database daylight dead deadline deadlock dealt dearly dears
 dearth deathly debris deceased deceit decent decently decipher decision decisive decor decorate
-decrease dedicate deeply deer definite deftly defunct delegate deletion deli delicacy delicate
+decrease dedicate deeply deeps deer definite deftly defunct delegate deletion deli delicacy delicate
 delirium delis delivery deluxe demise demure densely dental describe designer despite destined
 detector devoid devout diagnose diagonal dialogue diameter dibs dicey did digital dill dimly dingo
 dint directly director dirt disagree disallow disarray disaster disciple disclose discord discount
 discover dismal dismount disorder dispatch dispense displace disposal dissolve distance distant
 distinct distract district distrust disuse ditto diverse dividend division divisor docile document
-dodgy doing doings domestic dominant dominate domino donation done doorbell doozy doorman dormant dorsal
+dodgy doing doings domestic dominant dominate domino donation
+done doorbell doozy doorman dopey dopier dopiest dormant dorsal
 dotty doubly doughy dour downcast download downward downy drafty dramatic drank drastic drat
 drawback drawn dreadful dreamt dregs drew drily drippy driven droopy dross dryly dual dubious dug
 dully duly dumbly dung durable duration duress during dusk dwarves dwelt dynamic
@@ -150,7 +151,8 @@ plummy plushy pock pocked poetic poetry pogo pointy poky polar polarity polarize
 polity pomp pooh poorly popular populate porgy pork porky porous portable portrait position positive
 possible possibly postal postpone potato potent pouty pow powerful pox practice preamble precinct
 precious precise preclude prefab premed premiere preppy presence preserve preset presets pressure
-presto pretest prettify previous primal primary primly printout priority prissy pristine privacy
+presto pretest prettify previous pricey pricier priciest
+primal primary primly printout priority prissy pristine privacy
 privy probable probably producer progress prohibit prologue promo promos promoter promptly prone
 pronto proper properly property proposal prose prostate prosy protocol provable proven provider
 province proviso proximal prudent pseudo psych psycho public publicly pumice punchy pupa purely

@@ -185,7 +185,7 @@ trundle trust try tuck tuft tumble tune tunnel turf turn tussle tutor twang twea
 twiddle twill twine twinge twinkle twirl twist twitch twitter type typify
 unblock unbolt unchain uncoil uncork uncover uncurl undress unearth unfold unfurl unhand unhinge
 unhook unify unite unlace unlatch unlearn unleash unload unlock unmask unnerve unpack unpick unravel
-unroll unscrew unseal unseat unsettle untie unveil unwind upchuck update upend upgrade uplift upload
+unroll unscrew unseal unseat unsettle untie unveil upchuck update upend upgrade uplift upload
 uproot upstage urge use usher usurp utilize utter
 vacate vacuum value vanish vape varnish vary vault vaunt veer veil vend vent venture verge verify
 vex vibrate vie view vilify violate visit voice void vomit vote vouch vow voyage
