@@ -68,3 +68,8 @@ test "a short stem with one vowel before its last letter doubles that letter" {
 
   expect short == []
 }
+
+test "ordinary words are listed, and so are the plain forms of words that take no endings here" {
+  wanted = "academic abnormal citation slowed slowing hanged forsaken absences analysts reunions"
+  expect stems_in(wanted).filter(word => not built_in.all.has(word)) == []
+}
