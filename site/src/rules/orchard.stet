@@ -78,6 +78,9 @@ pub fn Rivalry.forecast(self, dictionary: Dictionary) -> Forecast? {
 
 // The player's lead at the end of each season that has finished.
 pub fn Rivalry.leads(self) -> List<Int> {
+  claim result.size == @earlier_leads.size + Int(@season.phase is :over)
+  claim result[..@earlier_leads.size] == @earlier_leads
+
   if @season.phase is :over { @earlier_leads + [@season.lead()] } else { @earlier_leads }
 }
 
@@ -87,6 +90,10 @@ pub fn Rivalry.rematch(edit self, seed: u32) {
   // A season can't be walked out of, and starting the next doesn't change the record.
   claim succeeds == (old @season.phase is :over)
   claim @leads() == old @leads()
+  claim if succeeds {
+    @earlier_leads == old @earlier_leads + [old @season.your_score() - old @season.their_score()]
+  }
+
   claim @notebook == old @notebook
   claim if succeeds {
     @season == Season(old @season.neighbor, seed)
