@@ -30,6 +30,15 @@ pub fn Notebook.note(edit self, round: Round) {
     (old @known).has(word) or (found.has(word) and not word.is_empty())
   }
 
+  // No word makes way while its page has room for all that a round can add.
+  claim if (old @known).size <= 10 {
+    every word in old @known + found { word.is_empty() or @known.has(word) }
+  }
+
+  claim if (old @missed).size <= 8 {
+    every word in old @missed { @missed.has(word) }
+  }
+
   claim @may_guess and @neighbor == old @neighbor
   claim @is_solved == old @is_solved and @ruled_out == old @ruled_out
 
@@ -48,6 +57,10 @@ pub fn Notebook.note(edit self, round: Round) {
 
 fn with_word(page: [Text], word: Str) -> List<Text> {
   claim every written in result { written == word or page.has(written) }
+  claim result.has(word) and result.size <= page.size + 1
+  claim if page.size < 12 {
+    every earlier in page { result.has(earlier) }
+  }
 
   var written = page.filter(other => other != word)
   written.push(word)
@@ -57,6 +70,11 @@ fn with_word(page: [Text], word: Str) -> List<Text> {
 pub fn Notebook.guess(edit self, habit: Habit) {
   claim @is_solved == (old @is_solved or (old @may_guess and habit == @neighbor.habit))
   claim not @may_guess
+
+  // A wrong guess is crossed off for good, and nothing else is.
+  spec is_wrong = old @may_guess and habit != old @neighbor.habit
+  claim @ruled_out == if is_wrong { old @ruled_out + [habit] } else { old @ruled_out }
+
   claim @neighbor == old @neighbor and @known == old @known and @missed == old @missed
 
   if not @may_guess { return }

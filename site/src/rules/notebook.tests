@@ -22,3 +22,14 @@ test "a page lists a word once, and keeps the newest twelve" {
   expect with_word(list("a b c"), "a") == list("b c a")
   expect with_word(list("a b c d e f g h i j k l"), "m") == list("b c d e f g h i j k l m")
 }
+
+test "a later round adds to what's written, and to the hunches that are crossed off" {
+  dictionary = Dictionary(list("card lawn orchard quiz quiet"), [])
+  var notebook = noted(:pip, dictionary)
+  notebook.guess(:with_a)
+  notebook.note(Round(dictionary, :pip, rows("quietzz", "vvwwkky"), level, :shady, Play {}))
+  notebook.note(Round(dictionary, :pip, rows("quietxx", "vvwwkky"), level, :shady, Play {}))
+  notebook.guess(:no_repeats)
+  expect notebook.known == list("card lawn quiz") and notebook.missed == list("orchard quiet")
+  expect notebook.ruled_out == [:with_a, :no_repeats]
+}
