@@ -23,7 +23,14 @@ pub fn next_letter(on_grass: [u8], edit rng: Rng) -> Letter {
   pool = if on_grass.count(is_vowel) < wanted_vowels { vowels } else { consonants }
   welcome = pool.bytes.filter(letter => is_welcome(letter, on_grass))
   proof some_letter_is_welcome(on_grass)
+  proof the_pools_are_unmixed()
   rng.choice(welcome) else panic("a lawn is too small to use up a pool")
+}
+
+// Saying this separately spares the prover a long search through both pools.
+proof fn the_pools_are_unmixed() {
+  claim every letter in vowels.bytes { is_vowel(letter) }
+  claim every letter in consonants.bytes { not is_vowel(letter) }
 }
 
 proof fn some_letter_is_welcome(on_grass: [u8]) {
@@ -34,6 +41,7 @@ proof fn some_letter_is_welcome(on_grass: [u8]) {
 
   claim consonants.bytes.filter(letter => is_welcome(letter, on_grass)).size > 0
 
+  // One of the first three is scarce while a vowel is wanted, and one of the rest always is.
   some_letter_is_scarce(on_grass)
   welcomes_if_scarce(vowels.bytes, 'a', on_grass)
   welcomes_if_scarce(vowels.bytes, 'e', on_grass)
