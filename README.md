@@ -15,6 +15,17 @@ place your fence.
 
 It's written in Stet, whose pages are experimental. It has been tried only in Chromium.
 
+## Open questions for the owner
+
+- **Should the list come from a real dictionary?** This one was written for the game, and still
+  refuses some real words. A dictionary would need a license, and a rule for which words are everyday.
+- **Should neighbors keep off coarse words?** Pip, who is six, knows SEX, COCK and DAMN. Moving such
+  words to uncommon_words.txt would leave them to the player and the reveal.
+- **Should the page say when it can't read a save?** It starts afresh with all six neighbors and says
+  nothing, though the old text is kept under "orchard.unread". It could show a notice.
+- **Should a save outlast a browser's crash?** A browser that's killed can lose its last minute of
+  moves. Stet's `:unsent` storage wouldn't, but today's saves would have to be moved there.
+
 ## Playing
 
 - **To fence,** drag a post, drag the rail, draw a line on the grass, or use the two sliders.
@@ -28,9 +39,13 @@ The brief left these open:
   Apples are drawn rolled away from the fence, so that there's never any doubt.
 - If both sides score the same for a neighbor, it takes the one with more apples, and then the sunny one.
 - A neighbor tries 90 fences, and builds the one whose worse side is best for its own vocabulary.
-- As many apples fall as were spent. The lawn always has five vowels, and no letter three times.
-- Each neighbor's season, notebook and record are saved in the browser after every move.
-- The list has about 29,000 words in American spelling. It was written for this game, and not taken
+- As many apples fall as were spent, so none does if both players pass. The lawn always has five
+  vowels, and no letter three times.
+- Picking an apple drops any typed letter that your side can't supply.
+- The notebook keeps the newest twelve words that were found, and twelve that were missed.
+- Each neighbor's season, notebook and record are saved in the browser after every move. A fence
+  that you're placing, or a word that you're spelling, is saved too, and waits on its own lawn.
+- The list has about 30,000 words in American spelling. It was written for this game, and not taken
   from a dictionary, so it has gaps. Neighbors don't use its uncommon words, but you can.
 
 ## The rules that it keeps
@@ -60,15 +75,19 @@ These hold for every call of the rules that returns:
 - **The roles reverse** each round, and a season ends after eight. Each total goes up by its owner's
   word, once.
 - **The notebook** lists a word as found only if the neighbor knows it, and as missed only if it
-  breaks the habit. It never rules out the true habit, and a guess uses up the one that a round earns.
-- **Nothing is lost** by visiting another neighbor, and a new season keeps the notebook and the record.
+  breaks the habit. It drops no word while a page has room for all that a round can add. A wrong guess
+  stays crossed off, the true habit never is, and a guess uses up the one that a round earns.
+- **No season, notebook or record is lost** by visiting another neighbor. A new season keeps the
+  notebook, and adds the last season's result to the record.
+- **An unplayed fence or word is kept for just its own round,** and keeping it disturbs no other
+  neighbor's. That the page files it under the right round is only tested.
 
 ### Where the proofs stop
 
 They take some definitions as given, which are only tested: which side of a line a point is on, what
 a word scores, which letters are vowels, whether some letters can spell a word, and which words a
-habit allows. They don't show that a move ends. Judging your word and working out a reveal are proved
-not to panic, but that an apple always finds a letter and a place to fall is only tested.
+habit allows. They don't show that a move ends. Judging your word, working out a reveal and
+finding a letter for an apple are proved not to panic, but that it finds a place to fall is only tested.
 
 They cover site/src/rules. That the page hands those rules the right list, apples and fence, and
 draws their answers, is only tested.
@@ -77,20 +96,24 @@ draws their answers, is only tested.
 
 The build stops if a listed word isn't 3 to 8 small letters. A save is checked as it's read, and one
 that breaks the claims on a lawn, a round, a season or a notebook gives a fresh start. That doesn't
-check its scores, its best words or its mix of letters, so those can be edited by hand.
+check its scores, its best words, its mix of letters or whose notebook it is, so those can be edited
+by hand.
 
 ### Only tested
 
-- The endings in the word list, where apples fall, and the rest of how their letters are drawn.
+- The endings in the word list, and that no stem has the usual signs of being in the wrong file.
+- Where apples fall, and the rest of how their letters are drawn.
+- That of two apples with one letter, a word spends the one that you picked.
 - Which 90 fences a neighbor tries, and that among equals it prefers an even split.
-- That the notebook does write down what was found and missed, and who won a round or a season.
+- That the notebook does write down what was missed, and who won a round or a season.
 - Saving, and that a tab which has fallen behind another makes no move on a board that it isn't showing.
 - All that the page draws. That includes starring your own word as the best when it ties with it.
 
 One page test plays a whole season, and another plays each neighbor, and both compare words and
 figures with a plain version of the rules. Others try interrupted drags, double clicks, reloads, two
-tabs and full storage. The rack, the reveal and the ledger are tried with the widest words in windows
-from 320 to 1280 pixels wide, in the fonts of the machine that runs the tests.
+tabs and full storage, and one takes random turns in two tabs to see that unplayed work stays. The
+warning is tried in windows from 320 to 1280 pixels wide, and so are the rack, the reveal and the
+ledger with the widest words, in the fonts of the machine that runs the tests.
 
 ## The code
 
