@@ -105,7 +105,8 @@ by hand.
 - Where apples fall, and the rest of how their letters are drawn.
 - That of two apples with one letter, a word spends the one that you picked.
 - Which 90 fences a neighbor tries, and that among equals it prefers an even split.
-- That the notebook does write down what was missed, and who won a round or a season.
+- That the notebook does write down what was missed, and which words make way on a full page.
+- Who won a round or a season.
 - Saving, and that a tab which has fallen behind another makes no move on a board that it isn't showing.
 - All that the page draws. That includes starring your own word as the best when it ties with it.
 
