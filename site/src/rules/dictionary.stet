@@ -3,8 +3,17 @@ import ./inflection { Pattern }
 import ./words { longest_word, shortest_word }
 
 // The player may spell any word in `all`. A neighbor's vocabulary is a part of `everyday`.
-pub type Dictionary { pub readonly all: List<Text>, pub readonly everyday: List<Text> }
-  claim every word in @everyday { @all.has(word) }
+pub type Dictionary {
+  pub readonly all: List<Text>,
+  pub readonly everyday: List<Text>,
+  pub readonly coarse: List<Text>,
+}
+  claim every word in @everyday { @all.has(word) and not @coarse.has(word) }
+  claim every word in @coarse { @all.has(word) }
+  // The coarse words come last, so that they lose every tie for the best word.
+  claim every later in 0..@all.size {
+    every earlier in 0..later { not @coarse.has(@all[earlier]) or @coarse.has(@all[later]) }
+  }
   // Whatever is listed can be typed, and has from 3 to 8 letters.
   claim every word in @all { is_well_formed(word) }
 
@@ -12,12 +21,13 @@ fn is_well_formed(word: Str) -> Bool {
   3 <= word.size <= 8 and word.bytes.all(letter => letter is 'a'..='z')
 }
 
-pub fn Dictionary.new(everyday: [Text], uncommon: [Text]) -> Dictionary {
+pub fn Dictionary.new(everyday: [Text], uncommon: [Text], coarse: [Text] = []) -> Dictionary {
   require everyday.all(word => is_well_formed(word)) and uncommon.all(word => is_well_formed(word))
+  require coarse.all(word => is_well_formed(word))
   claim result.everyday == everyday and result.all == everyday + uncommon
 
   // The everyday words come first, so that one of them is the best word if there's a tie.
-  Dictionary { all: everyday + uncommon, everyday }
+  Dictionary { all: everyday + uncommon, everyday, coarse }
 }
 
 const nouns: Str = embed "../../words/nouns.txt"
@@ -29,8 +39,9 @@ const adjectives: Str = embed "../../words/adjectives.txt"
 const doubling_adjectives: Str = embed "../../words/doubling_adjectives.txt"
 const other_words: Str = embed "../../words/other_words.txt"
 const uncommon_words: Str = embed "../../words/uncommon_words.txt"
+const coarse_words: Str = embed "../../words/coarse_words.txt"
 
-pub const built_in = Dictionary(everyday_words(), expand(uncommon_words, :unchanging))
+pub const built_in = Dictionary(everyday_words(), expand(uncommon_words, :unchanging), coarse: expand(coarse_words, :unchanging))
 
 fn everyday_words() -> List<Text> {
   found = expand(nouns, :noun)

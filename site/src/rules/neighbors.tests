@@ -1,3 +1,6 @@
+import ./dictionary { built_in }
+import ./helpers { list }
+
 fn allowed(habit: Habit) -> Text {
   "ox lake melon apples zoo trust".words().list().filter(word => habit.allows(word)).join(" ")
 }
@@ -24,4 +27,21 @@ test "a neighbor knows the everyday words that suit its habit, and no uncommon o
   expect Neighbor.pip.vocabulary(dictionary) == ["fig", "pear"]
   expect Neighbor.odile.vocabulary(dictionary) == ["fig"]
   expect Neighbor.quince.vocabulary(dictionary) == ["quince"]
+}
+
+fn is_known(word: Str) -> Bool {
+  Neighbor.all.any(neighbor => neighbor.vocabulary(built_in).has(word))
+}
+
+test "no neighbor knows a coarse word, though each is listed for the player" {
+  named = list("sex sexes sexy sexier sexiest cock cocks prick pricks damn damns damned hell hells")
+    + list("lust lusts nude nudes queer moron morons")
+  expect named.filter(word => is_known(word)) == []
+  expect named.all(word => built_in.all.has(word) and built_in.coarse.has(word))
+}
+
+test "an innocent word that contains a coarse one is treated like any other" {
+  expect list("hello shell cockpit peacock cocked prickle sextet luster")
+    .all(word => is_known(word))
+  expect built_in.all.has("sexton") and not built_in.coarse.has("sexton")
 }

@@ -45,6 +45,15 @@ pub fn Rivalry.spell(edit self, dictionary: Dictionary, play: Play) {
     (old @notebook.known).has(word) or before.neighbor.vocabulary(dictionary).has(word)
   }
 
+  // Nor does it write down a coarse word, whoever played it.
+  claim every word in dictionary.coarse {
+    if @notebook.known.has(word) { (old @notebook.known).has(word) }
+  }
+
+  claim every word in dictionary.coarse {
+    if @notebook.missed.has(word) { (old @notebook.missed).has(word) }
+  }
+
   @season.spell(dictionary, play)
   if @season.phase is :revealed(round) { @notebook.note(round) }
 }

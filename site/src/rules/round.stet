@@ -111,6 +111,11 @@ pub fn Round.new(
   claim result.theirs.play.word.is_empty() or dictionary.all.has(result.theirs.play.word)
   claim result.theirs.play.score() <= words.score(result.theirs.best)
 
+  // It never says a coarse word, and the reveal names one only if no other word scores as much.
+  claim not dictionary.coarse.has(result.theirs.play.word)
+  claim is_coarse_only_if_unmatched(result.yours.best, dictionary, your_letters)
+  claim is_coarse_only_if_unmatched(result.theirs.best, dictionary, their_letters)
+
   vocabulary = neighbor.vocabulary(dictionary)
   your_pile = lawn.apples_on(fence, your_side)
   their_pile = lawn.apples_on(fence, your_side.opposite())
@@ -119,6 +124,14 @@ pub fn Round.new(
   yours = share(dictionary, vocabulary, your_pile, play)
   theirs = share(dictionary, vocabulary, their_pile, their_play)
   Round { lawn, fence, your_side, yours, theirs }
+}
+
+spec fn is_coarse_only_if_unmatched(best: Str, dictionary: Dictionary, letters: [u8]) -> Bool {
+  not dictionary.coarse.has(best) or every word in dictionary.all {
+    if can_spell(word, letters) and not dictionary.coarse.has(word) {
+      words.score(word) < words.score(best)
+    }
+  }
 }
 
 fn share(dictionary: Dictionary, vocabulary: [Text], pile: [Apple], play: Play) -> Share {
