@@ -19,8 +19,6 @@ It's written in Stet, whose pages are experimental. It has been tried only in Ch
 
 - **Should the list come from a real dictionary?** This one was written for the game, and still
   refuses some real words. A dictionary would need a license, and a rule for which words are everyday.
-- **Should neighbors keep off coarse words?** Pip, who is six, knows SEX, COCK and DAMN. Moving such
-  words to uncommon_words.txt would leave them to the player and the reveal.
 - **Should the page say when it can't read a save?** It starts afresh with all six neighbors and says
   nothing, though the old text is kept under "orchard.unread". It could show a notice.
 - **Should a save outlast a browser's crash?** A browser that's killed can lose its last minute of
@@ -47,6 +45,9 @@ The brief left these open:
   that you're placing, or a word that you're spelling, is saved too, and waits on its own lawn.
 - The list has about 30,000 words in American spelling. It was written for this game, and not taken
   from a dictionary, so it has gaps. Neighbors don't use its uncommon words, but you can.
+- The words in site/words/coarse_words.txt are yours alone too, for their usual score. The notebook
+  doesn't write one down, and the reveal calls one the best only if no other word there scores as
+  much, or if you played it. What an older save has in its rounds and notebooks is left as it was.
 
 ## The rules that it keeps
 
@@ -64,12 +65,15 @@ These hold for every call of the rules that returns:
   word that it knows and that beats its best on the side it took, it breaks ties as above, and it
   plays that best word. Its vocabulary is exactly the everyday words that suit its habit, whatever
   has been played.
+- **No neighbor plays a coarse word,** or counts one in choosing or fencing, since none is an everyday
+  word. No round adds one to the notebook.
 - **The neighbor fences by its own vocabulary too.** None of the fences that it tries has a better
   worse side than the one that it builds.
 - **The preview of the neighbor's pick comes true,** for any fence. There is one just when you've
   guessed the habit and are placing a fence.
 - **The best word that's recorded for a side** is on the list, can be spelled there, and is beaten by
-  no other that can. If there's no such word, none is recorded.
+  no other that can, coarse or not. It's coarse only if every word there that isn't scores less. If
+  there's no such word, none is recorded.
 - **Unused apples stay,** with their letters and in their places. Spent ones go, and the lawn is
   made up to fourteen again, with five vowels and no letter three times.
 - **The roles reverse** each round, and a season ends after eight. Each total goes up by its owner's
@@ -102,6 +106,7 @@ by hand.
 ### Only tested
 
 - The endings in the word list, and that no stem has the usual signs of being in the wrong file.
+- That the coarse words are the ones that the owner named.
 - Where apples fall, and the rest of how their letters are drawn.
 - That of two apples with one letter, a word spends the one that you picked.
 - Which 90 fences a neighbor tries, and that among equals it prefers an even split.
@@ -123,7 +128,7 @@ ledger with the widest words, in the fonts of the machine that runs the tests.
 | site/src/rules | The rules and their claims, with no vars or views. neighbors.stet gives the habits away |
 | site/src/game.stet | The page's state, and the moves that change it |
 | site/src/views | The views, most of them with their styles and tests beside them |
-| site/words | The word list, as stems in a file for each pattern of endings. Add a missing word there |
+| site/words | The word list, as stems in a file for each pattern of endings. Add a missing word there. A word in coarse_words.txt is coarse whichever other file gives it |
 
 The page uses Stet's look, icons, tabs, dialogs and data table. It leaves out extra/gestures, which
 is for panning and zooming, where the fence needs to know what was grabbed. It also leaves out

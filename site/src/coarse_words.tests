@@ -1,5 +1,4 @@
 // Neighbors and the notebook keep off coarse words, which the player may still play.
-import json
 import test_tabs { BrowserTab, css }
 import ./helpers { open_rows, open_saved, pass, play_word }
 import ./rules/dictionary { Dictionary }
@@ -16,7 +15,7 @@ test "Pip plays her best word that isn't coarse" {
   expect tab.has_text(css(".outcome"), "Pip took the sunny side")
   pass(tab)
   expect their_word(tab) == "CORK" and tab.texts(css(".played strong")) == ["+0", "+7"]
-  expect tab.texts(css(".theirs dd")) == ["CROCK 11"]
+  expect tab.texts(css(".theirs dd")) == ["CRACK 11"]
 }
 
 test "a coarse word doesn't draw Pip to its side, and the player may play it" {

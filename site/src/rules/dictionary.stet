@@ -21,13 +21,24 @@ fn is_well_formed(word: Str) -> Bool {
   3 <= word.size <= 8 and word.bytes.all(letter => letter is 'a'..='z')
 }
 
+// A word in `coarse` is coarse even if another list has it, since a harmless stem can give one.
 pub fn Dictionary.new(everyday: [Text], uncommon: [Text], coarse: [Text] = []) -> Dictionary {
   require everyday.all(word => is_well_formed(word)) and uncommon.all(word => is_well_formed(word))
   require coarse.all(word => is_well_formed(word))
-  claim result.everyday == everyday and result.all == everyday + uncommon
+  claim result.everyday == without(everyday, coarse) and result.coarse == coarse
+  claim result.all == result.everyday + without(uncommon, coarse) + coarse
 
   // The everyday words come first, so that one of them is the best word if there's a tie.
-  Dictionary { all: everyday + uncommon, everyday, coarse }
+  polite = without(everyday, coarse)
+  Dictionary { all: polite + without(uncommon, coarse) + coarse, everyday: polite, coarse }
+}
+
+fn without(listed: [Text], unwanted: [Text]) -> List<Text> {
+  claim every word: Text {
+    result.has(word) == (listed.has(word) and not unwanted.has(word))
+  }
+
+  listed.filter(word => not unwanted.has(word))
 }
 
 const nouns: Str = embed "../../words/nouns.txt"
@@ -41,7 +52,11 @@ const other_words: Str = embed "../../words/other_words.txt"
 const uncommon_words: Str = embed "../../words/uncommon_words.txt"
 const coarse_words: Str = embed "../../words/coarse_words.txt"
 
-pub const built_in = Dictionary(everyday_words(), expand(uncommon_words, :unchanging), coarse: expand(coarse_words, :unchanging))
+pub const built_in = Dictionary(
+  everyday_words(),
+  expand(uncommon_words, :unchanging),
+  coarse: expand(coarse_words, :unchanging),
+)
 
 fn everyday_words() -> List<Text> {
   found = expand(nouns, :noun)

@@ -15,6 +15,12 @@ test "an uncommon word is listed, but isn't an everyday one" {
   expect built_in.all.has("sestina") and not built_in.everyday.has("sestina")
 }
 
+test "a coarse word is listed once and last, whichever other list has it" {
+  dictionary = Dictionary(["hell", "hello"], ["nudes", "sexton"], coarse: ["hell", "nudes"])
+  expect dictionary.everyday == ["hello"]
+  expect dictionary.all == ["hello", "sexton", "hell", "nudes"]
+}
+
 test "regular endings aren't put on irregular words" {
   for word in "choosed cutted gooses mouses droped stomaches doormans".words() {
     expect not built_in.all.has(word)

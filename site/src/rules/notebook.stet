@@ -1,5 +1,6 @@
 // What the player has seen of one neighbor's vocabulary, and their guesses at the habit behind it.
 import json { Json }
+import ./dictionary { Dictionary }
 import ./neighbors { Habit, Neighbor }
 import ./round { Round }
 import ./words { score }
@@ -24,11 +25,13 @@ pub Notebook is Json
 pub fn Notebook.new(neighbor: Neighbor) -> Notebook { Notebook { neighbor } }
 
 // Writes down what a round revealed, which earns one guess.
-pub fn Notebook.note(edit self, round: Round) {
+pub fn Notebook.note(edit self, dictionary: Dictionary, round: Round) {
   spec found = [round.theirs.neighbors_best, round.yours.neighbors_best]
   claim every word in @known {
     (old @known).has(word) or (found.has(word) and not word.is_empty())
   }
+
+  claim every word in @missed { (old @missed).has(word) or not dictionary.coarse.has(word) }
 
   // No word makes way while its page has room for all that a round can add.
   claim if (old @known).size <= 10 {
@@ -45,8 +48,10 @@ pub fn Notebook.note(edit self, round: Round) {
   for share in [round.theirs, round.yours] {
     if not share.neighbors_best.is_empty() { @known = with_word(@known, share.neighbors_best) }
 
-    // A word can also be missed for being uncommon, which says nothing about the habit.
     for word in [share.play.word, share.best] {
+      if dictionary.coarse.has(word) { continue }
+
+      // A word can also be missed for being uncommon, which says nothing about the habit.
       was_missed = score(word) > score(share.neighbors_best)
       if was_missed and not @neighbor.habit.allows(word) { @missed = with_word(@missed, word) }
     }

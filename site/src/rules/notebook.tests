@@ -4,7 +4,10 @@ import ./round { Play }
 
 fn noted(neighbor: Neighbor, dictionary: Dictionary) -> Notebook {
   var notebook = Notebook(neighbor)
-  notebook.note(Round(dictionary, neighbor, rows("orchard", "lawniuu"), level, :shady, Play {}))
+  notebook.note(
+    dictionary,
+    Round(dictionary, neighbor, rows("orchard", "lawniuu"), level, :shady, Play {}),
+  )
   notebook
 }
 
@@ -27,8 +30,14 @@ test "a later round adds to what's written, and to the hunches that are crossed 
   dictionary = Dictionary(list("card lawn orchard quiz quiet"), [])
   var notebook = noted(:pip, dictionary)
   notebook.guess(:with_a)
-  notebook.note(Round(dictionary, :pip, rows("quietzz", "vvwwkky"), level, :shady, Play {}))
-  notebook.note(Round(dictionary, :pip, rows("quietxx", "vvwwkky"), level, :shady, Play {}))
+  notebook.note(
+    dictionary,
+    Round(dictionary, :pip, rows("quietzz", "vvwwkky"), level, :shady, Play {}),
+  )
+  notebook.note(
+    dictionary,
+    Round(dictionary, :pip, rows("quietxx", "vvwwkky"), level, :shady, Play {}),
+  )
   notebook.guess(:no_repeats)
   expect notebook.known == list("card lawn quiz") and notebook.missed == list("orchard quiet")
   expect notebook.ruled_out == [:with_a, :no_repeats]

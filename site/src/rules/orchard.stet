@@ -46,16 +46,12 @@ pub fn Rivalry.spell(edit self, dictionary: Dictionary, play: Play) {
   }
 
   // Nor does it write down a coarse word, whoever played it.
-  claim every word in dictionary.coarse {
-    if @notebook.known.has(word) { (old @notebook.known).has(word) }
-  }
-
-  claim every word in dictionary.coarse {
-    if @notebook.missed.has(word) { (old @notebook.missed).has(word) }
+  claim every word in @notebook.known + @notebook.missed {
+    not dictionary.coarse.has(word) or (old @notebook.known + old @notebook.missed).has(word)
   }
 
   @season.spell(dictionary, play)
-  if @season.phase is :revealed(round) { @notebook.note(round) }
+  if @season.phase is :revealed(round) { @notebook.note(dictionary, round) }
 }
 
 // This takes the page's path from what's typed to what's played.

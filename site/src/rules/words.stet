@@ -42,12 +42,16 @@ pub fn can_spell(word: Str, letters: [u8]) -> Bool {
 }
 
 // Returns the highest-scoring word that the letters can spell, or the empty word if there's none.
-// A tie goes to the word that's listed first.
 pub fn best_word(words: [Text], letters: [u8]) -> Text {
   claim result.is_empty() or words.has(result)
   claim can_spell(result, letters)
   claim every word in words {
     if can_spell(word, letters) { score(word) <= score(result) }
+  }
+
+  // A tie goes to the word that's listed first.
+  claim every at, word in words {
+    if can_spell(word, letters) and score(word) == score(result) { words[..at + 1].has(result) }
   }
 
   var best = ""
