@@ -1,6 +1,6 @@
 // What the page tests share.
 import json
-import test_tabs { BrowserTab, css, open_tab }
+import test_tabs { BrowserTab, css, open_blank_tab, open_tab }
 import ./rules/dictionary { built_in }
 import ./rules/helpers { rows }
 import ./rules/lawn { Lawn }
@@ -24,13 +24,38 @@ pub fn open_saved(
   is_solved: Bool = false,
 ) -> BrowserTab {
   tab = open_tab("/")
+  load(tab, neighbor, lawn, phase, past, is_solved: is_solved)
+  tab
+}
+
+pub fn load(
+  tab: BrowserTab,
+  neighbor: Neighbor,
+  lawn: Lawn,
+  phase: Phase,
+  past: List<Round>,
+  is_solved: Bool = false,
+) {
   tab.store(
     :local,
     "orchard",
     json.fill(saved_game, neighbor, lawn, phase, past, neighbor, is_solved),
   )
   tab.reload()
+}
+
+pub fn open_phone(width: Int, height: Int) -> BrowserTab {
+  tab = open_blank_tab()
+  tab.add_touch_screen()
+  tab.resize(width, height)
+  tab.visit("/")
   tab
+}
+
+// Whether there's such an element, and all of them are wholly inside a window of this height.
+pub fn is_in_sight(tab: BrowserTab, target: Str, height: Int) -> Bool {
+  boxes = tab.bounding_boxes(target)
+  not boxes.is_empty() and boxes.all(box => box.y >= -0.5 and box.y + box.height <= F64(height))
 }
 
 // Opens a season's first round on a lawn of two rows, with a level fence planned between them.

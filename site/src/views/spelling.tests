@@ -1,5 +1,5 @@
-import test_tabs { BrowserTab, css, role }
-import ../helpers { open_rows, open_saved, play_word }
+import test_tabs { BrowserTab, css, role, wait }
+import ../helpers { is_in_sight, load, open_phone, open_rows, open_saved, play_word }
 import ../rules/fence { Fence }
 import ../rules/helpers as lawns { rows }
 
@@ -94,4 +94,25 @@ test "a half-typed word doesn't follow the player to another neighbor" {
   tab.type("Your word", "car")
   tab.click("Pip")
   expect tab.value("Your word") == ""
+}
+
+test "on a phone, a word that's picked on the lawn is in sight with its score and the button" {
+  set_time_limit(120s)
+  (width, height) = each((375, 667), (390, 700))
+  tab = open_phone(width, height)
+  load(tab, :pip, rows("orchard", "quizeat"), :fencing, [])
+  tab.finger_down(css(".garden"), -200.0, -40.0)
+  tab.finger_move(css(".garden"), 200.0, -40.0)
+  tab.finger_up()
+  tab.tap("Build the fence")
+  wait(2s)
+  in_use = css(".pickable .skin, #word, #verdict, .turn .primary")
+  for id in 0..7 {
+    expect is_in_sight(tab, in_use, height)
+    tab.tap(css(".apple[data-id='{id}'] .skin"))
+  }
+
+  expect tab.value("Your word") == "orchard" and tab.is_enabled("Play word")
+  expect tab.texts(css("#verdict")) == ["ORCHARD scores 16, including 6 for its length."]
+  expect is_in_sight(tab, in_use, height)
 }
