@@ -1,9 +1,9 @@
 // Whatever is played, the page fits the window, and nothing runs out of its card.
-import test_tabs { BrowserTab, css }
-import ./helpers { open_rows, open_saved, pass, play_word }
+import test_tabs { BrowserTab, css, wait }
+import ./helpers { is_in_sight, load, open_phone, open_rows, open_saved, pass, play_word }
 import ./rules/dictionary { built_in }
-import ./rules/fence { Fence }
-import ./rules/helpers as lawns { rows }
+import ./rules/fence { Fence, Side }
+import ./rules/helpers as lawns { level, rows }
 import ./rules/neighbors { Neighbor }
 import ./rules/round { Play, Round, gather }
 
@@ -119,4 +119,59 @@ test "the warning comes just before the button, and doesn't move the slider that
   }
 
   expect (misplaced_at, slider_moves_at) == ([], [])
+}
+
+const phones = [(375, 667), (390, 700)]
+
+// An apple can be picked on the lawn or in the rack, and both have to show.
+fn shows_all_of_spelling(tab: BrowserTab, height: Int) -> Bool {
+  is_in_sight(tab, css(".garden, .rack, .rack button, #word, #verdict, .buttons button"), height)
+}
+
+test "a phone shows all that spelling needs, whatever the side holds and the word is told" {
+  set_time_limit(120s)
+  (width, height) = each(phones)
+  tab = open_phone(width, height)
+  var hidden = List<Text>()
+  for (fence, side) in [
+    (level, Side.sunny),
+    (along_the_hedge, Side.sunny),
+    (along_the_hedge, Side.shady),
+  ] {
+    load(tab, :captain, rows("wormwoo", "dstechs"), :spelling(fence, side), [])
+    for word in ["", "wormwood", "mmm", "swordsmtech", "w0rm"] {
+      tab.type("Your word", word)
+      if not shows_all_of_spelling(tab, height) {
+        hidden.push("'{word}' of {tab.count(css(".pickable"))} apples")
+      }
+    }
+  }
+
+  expect hidden == []
+}
+
+test "a phone shows all that spelling needs, however far down the move before it was made" {
+  set_time_limit(120s)
+  (width, height) = each(phones)
+  tab = open_phone(width, height)
+  lawn = rows("orchard", "quizeat")
+  passed = Round(built_in, :captain, lawn, level, :sunny, Play {})
+  var hidden = List<Text>()
+  for move in [".turn .move", "button.sunny", "button.shady"] {
+    for distance in [0, 150, 450] {
+      if move == ".turn .move" {
+        load(tab, :captain, lawn, :fencing, [])
+      } else {
+        load(tab, :captain, lawn, :choosing(level), [passed])
+      }
+
+      tab.scroll_by(css(".scoreboard"), 0.0, F64(distance))
+      wait(1s)
+      tab.tap(css(move))
+      wait(1s)
+      if not shows_all_of_spelling(tab, height) { hidden.push("{move} at {distance}") }
+    }
+  }
+
+  expect hidden == []
 }
