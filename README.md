@@ -40,6 +40,8 @@ The brief left these open:
 - As many apples fall as were spent, so none does if both players pass. The lawn always has five
   vowels, and no letter three times.
 - Picking an apple drops any typed letter that your side can't supply.
+- On a phone, the lawn is a little smaller while you spell, so that it shows together with the rack,
+  your word, its score and the buttons. A move that leads to spelling scrolls them into sight.
 - The notebook keeps the newest twelve words that were found, and twelve that were missed.
 - Each neighbor's season, notebook and record are saved in the browser after every move. A fence
   that you're placing, or a word that you're spelling, is saved too, and waits on its own lawn.

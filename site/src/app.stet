@@ -29,7 +29,7 @@ view Page() {
         if game.season.phase is :over {
           <Ledger/>
         } else {
-          <div class="lawn"><Garden key={game.season.neighbor.name}/><Legend/></div>
+          <div id="lawn" class="lawn"><Garden key={game.season.neighbor.name}/><Legend/></div>
         }
         <section class="turn sheet"><Step/></section>
         <aside class="neighbor"><NeighborCard/><Notes/></aside>

@@ -152,7 +152,9 @@ test "a phone shows all that spelling needs, whatever the side holds and the wor
 
 test "a phone shows all that spelling needs, however far down the move before it was made" {
   set_time_limit(120s)
-  (width, height) = each(phones)
+
+  // A browser's own bars can leave less of the screen, and then the page scrolls by itself.
+  (width, height) = each(phones[..] + [(375, 553)])
   tab = open_phone(width, height)
   lawn = rows("orchard", "quizeat")
   passed = Round(built_in, :captain, lawn, level, :sunny, Play {})

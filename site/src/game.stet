@@ -115,7 +115,14 @@ fn change_rivalry(change: pure fn(edit Rivalry) fails Refusal) {
 // The control that made a move is gone afterward. On a touch screen the field is left alone, since
 // its keyboard would cover the apples.
 fn move_focus() {
-  is_typing = @season.phase is :spelling(_, _) and not Window.matches_media("(pointer: coarse)")
+  is_spelling = @season.phase is :spelling(_, _)
+  if is_spelling {
+    // The move may have been made far down the page, and the apples have to show with the word.
+    Window.scroll_into_view("spelling")
+    Window.scroll_into_view("lawn")
+  }
+
+  is_typing = is_spelling and not Window.matches_media("(pointer: coarse)")
   Window.focus(if is_typing { "word" } else { "step" })
 }
 

@@ -17,3 +17,8 @@
 .pip.won { border-color: transparent; background: var(--yours); }
 .pip.lost { border-color: transparent; background: var(--theirs); }
 .pip.tied { border-color: transparent; background: var(--muted-foreground); }
+
+@media (width < 46rem) {
+  .scoreboard { padding-block: 0.25rem; line-height: 1.1; }
+  .total strong { font-size: 1.4rem; }
+}

@@ -24,3 +24,16 @@ form { display: grid; gap: 0.5rem; }
 .buttons { display: flex; gap: 0.5rem; }
 .buttons button { min-height: 2.75rem; }
 .buttons .primary { flex: 1; }
+
+/* On a phone, the rack and the form have to fit under the lawn, whose size in style.css counts on
+   their height. So the rack keeps to one row, and the verdict always has room for two lines. */
+@media (width < 46rem) {
+  /* The heading is left to screen readers. */
+  h2 { position: absolute; clip-path: inset(50%); }
+  .outcome { order: 1; margin-top: 0.4rem; }
+  .rack { flex-wrap: nowrap; align-items: center; height: 2.75rem; padding: 0 0.25rem; }
+  .rack button { flex: 0 1 2.6rem; min-width: 0; --apple-size: 100%; }
+  form { gap: 0.125rem; }
+  #word { height: 2.75rem; font-size: 1.5rem; }
+  #verdict { display: grid; align-content: center; min-height: 2rem; font-size: 0.875rem; line-height: 1rem; }
+}

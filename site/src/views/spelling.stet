@@ -19,7 +19,7 @@ pub view Spelling(side: Side) {
     }
   </p>
   <Rack side={side}/>
-  <form on.submit={if game.verdict is :good(play) { game.spell(play) }}>
+  <form id="spelling" on.submit={if game.verdict is :good(play) { game.spell(play) }}>
     <input
       id="word"
       aria-label="Your word"

@@ -109,7 +109,7 @@ test "on a phone, a word that's picked on the lawn is in sight with its score an
   in_use = css(".pickable .skin, #word, #verdict, .turn .primary")
   for id in 0..7 {
     expect is_in_sight(tab, in_use, height)
-    tab.tap(css(".apple[data-id='{id}'] .skin"))
+    tab.tap(css(".apple[data-id='{id}'] .letter"))
   }
 
   expect tab.value("Your word") == "orchard" and tab.is_enabled("Play word")
