@@ -1,4 +1,6 @@
-import test_tabs { BrowserTab, css, open_tab }
+import test_tabs { BrowserTab, css, open_tab, wait }
+import ../helpers { is_in_sight, load, open_phone, pass }
+import ../rules/helpers as lawns { level, rows }
 
 with test_tabs
 
@@ -30,4 +32,82 @@ test "a newcomer is told of no save" {
   tab.type("Turn", "77")
   tab.reload()
   expect not tab.is_visible(message)
+}
+
+// A game that has been played in, and then spoiled in each way that stops it from being read.
+fn spoiled_saves(tab: BrowserTab) -> List<Text> {
+  load(tab, :bella, rows("orchard", "quizeat"), :spelling(level, :sunny), [])
+  good = tab.stored(:local, "orchard") else panic("it was just stored")
+  ["", "null", "[]", good[..good.size / 2], good.replace("bella", "zelda"), good.replace("14", "2")]
+}
+
+test "any save that can't be read is told of and kept aside, however the page comes upon it" {
+  tab = open_tab("/")
+  spoiled = spoiled_saves(tab)[each(0..6)]
+  match each("reload", "heard", "move", "visit") {
+    "reload" => load_text(tab, spoiled)
+    "heard" => tab.store(:local, "orchard", spoiled)
+    "move" => {
+      tab.store(:local, "orchard", spoiled, is_heard: false)
+      pass(tab)
+    }
+    else => {
+      tab.store(:local, "orchard", spoiled, is_heard: false)
+      tab.click("Odile")
+    }
+  }
+
+  expect tab.is_visible(message) and tab.is_visible("Place your fence")
+  tab.click("Build the fence")
+  expect not tab.is_visible(message) and tab.stored(:local, "orchard.unread") == spoiled
+}
+
+test "the notice outlasts all but a move or its own button, even if nothing can be saved" {
+  tab = open_tab("/")
+  load_text(tab, "not a game")
+  tab.set_storage_full(each(false, true))
+  tab.type("Slide", "35")
+  tab.click("Bella")
+  tab.click("How to play")
+  tab.press("escape")
+  expect tab.is_visible(message)
+  tab.click(each("Build the fence", css(".notice button")))
+  expect not tab.is_visible(message)
+}
+
+test "the notice doesn't come back once it's dismissed, or once the new game is saved" {
+  tab = open_tab("/")
+  load_text(tab, "not a game")
+  letters = tab.texts(css(".garden .letter"))
+  expect tab.is_visible(message)
+  if each(true, false) { tab.click("Dismiss") } else { tab.type("Slide", "35") }
+  tab.reload()
+  expect not tab.is_visible(message) and tab.texts(css(".garden .letter")) == letters
+  expect tab.stored(:local, "orchard.unread") == "not a game"
+}
+
+test "a first move in another tab ends the notice here too" {
+  tab = open_tab("/")
+  load_text(tab, "not a game")
+  other = open_tab("/")
+  expect tab.is_visible(message) and other.is_visible(message)
+  other.click("Build the fence")
+  expect not tab.is_visible(message)
+}
+
+test "on a phone the notice is in sight, and neither covers the game nor pushes its button down" {
+  set_time_limit(120s)
+  (width, height) = each((375, 667), (390, 700))
+  tab = open_phone(width, height)
+  button = tab.bounding_box("Build the fence")
+  load_text(tab, "not a game")
+  expect is_in_sight(tab, message, height) and is_in_sight(tab, "Dismiss", height)
+  notice = tab.bounding_box(css(".notice"))
+  expect not tab.bounding_boxes(css(".masthead, .board")).any(box => box.overlaps(notice))
+  expect tab.bounding_box("Build the fence").y <= button.y
+
+  // A reload keeps the page where it was scrolled to.
+  tab.scroll_by(css(".scoreboard"), 0.0, 400.0)
+  wait(1s)
+  expect is_in_sight(tab, message, height)
 }
