@@ -19,8 +19,6 @@ It's written in Stet, whose pages are experimental. It has been tried only in Ch
 
 - **Should the list come from a real dictionary?** This one was written for the game, and still
   refuses some real words. A dictionary would need a license, and a rule for which words are everyday.
-- **Should the page say when it can't read a save?** It starts afresh with all six neighbors and says
-  nothing, though the old text is kept under "orchard.unread". It could show a notice.
 - **Should a save outlast a browser's crash?** A browser that's killed can lose its last minute of
   moves. Stet's `:unsent` storage wouldn't, but today's saves would have to be moved there.
 
@@ -45,6 +43,10 @@ The brief left these open:
 - The notebook keeps the newest twelve words that were found, and twelve that were missed.
 - Each neighbor's season, notebook and record are saved in the browser after every move. A fence
   that you're placing, or a word that you're spelling, is saved too, and waits on its own lawn.
+- If the page opens on a save that it can't read, it starts afresh with all six neighbors, and says
+  so until you make a move or dismiss the notice. The new game is saved at your first move or visit,
+  and the old text is then kept under "orchard.unread". A reload before that starts afresh once more,
+  and says so again.
 - The list has about 30,000 words in American spelling. It was written for this game, and not taken
   from a dictionary, so it has gaps. Neighbors don't use its uncommon words, but you can.
 - The words in site/words/coarse_words.txt are yours alone too, for their usual score. The notebook
@@ -134,5 +136,6 @@ ledger with the widest words, in the fonts of the machine that runs the tests.
 
 The page uses Stet's look, icons, tabs, dialogs and data table. It leaves out extra/gestures, which
 is for panning and zooming, where the fence needs to know what was grabbed. It also leaves out
-toasts and tooltips, since each message stays beside what it's about, and shortcuts, since typing
-is for spelling.
+tooltips, since each message stays beside what it's about, and shortcuts, since typing is for
+spelling. The notice about a lost save is the look's alert and not a toast, which on a phone would
+cover the button that builds the fence.

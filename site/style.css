@@ -100,6 +100,8 @@ button.side-card:hover { box-shadow: inset 0 0 0 2px var(--primary); }
   .masthead h1 { font-size: 1.35rem; }
   .board { grid-template: "score" "lawn" "turn" "neighbor" / minmax(0, 1fr); gap: 0.5rem; }
   .lawn { width: min(100%, max(100dvh - 22rem, 21rem)); }
+  /* The lawn gives up the notice's height, so that the button stays where it was. */
+  .page:has(> [role="alert"]) .lawn { width: min(100%, max(100dvh - 26rem, 17rem)); }
   /* This leaves room on the first screen to spell a word and play it. */
   .board:has(#word) .lawn { width: min(100%, max(100dvh - 23.5rem, 18rem)); }
   .turn:has(#word) { gap: 0.25rem; padding-top: 0.4rem; }

@@ -8,6 +8,7 @@ import ./views/lane { Lane }
 import ./views/ledger { Ledger }
 import ./views/neighbor_card { NeighborCard }
 import ./views/notes { Notes }
+import ./views/notice { LostSaveNotice }
 import ./views/reveal { Reveal }
 import ./views/scoreboard { Scoreboard }
 import ./views/season_end { SeasonEnd }
@@ -23,6 +24,7 @@ view Page() {
       <Lane/>
       <Help/>
     </header>
+    if game.has_lost_save { <LostSaveNotice/> }
     <main>
       <tabs.Panel id="lane" class="board">
         <Scoreboard/>

@@ -13,7 +13,14 @@ import ./rules/sketchbook { Sketch, Sketchbook }
 // A newcomer starts with Pip, and nothing is saved until they begin their first move.
 var first_seed = new_seed()
 
-live saved = storage.slot("orchard", Orchard { current: Rivalry(:pip, @first_seed) })
+live saved = storage.slot(
+  "orchard",
+  Orchard { current: Rivalry(:pip, @first_seed) },
+  on.outside_change: @has_lost_save = false,
+)
+
+// Only a page that opens on an unreadable save starts afresh. One that's open keeps its game.
+pub var has_lost_save: Bool = @saved.is_unreadable
 
 pub live orchard = @saved.value
 pub live rivalry = @orchard.current
@@ -79,6 +86,11 @@ fn keep(changed: Sketch) {
   }
 }
 
+pub fn dismiss_lost_save() {
+  @has_lost_save = false
+  move_focus()
+}
+
 pub fn divide() {
   planned = @planned_fence
   make_move(it => it.season.divide(built_in, planned))
@@ -96,6 +108,7 @@ pub fn rematch() {
 }
 
 fn make_move(move: pure fn(edit Rivalry) fails Refusal) {
+  @has_lost_save = false
   change_rivalry(move)
   move_focus()
 }

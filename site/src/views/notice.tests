@@ -41,25 +41,24 @@ fn spoiled_saves(tab: BrowserTab) -> List<Text> {
   ["", "null", "[]", good[..good.size / 2], good.replace("bella", "zelda"), good.replace("14", "2")]
 }
 
-test "any save that can't be read is told of and kept aside, however the page comes upon it" {
+test "any save that can't be read is told of, and kept aside" {
   tab = open_tab("/")
   spoiled = spoiled_saves(tab)[each(0..6)]
-  match each("reload", "heard", "move", "visit") {
-    "reload" => load_text(tab, spoiled)
-    "heard" => tab.store(:local, "orchard", spoiled)
-    "move" => {
-      tab.store(:local, "orchard", spoiled, is_heard: false)
-      pass(tab)
-    }
-    else => {
-      tab.store(:local, "orchard", spoiled, is_heard: false)
-      tab.click("Odile")
-    }
-  }
-
+  load_text(tab, spoiled)
   expect tab.is_visible(message) and tab.is_visible("Place your fence")
   tab.click("Build the fence")
   expect not tab.is_visible(message) and tab.stored(:local, "orchard.unread") == spoiled
+}
+
+test "a game that's open when its save is spoiled goes on, and is saved again" {
+  tab = open_tab("/")
+  spoiled = spoiled_saves(tab)[each(0..6)]
+  tab.store(:local, "orchard", spoiled, is_heard: each(true, false))
+  if each(true, false) { pass(tab) } else { tab.click("Odile") }
+  expect not tab.is_visible(message) and tab.stored(:local, "orchard.unread") == spoiled
+  tab.reload()
+  tab.click(css(".lane .name", text: "Bella"))
+  expect not tab.is_visible(message) and not tab.is_visible("Place your fence")
 }
 
 test "the notice outlasts all but a move or its own button, even if nothing can be saved" {
@@ -75,15 +74,16 @@ test "the notice outlasts all but a move or its own button, even if nothing can 
   expect not tab.is_visible(message)
 }
 
-test "the notice doesn't come back once it's dismissed, or once the new game is saved" {
+test "a reload tells of the save again only while it's still the unreadable one" {
   tab = open_tab("/")
   load_text(tab, "not a game")
-  letters = tab.texts(css(".garden .letter"))
-  expect tab.is_visible(message)
-  if each(true, false) { tab.click("Dismiss") } else { tab.type("Slide", "35") }
+  tab.click("Dismiss")
   tab.reload()
-  expect not tab.is_visible(message) and tab.texts(css(".garden .letter")) == letters
-  expect tab.stored(:local, "orchard.unread") == "not a game"
+  expect tab.is_visible(message) and tab.stored(:local, "orchard") == "not a game"
+
+  tab.click("Bella")
+  tab.reload()
+  expect not tab.is_visible(message) and tab.stored(:local, "orchard.unread") == "not a game"
 }
 
 test "a first move in another tab ends the notice here too" {
@@ -101,7 +101,7 @@ test "on a phone the notice is in sight, and neither covers the game nor pushes 
   tab = open_phone(width, height)
   button = tab.bounding_box("Build the fence")
   load_text(tab, "not a game")
-  expect is_in_sight(tab, message, height) and is_in_sight(tab, "Dismiss", height)
+  expect is_in_sight(tab, css(".notice"), height)
   notice = tab.bounding_box(css(".notice"))
   expect not tab.bounding_boxes(css(".masthead, .board")).any(box => box.overlaps(notice))
   expect tab.bounding_box("Build the fence").y <= button.y
@@ -109,5 +109,5 @@ test "on a phone the notice is in sight, and neither covers the game nor pushes 
   // A reload keeps the page where it was scrolled to.
   tab.scroll_by(css(".scoreboard"), 0.0, 400.0)
   wait(1s)
-  expect is_in_sight(tab, message, height)
+  expect is_in_sight(tab, css(".notice"), height)
 }
