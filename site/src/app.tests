@@ -1,5 +1,5 @@
-import test_tabs { BrowserTab, css, open_tab }
-import ./helpers { open_rows, pass, play_word, settle_fence }
+import test_tabs { css, open_tab }
+import ./helpers { miss_moves, open_rows, pass, play_word, settle_fence }
 
 with test_tabs
 
@@ -91,15 +91,6 @@ test "a second tab follows the game, and its stale pass doesn't throw away a lat
   for tab in [first, second] {
     expect tab.texts(css(".total strong")) == ["16", "12"] and tab.value("Your word") == ""
   }
-}
-
-// Another tab plays these moves while this one is frozen, and so doesn't hear of them.
-fn miss_moves(tab: BrowserTab, moves: fn(BrowserTab)) {
-  other = open_tab("/", browser: "other")
-  other.store(:local, "orchard", tab.stored(:local, "orchard"))
-  other.reload()
-  moves(other)
-  tab.store(:local, "orchard", other.stored(:local, "orchard"), is_heard: false)
 }
 
 test "a tab that was frozen doesn't build its fence on another neighbor's lawn" {

@@ -1,7 +1,7 @@
 // A fence that's being placed, or a word that's being spelled, waits until it's played.
 import random
 import test_tabs { BrowserTab, css, open_tab }
-import ./helpers { open_rows, pass, settle_fence }
+import ./helpers { miss_moves, open_rows, pass, settle_fence }
 import ./rules/neighbors { Neighbor }
 
 with test_tabs
@@ -118,4 +118,20 @@ test "a fence can be placed and a word typed when the browser can't save them" {
   tab.type("Your word", "car")
   expect tab.attribute(css(".fence"), "transform") == "rotate(0) translate(0 35)"
   expect tab.texts(css("#verdict")) == ["CAR scores 4."]
+}
+
+test "typing in a tab that was frozen in an earlier round leaves the newer word, and shows it" {
+  tab = open_rows(:pip, "orchard", "quizeat")
+  tab.click("Build the fence")
+  miss_moves(tab, other => {
+    pass(other)
+    other.click("Next round")
+    settle_fence(other)
+    other.type("Your word", "tea")
+  })
+
+  tab.type("Your word", "c")
+  expect tab.is_visible("Round 2 of 8") and tab.value("Your word") == "tea"
+  tab.reload()
+  expect tab.is_visible("Round 2 of 8") and tab.value("Your word") == "tea"
 }

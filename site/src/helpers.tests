@@ -80,6 +80,17 @@ pub fn settle_fence(tab: BrowserTab) {
   tab.click(if tab.is_visible("Build the fence") { "Build the fence" } else { css("button.sunny") })
 }
 
+// Another tab plays these moves while this one is frozen, and so doesn't hear of them.
+pub fn miss_moves(tab: BrowserTab, moves: fn(BrowserTab)) {
+  keys = ["orchard", "sketches"]
+  other = open_tab("/", browser: "other")
+  for key in keys { other.store(:local, key, tab.stored(:local, key)) }
+  other.reload()
+  moves(other)
+  for key in keys { tab.store(:local, key, other.stored(:local, key), is_heard: false) }
+  other.close()
+}
+
 // These are plain versions of the rules, and share no code with them.
 pub fn slow_score(word: Str) -> Int {
   points = "12221322153121125111133535"
