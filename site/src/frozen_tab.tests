@@ -1,0 +1,143 @@
+// Whatever is done in a tab that has fallen behind is dropped, and the tab catches up.
+import test_tabs { BrowserTab, css, open_tab, role, wait }
+import ./helpers { miss_moves, open_rows, pass, settle_fence }
+
+with test_tabs
+
+// What another tab has got to, and begun, while this one was frozen in round 1 with Pip.
+type Progress = same_step | next_choice | next_word | next_fence | other_neighbor
+
+fn get_ahead(other: BrowserTab, progress: Progress) {
+  if progress == :other_neighbor { other.click("Bella") }
+  if progress is :next_choice | :next_word | :next_fence {
+    if other.is_visible("Build the fence") { settle_fence(other) }
+    pass(other)
+    other.click("Next round")
+    if progress != :next_choice { settle_fence(other) }
+  }
+
+  if progress == :next_fence {
+    pass(other)
+    other.click("Next round")
+  }
+
+  if other.is_visible("Build the fence") { other.type("Slide", "35") }
+  if other.count(css("#word")) == 1 { other.type("Your word", "tea") }
+}
+
+fn saves(tab: BrowserTab) -> List<Text?> {
+  [tab.stored(:local, "orchard"), tab.stored(:local, "sketches")]
+}
+
+fn shown(tab: BrowserTab) -> List<Text> {
+  fields = if tab.count(css("#word")) == 1 { [tab.value("Your word")][..] } else { [] }
+  fence = tab.attribute(css(".fence"), "transform") else panic("the lawn has a fence")
+  tab.texts(css(".scoreboard, .turn h2, .garden .letter, .held .letter")) + fields + [fence]
+}
+
+fn expect_dropped(tab: BrowserTab, progress: Progress, act: fn()) {
+  miss_moves(tab, other => get_ahead(other, progress))
+  before = saves(tab)
+  act()
+  expect saves(tab) == before
+
+  caught_up = shown(tab)
+  tab.reload()
+  expect shown(tab) == caught_up
+}
+
+fn open_spelling() -> BrowserTab {
+  tab = open_rows(:pip, "orchard", "quizeat")
+  tab.click("Build the fence")
+  tab.type("Your word", "car")
+  tab
+}
+
+test "typing, picking and clearing are dropped" {
+  set_time_limit(120s)
+  tab = open_spelling()
+  target = each("Your word", css(".apple[data-id='0'] .skin"), role(:button, "D"), "Clear")
+  expect_dropped(tab, each(Progress.all), () => {
+    if target == "Your word" { tab.type(target, "card") } else { tab.click(target) }
+  })
+}
+
+test "sliding and turning the fence are dropped" {
+  set_time_limit(120s)
+  tab = open_rows(:pip, "orchard", "quizeat")
+  slider = each("Slide", "Turn")
+  expect_dropped(tab, each(Progress.all), () => tab.type(slider, "77"))
+}
+
+test "a move that's dropped shows what has been begun since" {
+  set_time_limit(120s)
+  tab = open_spelling()
+  expect_dropped(tab, each(Progress.next_word, :next_fence), () => tab.click("Play word"))
+}
+
+test "a visit shows what has been begun there since" {
+  tab = open_rows(:pip, "orchard", "quizeat")
+  miss_moves(tab, other => get_ahead(other, :other_neighbor))
+  tab.click("Bella")
+  expect tab.value("Slide") == "35"
+}
+
+// The tab catches up as the drag begins, with the pointer still down on a board that has changed.
+test "the whole of a drag is dropped, and letting go picks nothing" {
+  set_time_limit(120s)
+  tab = open_rows(:pip, "orchard", "quizeat")
+  wait(2s)
+  (target, x, y) = each((css(".garden"), -60.0, -200.0), ("Slide", 20.0, 8.0))
+  expect_dropped(tab, each(Progress.all), () => {
+    tab.point_at(target, x, y)
+    tab.pointer_down()
+    if target == "Slide" { tab.point_at(css(".turn"), 300.0, 300.0) }
+    for step in 1..=3 { tab.point_at(css(".garden"), x + 40.0 * F64(step), y) }
+    tab.pointer_up()
+  })
+}
+
+test "a drag that's interrupted doesn't put back the fence of an earlier round" {
+  set_time_limit(120s)
+  tab = open_rows(:pip, "orchard", "quizeat")
+  expect_dropped(tab, each(Progress.same_step, :next_fence), () => {
+    tab.finger_down(css(".garden"), -200.0, -200.0)
+    tab.finger_move(css(".garden"), 200.0, 200.0)
+    tab.cancel_touch()
+  })
+}
+
+test "a drag ends if the tab hears of a later round partway through" {
+  set_time_limit(120s)
+  tab = open_rows(:pip, "orchard", "quizeat")
+  expect_dropped(tab, :next_fence, () => {
+    tab.finger_down(css(".garden"), -200.0, -200.0)
+    for key in ["orchard", "sketches"] { tab.store(:local, key, tab.stored(:local, key)) }
+    tab.finger_move(css(".garden"), 200.0, 200.0)
+    tab.finger_up()
+  })
+}
+
+test "once it has caught up, the tab goes on from the newer word" {
+  tab = open_spelling()
+  miss_moves(tab, other => get_ahead(other, :next_word))
+  tab.type("Your word", "c")
+  expect tab.is_focused("Your word")
+  tab.type("Your word", "team")
+  expect open_tab("/").value("Your word") == "team"
+}
+
+test "a guess that the tab has missed doesn't cost it a letter" {
+  tab = open_rows(:pip, "orchard", "quizeat")
+  settle_fence(tab)
+  pass(tab)
+  tab.click("Next round")
+  settle_fence(tab)
+  miss_moves(tab, other => {
+    other.type(css("select"), "have no S in them")
+    other.click("Try this hunch")
+  })
+
+  tab.type("Your word", "c")
+  expect tab.value("Your word") == "c"
+}
