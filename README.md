@@ -43,6 +43,9 @@ The brief left these open:
 - The notebook keeps the newest twelve words that were found, and twelve that were missed.
 - Each neighbor's season, notebook and record are saved in the browser after every move. A fence
   that you're placing, or a word that you're spelling, is saved too, and waits on its own lawn.
+- A tab that was frozen can fall behind another. A move, a letter, a pick or a drag that's meant for
+  an earlier board is dropped, and the tab catches up. So is a change to a fence or a word that
+  another tab has changed since.
 - If the page opens on a save that it can't read, it starts afresh with all six neighbors, and says
   so until you make a move or dismiss the notice. The new game is saved at your first move or visit,
   and the old text is then kept under "orchard.unread". A reload before that starts afresh once more,
@@ -116,7 +119,8 @@ by hand.
 - Which 90 fences a neighbor tries, and that among equals it prefers an even split.
 - That the notebook does write down what was missed, and which words make way on a full page.
 - Who won a round or a season.
-- Saving, and that a tab which has fallen behind another makes no move on a board that it isn't showing.
+- Saving, and that a tab which has fallen behind another changes nothing on a board that it isn't showing.
+- The notice about a save that can't be read.
 - All that the page draws. That includes starring your own word as the best when it ties with it.
 
 One page test plays a whole season, and another plays each neighbor, and both compare words and

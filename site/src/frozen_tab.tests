@@ -1,5 +1,5 @@
 // Whatever is done in a tab that has fallen behind is dropped, and the tab catches up.
-import test_tabs { BrowserTab, css, open_tab, role, wait }
+import test_tabs { BrowserTab, css, open_tab, role }
 import ./helpers { miss_moves, open_rows, pass, settle_fence }
 
 with test_tabs
@@ -58,7 +58,7 @@ test "typing, picking and clearing are dropped" {
   tab = open_spelling()
   target = each("Your word", css(".apple[data-id='0'] .skin"), role(:button, "D"), "Clear")
   expect_dropped(tab, each(Progress.all), () => {
-    if target == "Your word" { tab.type(target, "card") } else { tab.click(target) }
+    if target == "Your word" { tab.press_in(target, "d") } else { tab.click(target) }
   })
 }
 
@@ -83,10 +83,10 @@ test "a visit shows what has been begun there since" {
 }
 
 // The tab catches up as the drag begins, with the pointer still down on a board that has changed.
-test "the whole of a drag is dropped, and letting go picks nothing" {
+test "the whole of a drag is dropped" {
   set_time_limit(120s)
   tab = open_rows(:pip, "orchard", "quizeat")
-  wait(2s)
+  tab.set_reduced_motion(true)
   (target, x, y) = each((css(".garden"), -60.0, -200.0), ("Slide", 20.0, 8.0))
   expect_dropped(tab, each(Progress.all), () => {
     tab.point_at(target, x, y)
@@ -95,6 +95,31 @@ test "the whole of a drag is dropped, and letting go picks nothing" {
     for step in 1..=3 { tab.point_at(css(".garden"), x + 40.0 * F64(step), y) }
     tab.pointer_up()
   })
+}
+
+test "a click that wobbles is dropped too, and takes no side of a later fence" {
+  set_time_limit(120s)
+  tab = open_rows(:pip, "orchard", "quizeat")
+  tab.set_reduced_motion(true)
+
+  // These are on the grass, and on an apple of each row.
+  (x, y) = each((0.0, -220.0), (-160.0, -110.0), (160.0, 110.0))
+  expect_dropped(tab, each(Progress.next_choice, :next_word), () => {
+    tab.point_at(css(".garden"), x, y)
+    tab.pointer_down()
+    tab.point_at(css(".garden"), x + 2.0, y)
+    tab.pointer_up()
+  })
+}
+
+test "the click after a dropped drag counts" {
+  set_time_limit(120s)
+  tab = open_rows(:pip, "orchard", "quizeat")
+  miss_moves(tab, other => get_ahead(other, :next_choice))
+  tab.drag(css(".gate.sunny"), css(".gate.shady"))
+  expect tab.is_visible("Pick a side")
+  tab.click(css(".gate.shady"))
+  expect tab.texts(css(".gate.shady")) == ["You"]
 }
 
 test "a drag that's interrupted doesn't put back the fence of an earlier round" {
@@ -125,6 +150,26 @@ test "once it has caught up, the tab goes on from the newer word" {
   expect tab.is_focused("Your word")
   tab.type("Your word", "team")
   expect open_tab("/").value("Your word") == "team"
+}
+
+test "a letter that's dropped leaves the field, even if the later round has no word yet" {
+  tab = open_rows(:pip, "orchard", "quizeat")
+  tab.click("Build the fence")
+  miss_moves(tab, other => {
+    get_ahead(other, :next_choice)
+    settle_fence(other)
+  })
+
+  tab.type("Your word", "c")
+  expect tab.is_visible("Round 2 of 8") and tab.value("Your word") == ""
+}
+
+test "a fence that's built as the tab shows it doesn't cost the next letter" {
+  tab = open_rows(:pip, "orchard", "quizeat")
+  miss_moves(tab, other => get_ahead(other, :same_step))
+  tab.click("Build the fence")
+  tab.type("Your word", "c")
+  expect tab.value("Your word") == "c"
 }
 
 test "a guess that the tab has missed doesn't cost it a letter" {

@@ -31,6 +31,11 @@ pub live season = @rivalry.season
 live sketches = storage.slot("sketches", Sketchbook(), shows_notice: false)
 live sketch = @sketches.value.sketch_for(@season.turn())
 
+// A drag lasts only while this stays the same, so that the rest of one doesn't land on a board that
+// the tab has just caught up to.
+pub live drag_key = (@season.turn(), @dropped_sketches)
+var dropped_sketches = 0
+
 // The fence that the player is still placing.
 pub live planned_fence = @sketch.fence
 
@@ -76,7 +81,16 @@ pub fn clear_word() {
   move_focus()
 }
 
+// Like a move, a change that was meant for an earlier board or sketch is dropped.
 fn keep(changed: Sketch) {
+  shown = (@season, @sketch)
+  catch_up()
+  if (@season, @sketch) != shown {
+    @dropped_sketches += 1
+    move_focus()
+    return
+  }
+
   turn = @season.turn()
   @sketches.change(it => it.keep(turn, changed))
 
@@ -84,6 +98,12 @@ fn keep(changed: Sketch) {
   if @saved.found is none {
     @saved.change(_ => {})
   }
+}
+
+// A tab that was frozen hasn't heard of what the others have saved.
+fn catch_up() {
+  @saved.read_again()
+  @sketches.read_again()
 }
 
 pub fn dismiss_lost_save() {
@@ -120,9 +140,9 @@ fn change_rivalry(change: pure fn(edit Rivalry) fails Refusal) {
   @saved.change(it => {
     if it.current.season != shown { fail Refusal.out_of_turn }
     change(edit it.current)
-  }) catch _ {
-    @saved.read_again()
-  }
+  }) catch _ {}
+
+  catch_up()
 }
 
 // The control that made a move is gone afterward. On a touch screen the field is left alone, since
@@ -143,6 +163,7 @@ pub fn guess(habit: Habit) { change_rivalry(it => it.notebook.guess(habit)) }
 
 pub fn visit(neighbor: Neighbor) {
   seed = new_seed()
+  catch_up()
   @saved.change(it => it.visit(neighbor, seed))
 }
 

@@ -87,7 +87,10 @@ pub fn miss_moves(tab: BrowserTab, moves: fn(BrowserTab)) {
   for key in keys { other.store(:local, key, tab.stored(:local, key)) }
   other.reload()
   moves(other)
-  for key in keys { tab.store(:local, key, other.stored(:local, key), is_heard: false) }
+  for key in keys {
+    tab.store(:local, key, other.stored(:local, key), is_heard: false)
+  }
+
   other.close()
 }
 

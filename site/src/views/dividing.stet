@@ -25,7 +25,7 @@ pub view Fencing() {
       <Pile apples={game.season.lawn.apples_on(@fence, side)}/>
     </div>
   }
-  <div class="sliders">
+  <div class="sliders" key={game.drag_key}>
     <label>
       "Turn"
       <input

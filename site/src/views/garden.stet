@@ -3,6 +3,7 @@ import ../game
 import ../rules/fence { Fence, Side }
 import ../rules/lawn { Apple }
 import ../rules/layout { Grip, Spot, placement }
+import ../rules/season { Turn }
 import ../rules/talk
 import ./apples { AppleShape, capital }
 import ./portraits { Face }
@@ -12,7 +13,14 @@ import ./sides { Weather }
 const picture_size = 744.0
 
 // `before` is put back if the browser takes the gesture away.
-data Drag { pointer: Int, grip: Grip, before: Fence }
+data Drag { pointer: Int, grip: Grip, before: Fence, began_in: (Turn, Int) }
+
+fn Drag.goes_on_with(self, event: PointerEvent) -> Bool {
+  @pointer == event.id and @began_in == game.drag_key
+}
+
+// Whether the board changed under the last drag. The click that ends it then means nothing.
+var was_overtaken = false
 
 fn spot_under(event: PointerEvent) -> Spot {
   Spot {
@@ -26,23 +34,28 @@ pub view Garden() {
   live is_fencing = game.season.phase is :fencing
 
   fn press(event: PointerEvent) {
+    @was_overtaken = false
     if not @is_fencing or event.button != 0 or @drag is not none { return }
     before = game.planned_fence
-    @drag = Drag { pointer: event.id, grip: layout.grip_at(spot_under(event), before), before }
+    grip = layout.grip_at(spot_under(event), before)
+    @drag = Drag { pointer: event.id, grip, before, began_in: game.drag_key }
   }
 
   fn follow(event: PointerEvent) {
-    if @drag is some(drag) and drag.pointer == event.id {
+    if @drag is some(drag) and drag.goes_on_with(event) {
       game.plan_fence(layout.dragged(game.planned_fence, drag.grip, spot_under(event)))
     }
   }
 
   fn release(event: PointerEvent) {
-    if @drag?.pointer == event.id { @drag = none }
+    if @drag is some(drag) and drag.pointer == event.id {
+      @was_overtaken = not drag.goes_on_with(event)
+      @drag = none
+    }
   }
 
   fn cancel(event: PointerEvent) {
-    if @drag is some(drag) and drag.pointer == event.id { game.plan_fence(drag.before) }
+    if @drag is some(drag) and drag.goes_on_with(event) { game.plan_fence(drag.before) }
     release(event)
   }
 
@@ -71,6 +84,7 @@ pub view Garden() {
 
 // Clicking the picture is a shortcut. Each thing that it does also has a button beside the lawn.
 fn claim_side(event: PointerEvent, side: Side) {
+  if @was_overtaken { return }
   if game.season.phase is :choosing(_) and event.click_count <= 1 { game.choose(side) }
 }
 
@@ -140,7 +154,7 @@ view Windfall(apple: Apple, fence: Fence) {
     style.translate="{@spot.x.round_to(1)}px {@spot.y.round_to(1)}px"
     on.mousedown={event.prevent_default()}
     role="presentation"
-    on.click={game.pick(apple)}
+    on.click={if not @was_overtaken { game.pick(apple) }}
   >
     if @is_spent {
       <circle class="dent" r="27"/>
