@@ -79,3 +79,9 @@ test "ordinary words are listed, and so are the plain forms of words that take n
   wanted = "academic abnormal citation slowed slowing hanged forsaken absences analysts reunions"
   expect stems_in(wanted).filter(word => not built_in.all.has(word)) == []
 }
+
+test "the words that the owner missed are listed, for the player alone" {
+  wanted = stems_in("jag jags juke zigs zags chows coifs clacks clacked knells cruxes duchies")
+    + stems_in("paddies caddies stenches costars patinas treadles")
+  expect wanted.filter(word => not built_in.all.has(word) or built_in.everyday.has(word)) == []
+}

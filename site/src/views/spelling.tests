@@ -1,7 +1,7 @@
 import test_tabs { BrowserTab, css, role, wait }
 import ../helpers { is_in_sight, load, open_phone, open_rows, open_saved, play_word }
 import ../rules/fence { Fence }
-import ../rules/helpers as lawns { rows }
+import ../rules/helpers as lawns { level, rows }
 
 with test_tabs
 
@@ -49,6 +49,13 @@ test "the shortest and longest words are played, and so is one that no neighbor 
   play_word(tab, word)
   expect tab.texts(css(".yours .letter")).join("") == word.upper_ascii()
   expect tab.texts(css(".yours .played strong")) == [points]
+}
+
+test "JAG and JAGS are accepted" {
+  tab = open_saved(:pip, rows("jagsoir", "quizeat"), :spelling(level, :sunny), [])
+  expect advice_on(tab, "jag") == "JAG scores 8."
+  play_word(tab, "jags")
+  expect tab.texts(css(".yours .played strong")) == ["+9"]
 }
 
 test "apples are picked on the lawn or in the rack, but not from over the fence" {
