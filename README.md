@@ -15,20 +15,13 @@ place your fence.
 
 It's written in Stet, whose pages are experimental. It has been tried only in Chromium.
 
-## Open questions for the owner
-
-- **Should the list come from a real dictionary?** This one was written for the game, and still
-  refuses some real words. A dictionary would need a license, and a rule for which words are everyday.
-- **Should a save outlast a browser's crash?** A browser that's killed can lose its last minute of
-  moves. Stet's `:unsent` storage wouldn't, but today's saves would have to be moved there.
-
 ## Playing
 
 - **To fence,** drag a post, drag the rail, draw a line on the grass, or use the two sliders.
 - **To spell,** type a word of 3 to 8 letters, or pick its apples. You may pass for no points.
 - **A word scores** its apples, which are worth 1, 2, 3 or 5, and 2 for each letter after the fourth.
 
-The brief left these open:
+Beyond the brief:
 
 - Any fence is allowed, even one that leaves a side empty. The page warns you.
 - An apple's center decides its side, and one that's exactly on the line is on the shady side.
@@ -50,11 +43,17 @@ The brief left these open:
   so until you make a move or dismiss the notice. The new game is saved at your first move or visit,
   and the old text is then kept under "orchard.unread". A reload before that starts afresh once more,
   and says so again.
-- The list has about 30,000 words in American spelling. It was written for this game, and not taken
-  from a dictionary, so it has gaps. Neighbors don't use its uncommon words, but you can.
+- The list has about 30,000 words in American spelling. Neighbors don't use its uncommon words, but
+  you can.
 - The words in site/words/coarse_words.txt are yours alone too, for their usual score. The notebook
   doesn't write one down, and the reveal calls one the best only if no other word there scores as
   much, or if you played it. What an older save has in its rounds and notebooks is left as it was.
+
+## Limits
+
+- The list was written for this game, and not taken from a dictionary, so it refuses some real words.
+- A browser that crashes may lose its last minute of play.
+- A save that's edited by hand is its editor's affair. It may have false scores, or stop a move from working.
 
 ## The rules that it keeps
 
@@ -85,7 +84,7 @@ These hold for every call of the rules that returns:
   made up to fourteen again, with five vowels and no letter three times.
 - **The roles reverse** each round, and a season ends after eight. Each total goes up by its owner's
   word, once.
-- **The notebook** lists a word as found only if the neighbor knows it, and as missed only if it
+- **The notebook** adds a word as found only if the neighbor knows it, and as missed only if it
   breaks the habit. It drops no word while a page has room for all that a round can add. A wrong guess
   stays crossed off, the true habit never is, and a guess uses up the one that a round earns.
 - **No season, notebook or record is lost** by visiting another neighbor. A new season keeps the
@@ -106,14 +105,13 @@ draws their answers, is only tested.
 ### Checked as it's built or run
 
 The build stops if a listed word isn't 3 to 8 small letters. A save is checked as it's read, and one
-that breaks the claims on a lawn, a round, a season or a notebook gives a fresh start. That doesn't
-check its scores, its best words, its mix of letters or whose notebook it is, so those can be edited
-by hand.
+that breaks the claims on a lawn, a round, a season or a notebook can't be read. That doesn't check
+its scores, its best words, its mix of letters or whose notebook it is.
 
 ### Only tested
 
 - The endings in the word list, and that no stem has the usual signs of being in the wrong file.
-- That the coarse words are the ones that the owner named.
+- That the coarse words include all that the owner named.
 - Where apples fall, and the rest of how their letters are drawn.
 - That of two apples with one letter, a word spends the one that you picked.
 - Which 90 fences a neighbor tries, and that among equals it prefers an even split.
@@ -127,7 +125,9 @@ One page test plays a whole season, and another plays each neighbor, and both co
 figures with a plain version of the rules. Others try interrupted drags, double clicks, reloads, two
 tabs and full storage, and one takes random turns in two tabs to see that unplayed work stays. The
 warning is tried in windows from 320 to 1280 pixels wide, and so are the rack, the reveal and the
-ledger with the widest words, in the fonts of the machine that runs the tests.
+ledger with the widest words, in the fonts of the machine that runs the tests. Spelling and the notice
+are tried on touch screens of 375 by 667 and 390 by 700. Typing, picking and fencing are each tried
+in a frozen tab, against each kind of progress that it may have missed.
 
 ## The code
 
