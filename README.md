@@ -21,7 +21,32 @@ It's written in Stet, whose pages are experimental. It has been tried only in Ch
 - **To spell,** type a word of 3 to 8 letters, or pick its apples. You may pass for no points.
 - **A word scores** its apples, which are worth 1, 2, 3 or 5, and 2 for each letter after the fourth.
 
-Beyond the brief:
+### Jottings
+
+- While you place a fence or pick a side, you can jot down up to six words, and remove any. A word
+  has to be listed, and the whole lawn has to be able to spell it. Any other is refused with the
+  reason, and so is a repeat or a seventh.
+- They're shown by score, and then alphabetically. Each says where it can be spelled as the fence
+  stands: sunny, shady, both, or cut by the fence. Once you've guessed the habit, each also says
+  whether the neighbor knows that very word.
+- While you spell, pressing one that your side can spell puts it in the field, in place of what was
+  typed or picked. It isn't played until you play it.
+- At the next round, those that the new lawn can spell stay, and the rest go for good. A new season
+  starts with none. They're saved for each neighbor, as an unplayed word is.
+
+### The look back
+
+After a round that you fenced, *your words* are your jottings and the word that you played. A
+fence's *lead* is the best score of your words on the side that the neighbor would leave you, or 0 if
+none fits, less the neighbor's best on the side that it would take.
+
+- Of all the fences that you could have built, only those that leave you one of your words count.
+- If one has a greater lead than yours, "Show a better fence" draws one with the greatest, on the
+  round's full lawn. It's the same one after a reload. Otherwise the reveal says that none does better.
+- There's no look back if the neighbor fenced, or if you have no words.
+- Neither jotting nor looking back changes a score, an apple, the notebook or a neighbor's move.
+
+### Beyond the brief
 
 - Any fence is allowed, even one that leaves a side empty. The page warns you.
 - An apple's center decides its side, and one that's exactly on the line is on the shady side.
