@@ -29,7 +29,7 @@ pub live season = @rivalry.season
 // Sketches change with every drag and key, so they're saved apart from the far larger orchard. If
 // the browser can't save, the next move says so.
 live sketches = storage.slot("sketches", Sketchbook(), shows_notice: false)
-live sketch = @sketches.value.sketch_for(@season.turn())
+live sketch = @sketches.value.sketch_for(@season)
 
 // A drag lasts only while this stays the same, so that the rest of one doesn't land on a board that
 // the tab has just caught up to.

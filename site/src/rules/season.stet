@@ -49,6 +49,11 @@ pub fn Season.new(neighbor: Neighbor, seed: u32) -> Season {
 // This tells one round of one season from every other.
 pub data Turn is Json { neighbor: Neighbor, seed: u32, round: Size }
 
+// Whether this is an earlier round of the same season.
+pub fn Turn.is_before(self, other: Turn) -> Bool {
+  @neighbor == other.neighbor and @seed == other.seed and @round < other.round
+}
+
 pub fn Season.turn(self) -> Turn { Turn { neighbor: @neighbor, seed: @seed, round: @past.size } }
 
 pub fn Season.is_your_fence(self) -> Bool { @past.size % 2 == 0 }
@@ -56,6 +61,13 @@ pub fn Season.is_your_fence(self) -> Bool { @past.size % 2 == 0 }
 // The rounds whose words have been played.
 pub fn Season.rounds(self) -> List<Round> {
   if @phase is :revealed(round) { @past + [round] } else { @past }
+}
+
+// The lawn of each round since this earlier one, up to the present.
+pub fn Season.lawns_since(self, round: Size) -> List<Lawn> {
+  proved require round < @past.size
+
+  @past[round + 1..].map(later => later.lawn) + [@lawn]
 }
 
 pub fn Season.your_score(self) -> Int { @rounds().sum(round => round.yours.play.score()) }

@@ -1,11 +1,17 @@
 // What the player has begun with each neighbor, but hasn't played yet.
 import json { Json }
+import ./dictionary { Dictionary }
 import ./draft { Draft }
 import ./fence { Fence }
-import ./season { Turn }
+import ./jottings { Jottings, is_on }
+import ./season { Season, Turn }
 
 // Every round starts with the fence here, and with nothing typed.
-pub data Sketch is Json { fence: Fence = Fence { angle: 340, offset: 0 }, draft: Draft = Draft {} }
+pub data Sketch is Json {
+  fence: Fence = Fence { angle: 340, offset: 0 },
+  draft: Draft = Draft {},
+  jottings: Jottings = Jottings(),
+}
 
 data Page is Json { turn: Turn, sketch: Sketch }
 
@@ -14,28 +20,57 @@ pub type Sketchbook { pages: List<Page> }
 pub Sketchbook is Json
 
 pub fn Sketchbook.new() -> Sketchbook {
-  claim every turn: Turn { result.sketch_for(turn) == Sketch {} }
+  claim every season: Season { result.sketch_for(season) == Sketch {} }
 
   Sketchbook { pages: [] }
 }
 
-pub fn Sketchbook.sketch_for(self, turn: Turn) -> Sketch {
-  @pages.first_where(page => page.turn == turn)?.sketch else Sketch {}
+pub fn Sketchbook.sketch_for(self, season: Season) -> Sketch {
+  page = @pages.first_where(page => page.turn.neighbor == season.neighbor) else return Sketch {}
+  if page.turn == season.turn() { return page.sketch }
+  if not page.turn.is_before(season.turn()) { return Sketch {} }
+
+  // The page may be several rounds old, and a word that one lawn lacked doesn't come back.
+  Sketch { jottings: page.sketch.jottings.left_after(season.lawns_since(page.turn.round)) }
 }
 
 // There's one page for each neighbor.
 pub fn Sketchbook.keep(edit self, turn: Turn, sketch: Sketch) {
-  claim @sketch_for(turn) == sketch
-
-  // What was begun with anyone else stays, and this sketch turns up in no other round.
-  claim every other: Turn {
-    if other.neighbor != turn.neighbor {
-      @sketch_for(other) == old @sketch_for(other)
+  // What was begun with anyone else stays. Only this sketch's jottings turn up in another round,
+  // and then only later in the same season.
+  claim every season: Season {
+    if season.neighbor != turn.neighbor {
+      @sketch_for(season) == old @sketch_for(season)
+    } else if season.turn() == turn {
+      @sketch_for(season) == sketch
+    } else if season.turn().seed == turn.seed and season.past.size > turn.round {
+      @sketch_for(season)
+        == Sketch { jottings: sketch.jottings.left_after(season.lawns_since(turn.round)) }
     } else {
-      other == turn or @sketch_for(other) == Sketch {}
+      @sketch_for(season) == Sketch {}
     }
   }
 
   @pages.retain(page => page.turn.neighbor != turn.neighbor)
   @pages.insert(0, Page { turn, sketch })
+}
+
+// This takes the page's path into the next round, however long ago a sketch was last kept.
+pub fn keeps_the_jottings_of_the_new_lawn(
+  take sketchbook: Sketchbook,
+  kept_in: Turn,
+  kept: Sketch,
+  take season: Season,
+  dictionary: Dictionary,
+) -> Bool {
+  claim succeeds and result
+
+  if season.phase is not :revealed(_) { return true }
+  if kept_in != season.turn() and not kept_in.is_before(season.turn()) { return true }
+  sketchbook.keep(kept_in, kept)
+  before = sketchbook.sketch_for(season).jottings.words
+  season.next_round(dictionary)
+  after = sketchbook.sketch_for(season).jottings.words
+  after.all(word => before.has(word))
+    and before.all(word => after.has(word) == is_on(season.lawn, word))
 }
