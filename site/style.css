@@ -35,6 +35,7 @@ h1, h2, h3, p { margin: 0; }
 }
 
 .lawn { grid-area: lawn; justify-self: center; width: min(100%, max(100dvh - 9.5rem, 22rem)); }
+.lawn:has(> .jottings) { width: min(100%, max(100dvh - 13rem, 22rem)); }
 .turn { grid-area: turn; }
 .neighbor { grid-area: neighbor; display: grid; gap: 0.75rem; }
 
@@ -111,7 +112,7 @@ button.side-card:hover { box-shadow: inset 0 0 0 2px var(--primary); }
   /* The warning takes the place of the directions, so that it pushes nothing down. */
   .directions, .directions ~ .warning { grid-area: 2 / 1; align-self: end; }
   .directions:has(~ .warning) { visibility: hidden; }
-  .lawn > ul { display: none; }
+  .lawn > .legend { display: none; }
   .neighbor { grid-template-columns: minmax(0, 1fr); }
   .sheet { gap: 0.5rem; padding: 0.75rem; }
 }

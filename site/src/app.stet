@@ -4,6 +4,7 @@ import ./game
 import ./views/dividing { Choosing, Fencing }
 import ./views/garden { Garden }
 import ./views/help { Help, Legend }
+import ./views/jotter { Jotted }
 import ./views/lane { Lane }
 import ./views/ledger { Ledger }
 import ./views/neighbor_card { NeighborCard }
@@ -31,7 +32,11 @@ view Page() {
         if game.season.phase is :over {
           <Ledger/>
         } else {
-          <div id="lawn" class="lawn"><Garden key={game.season.neighbor.name}/><Legend/></div>
+          <div id="lawn" class="lawn">
+            <Garden key={game.season.neighbor.name}/>
+            if game.season.phase is not :revealed(_) { <Jotted/> }
+            <Legend/>
+          </div>
         }
         <section class="turn sheet"><Step/></section>
         <aside class="neighbor"><NeighborCard/><Notes/></aside>

@@ -66,6 +66,9 @@ pub live draft = @sketch.draft
 pub live held_apples = @draft.apples(@your_apples)
 pub live verdict = @draft.verdict(built_in, @your_apples)
 
+pub live jottings = @sketch.jottings
+pub live may_jot = @season.phase is :fencing | :choosing(_)
+
 pub fn plan_fence(planned: Fence) { keep(Sketch { ..@sketch, fence: planned }) }
 
 pub fn type_word(text: Str) { keep(Sketch { ..@sketch, draft: Draft { ..@draft, text } }) }
@@ -81,16 +84,38 @@ pub fn clear_word() {
   move_focus()
 }
 
-// Like a move, a change that was meant for an earlier board or sketch is dropped.
+// Returns false if the word was dropped. The tab catches up first, so that it gives no stale reason
+// for refusing one.
+pub fn jot(text: Str) -> Bool {
+  if drop_if_behind() { return false }
+  var changed = copy @sketch
+  changed.jottings.add(built_in, @season.lawn, text)
+  save_sketch(changed)
+  true
+}
+
+pub fn remove_jotting(word: Str) {
+  var changed = copy @sketch
+  changed.jottings.remove(word)
+  keep(changed)
+  if @may_jot { Window.focus(if is_touch_screen() { "step" } else { "jot" }) }
+}
+
 fn keep(changed: Sketch) {
+  if not drop_if_behind() { save_sketch(changed) }
+}
+
+// Like a move, a change that was meant for an earlier board or sketch is dropped.
+fn drop_if_behind() -> Bool {
   shown = (@season, @sketch)
   catch_up()
-  if (@season, @sketch) != shown {
-    @dropped_sketches += 1
-    move_focus()
-    return
-  }
+  if (@season, @sketch) == shown { return false }
+  @dropped_sketches += 1
+  move_focus()
+  true
+}
 
+fn save_sketch(changed: Sketch) {
   turn = @season.turn()
   @sketches.change(it => it.keep(turn, changed))
 
@@ -155,9 +180,11 @@ fn move_focus() {
     Window.scroll_into_view("lawn")
   }
 
-  is_typing = is_spelling and not Window.matches_media("(pointer: coarse)")
+  is_typing = is_spelling and not is_touch_screen()
   Window.focus(if is_typing { "word" } else { "step" })
 }
+
+fn is_touch_screen() -> Bool { Window.matches_media("(pointer: coarse)") }
 
 pub fn guess(habit: Habit) { change_rivalry(it => it.notebook.guess(habit)) }
 

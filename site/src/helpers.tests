@@ -70,6 +70,16 @@ pub fn play_word(tab: BrowserTab, word: Str) {
   tab.click("Play word")
 }
 
+pub fn jot(tab: BrowserTab, words: Str) {
+  for word in words.words() {
+    tab.type("A word to jot down", word)
+    tab.press_in("A word to jot down", "enter")
+  }
+}
+
+// Each jotting's word, score and place, in the order that they're shown.
+pub fn jotted(tab: BrowserTab) -> List<Text> { tab.texts(css(".jottings .facts")) }
+
 pub fn pass(tab: BrowserTab) {
   tab.click("Pass")
   tab.click("Score nothing")

@@ -3,6 +3,7 @@ import ../game
 import ../rules/fence { Fence, Side, max_offset }
 import ../rules/words { shortest_word }
 import ./apples { Pile }
+import ./jotter { Jotter }
 import ./sides { SideLabel }
 
 pub view Fencing() {
@@ -53,6 +54,7 @@ pub view Fencing() {
     </p>
   }
   <button type="button" class="primary move" on.click={game.divide()}>"Build the fence"</button>
+  <Jotter key={game.season.turn()}/>
 }
 
 pub view Choosing(fence: Fence) {
@@ -66,4 +68,5 @@ pub view Choosing(fence: Fence) {
       <Pile apples={game.season.lawn.apples_on(fence, side)}/>
     </button>
   }
+  <Jotter key={game.season.turn()}/>
 }

@@ -31,7 +31,9 @@ pub view Spelling(side: Side) {
       value={game.draft.text}
       on.input={game.type_word(value)}
     />
-    <p id="verdict" role="status" class.good={game.verdict is :good(_)}>{advice(game.verdict)}</p>
+    <p id="verdict" role="status" class.good={game.verdict is :good(_)}>
+      {spelling_advice(game.verdict)}
+    </p>
     <div class="buttons">
       <button class="primary" disabled={game.verdict is not :good(_)}>"Play word"</button>
       <button type="button" disabled={game.draft.text.is_empty()} on.click={game.clear_word()}>
@@ -75,15 +77,22 @@ fn offer_pass() {
   if is_sure and game.season == asked_in { game.spell(Play {}) }
 }
 
-fn advice(verdict: Verdict) -> Text {
+fn spelling_advice(verdict: Verdict) -> Text {
   match verdict {
     :blank if game.your_apples.size < shortest_word =>
       "That's too few apples for a word, so you'll have to pass."
     :blank => "Type a word, or pick its apples in order."
+    else => advice(verdict, "your side")
+  }
+}
+
+// `pile` names the apples that the word was tried on.
+pub fn advice(verdict: Verdict, pile: Str) -> Text {
+  match verdict {
+    :blank => "Type a word first."
     :not_letters => "Use only the letters A to Z."
-    :lacking(letter, 0) => "There's no {capital(letter)} on your side."
-    :lacking(letter, copies) =>
-      "There's only {copies} of the letter {capital(letter)} on your side."
+    :lacking(letter, 0) => "There's no {capital(letter)} on {pile}."
+    :lacking(letter, copies) => "There's only {copies} of the letter {capital(letter)} on {pile}."
     :too_short => "A word needs at least {shortest_word} letters."
     :too_long => "A word can have {longest_word} letters at most."
     :unlisted => "That isn't in the word list."

@@ -1,0 +1,42 @@
+.jotter { display: grid; grid-template-columns: minmax(0, 1fr) auto; gap: 0 0.5rem; }
+#jot { width: 100%; }
+#jot:not(:placeholder-shown) { letter-spacing: 0.08em; text-transform: uppercase; }
+
+/* The page's own red would look like an error here. */
+#jot:focus { border-color: var(--yours); outline-color: var(--yours); }
+
+#refusal { grid-column: 1 / -1; color: var(--theirs); font-size: 0.875rem; line-height: 1.25rem; }
+
+.jottings {
+  display: grid;
+  grid-template-columns: repeat(auto-fit, minmax(6.25rem, 6.5rem));
+  justify-content: center;
+  gap: 0.2rem;
+  margin: 0.4rem 0 0;
+  padding: 0;
+  list-style: none;
+}
+
+li { position: relative; margin: 0; border: 1px solid var(--rule); border-radius: 0.5rem; }
+.on-sunny { background: var(--sunny); }
+.on-shady { background: var(--shady); }
+.on-both { background: linear-gradient(90deg, var(--sunny) 40%, var(--shady) 60%); }
+.on-cut { border: 1px dashed var(--muted-foreground); }
+
+.slip {
+  display: grid;
+  align-content: center;
+  height: 2.75rem;
+  padding: 0 0.3rem;
+  font-size: 0.8rem;
+  line-height: 0.875rem;
+  white-space: nowrap;
+}
+
+.facts b { display: block; }
+.points { font-weight: 600; }
+
+.knowledge { display: flex; align-items: center; gap: 0.2rem; font-size: 0.7rem; --portrait-size: 0.85rem; }
+.is-known { color: var(--theirs); font-weight: 600; }
+
+.remove { position: absolute; inset: 0 0 0 auto; justify-content: end; width: 1.75rem; height: auto; min-height: 0; padding: 0 0.15rem 0 0; color: var(--muted-foreground); }

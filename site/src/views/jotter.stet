@@ -1,0 +1,93 @@
+// The field for jotting words down, and the words that have been jotted.
+import icons { Icon }
+import ../game
+import ../rules/dictionary { built_in }
+import ../rules/jottings { Jottings, Objection, max_jottings, place_of }
+import ../rules/words { score }
+import ./portraits { Portrait }
+import ./spelling { advice }
+
+pub view Jotter() {
+  var text = ""
+
+  // A reason stands only until the word or the jottings change.
+  var refusal: (Objection, Text, Jottings)? = none
+
+  fn submit() {
+    is_jotted = game.jot(@text) catch objection {
+      @refusal = (objection, @text, game.jottings)
+      return
+    }
+
+    if is_jotted { @text = "" } else if game.may_jot { Window.focus("jot") }
+  }
+
+  <form class="jotter" on.submit={submit()}>
+    <input
+      id="jot"
+      aria-label="A word to jot down"
+      aria-describedby="refusal"
+      placeholder="Jot down a word"
+      autocomplete="off"
+      autocapitalize="none"
+      spellcheck="false"
+      maxlength="40"
+      value={edit @text}
+    />
+    // Stopping the mousedown leaves the focus in the field, ready for the next word.
+    <button on.mousedown={event.prevent_default()}>"Jot it"</button>
+    <p id="refusal" role="status">
+      if @refusal is some((objection, word, others)) and (word, others) == (@text, game.jottings) {
+        {reason(objection)}
+      }
+    </p>
+  </form>
+}
+
+fn reason(objection: Objection) -> Text {
+  match objection {
+    :unfit(verdict) => advice(verdict, "the lawn")
+    :repeated => "You've already jotted that word."
+    :full => "There's room for only {max_jottings}. Remove one first."
+  }
+}
+
+pub view Jotted() {
+  if not game.jottings.words.is_empty() {
+    <ul class="jottings" aria-label="Your jottings">
+      for word in game.jottings.by_score() { <Jotting word={word}/> }
+    </ul>
+  }
+}
+
+view Jotting(word: Str) {
+  live place = place_of(word, game.season.lawn, game.fence)
+
+  // This has its own value so that dragging the fence doesn't search the list again.
+  live is_known = game.rivalry.knows(built_in, word)
+
+  <li class="on-{@place.name}">
+    <div class="slip">
+      <span class="facts">
+        <b>{word.upper_ascii()}</b> " " <span class="points">"{score(word)}"</span> " {@place.name}"
+      </span>
+      if @is_known is some(is_known) {
+        <span class="knowledge" class.is-known={is_known}>
+          <Portrait neighbor={game.season.neighbor}/>
+          <span class="sr-only">"{game.season.neighbor.title} "</span>
+          if is_known { "knows it" } else { "doesn’t know it" }
+        </span>
+      }
+    </div>
+    if game.may_jot {
+      <button
+        type="button"
+        class="plain remove"
+        aria-label="Remove {word.upper_ascii()}"
+        on.click={game.remove_jotting(word)}
+      >
+        <Icon name={icons.x}/>
+      </button>
+    }
+  </li>
+}

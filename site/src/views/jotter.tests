@@ -1,0 +1,91 @@
+import test_tabs { BrowserTab, css }
+import ../helpers { jot, jotted, open_rows }
+
+with test_tabs
+
+const field = "A word to jot down"
+
+fn open_four() -> BrowserTab {
+  tab = open_rows(:pip, "orchard", "quizeat")
+  tab.type(field, " Quiz ")
+  tab.press("enter")
+  jot(tab, "chair TEA orchard")
+  tab
+}
+
+fn refusal_of(tab: BrowserTab, word: Str) -> Text {
+  tab.type(field, word)
+  tab.press("enter")
+  tab.texts(css("#refusal")).join("")
+}
+
+test "Enter jots a word and makes no move, and each jotting follows the fence" {
+  tab = open_four()
+  expect tab.is_visible("Build the fence") and tab.value(field) == "" and tab.is_focused(field)
+  expect jotted(tab) == ["ORCHARD 16 sunny", "QUIZ 12 shady", "CHAIR 9 cut", "TEA 3 shady"]
+  tab.type("Turn", "90")
+  tab.type("Slide", "40")
+  expect jotted(tab) == ["ORCHARD 16 cut", "QUIZ 12 cut", "CHAIR 9 cut", "TEA 3 sunny"]
+}
+
+test "the jottings follow a drag before it's let go" {
+  set_time_limit(120s)
+  tab = open_four()
+  tab.point_at(css(".garden"), -40.0, -250.0)
+  tab.pointer_down()
+  tab.point_at(css(".garden"), -40.0, 250.0)
+  expect jotted(tab) == ["ORCHARD 16 cut", "QUIZ 12 cut", "CHAIR 9 cut", "TEA 3 sunny"]
+}
+
+test "a word that doesn't qualify is refused with its reason, and so is a seventh" {
+  tab = open_four()
+  expect refusal_of(tab, "QUIZ") == "You've already jotted that word."
+  expect refusal_of(tab, "ROAM") == "There's no M on the lawn."
+  expect refusal_of(tab, "TOOT") == "There's only 1 of the letter T on the lawn."
+  expect refusal_of(tab, "AT") == "A word needs at least 3 letters."
+  expect refusal_of(tab, "CHARQ") == "That isn't in the word list."
+  expect refusal_of(tab, " ") == "Type a word first."
+  expect jotted(tab).size == 4
+
+  expect refusal_of(tab, "CHAR") == "" and refusal_of(tab, "CARD") == ""
+  expect refusal_of(tab, "DATE") == "There's room for only 6. Remove one first."
+  expect jotted(tab)[3..] == ["CARD 6 sunny", "CHAR 6 sunny", "TEA 3 shady"]
+
+  tab.click("Remove TEA")
+  expect tab.texts(css("#refusal")).join("") == "" and tab.is_focused(field)
+  tab.click("Jot it")
+  expect jotted(tab)[3..] == ["CARD 6 sunny", "CHAR 6 sunny", "DATE 5 cut"]
+}
+
+test "a reason goes when the word is changed, and neither follows the player elsewhere" {
+  tab = open_four()
+  expect refusal_of(tab, "roam") != ""
+  tab.type(field, "roa")
+  expect tab.texts(css("#refusal")).join("") == ""
+  expect refusal_of(tab, "") != ""
+  tab.click("Bella")
+  expect tab.texts(css("#refusal")).join("") == ""
+  tab.type(field, "roa")
+  tab.click("Pip")
+  expect tab.value(field) == ""
+}
+
+test "whether the neighbor knows a jotting shows only once the habit is guessed" {
+  is_solved = each(false, true)
+  tab = open_rows(:pip, "orchard", "quizeat", is_solved: is_solved)
+  jot(tab, "ORCHARD QUIZ ADZE")
+  expect jotted(tab) == ["ORCHARD 16 sunny", "QUIZ 12 shady", "ADZE 9 cut"]
+  if is_solved {
+    expect tab.texts(css(".knowledge"))
+      == ["Pip doesn’t know it", "Pip knows it", "Pip doesn’t know it"]
+  } else {
+    expect tab.texts(css(".jottings li")) == jotted(tab)
+  }
+}
+
+test "nothing can be jotted or removed once the fence is built" {
+  tab = open_four()
+  expect tab.count(css("#jot")) == 1 and tab.count(css(".remove")) == 4
+  tab.click("Build the fence")
+  expect tab.count(css("#jot, .remove")) == 0 and jotted(tab).size == 4
+}
