@@ -101,6 +101,8 @@ pub fn remove_jotting(word: Str) {
   if @may_jot { Window.focus(if is_touch_screen() { "step" } else { "jot" }) }
 }
 
+pub fn use_jotting(word: Str) { keep(Sketch { ..@sketch, draft: Draft { text: word } }) }
+
 fn keep(changed: Sketch) {
   if not drop_if_behind() { save_sketch(changed) }
 }

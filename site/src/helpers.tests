@@ -80,6 +80,8 @@ pub fn jot(tab: BrowserTab, words: Str) {
 // Each jotting's word, score and place, in the order that they're shown.
 pub fn jotted(tab: BrowserTab) -> List<Text> { tab.texts(css(".jottings .facts")) }
 
+pub fn jotting(word: Str) -> Text { css(".jottings b", text: word) }
+
 pub fn pass(tab: BrowserTab) {
   tab.click("Pass")
   tab.click("Score nothing")

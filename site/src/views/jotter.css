@@ -26,12 +26,19 @@ li { position: relative; margin: 0; border: 1px solid var(--rule); border-radius
 .slip {
   display: grid;
   align-content: center;
+  justify-content: start;
+  gap: 0;
+  width: 100%;
   height: 2.75rem;
   padding: 0 0.3rem;
   font-size: 0.8rem;
   line-height: 0.875rem;
   white-space: nowrap;
 }
+
+button.slip { border-radius: 0.45rem; }
+button.slip:enabled { box-shadow: 0 0 0 1px var(--yours), inset 0 0 0 1px var(--yours); }
+button.slip:disabled { opacity: 0.7; }
 
 .facts b { display: block; }
 .points { font-weight: 600; }

@@ -2,8 +2,9 @@
 import icons { Icon }
 import ../game
 import ../rules/dictionary { built_in }
-import ../rules/jottings { Jottings, Objection, max_jottings, place_of }
-import ../rules/words { score }
+import ../rules/jottings { Jottings, Objection, Place, max_jottings, place_of }
+import ../rules/lawn { letters_of }
+import ../rules/words { can_spell, score }
 import ./portraits { Portrait }
 import ./spelling { advice }
 
@@ -63,23 +64,9 @@ pub view Jotted() {
 view Jotting(word: Str) {
   live place = place_of(word, game.season.lawn, game.fence)
 
-  // This has its own value so that dragging the fence doesn't search the list again.
-  live is_known = game.rivalry.knows(built_in, word)
-
   <li class="on-{@place.name}">
-    <div class="slip">
-      <span class="facts">
-        <b>{word.upper_ascii()}</b> " " <span class="points">"{score(word)}"</span> " {@place.name}"
-      </span>
-      if @is_known is some(is_known) {
-        <span class="knowledge" class.is-known={is_known}>
-          <Portrait neighbor={game.season.neighbor}/>
-          <span class="sr-only">"{game.season.neighbor.title} "</span>
-          if is_known { "knows it" } else { "doesn’t know it" }
-        </span>
-      }
-    </div>
     if game.may_jot {
+      <div class="slip"><Facts word={word} place={@place}/></div>
       <button
         type="button"
         class="plain remove"
@@ -88,6 +75,33 @@ view Jotting(word: Str) {
       >
         <Icon name={icons.x}/>
       </button>
+    } else {
+      // As in the rack, the focus stays in the field, so that Enter still plays the word.
+      <button
+        type="button"
+        class="plain slip"
+        disabled={not can_spell(word, letters_of(game.your_apples))}
+        on.mousedown={event.prevent_default()}
+        on.click={game.use_jotting(word)}
+      >
+        <Facts word={word} place={@place}/>
+      </button>
     }
   </li>
+}
+
+view Facts(word: Str, place: Place) {
+  // This has its own value so that dragging the fence doesn't search the list again.
+  live is_known = game.rivalry.knows(built_in, word)
+
+  <span class="facts">
+    <b>{word.upper_ascii()}</b> " " <span class="points">"{score(word)}"</span> " {place.name}"
+  </span>
+  if @is_known is some(is_known) {
+    <span class="knowledge" class.is-known={is_known}>
+      <Portrait neighbor={game.season.neighbor}/>
+      <span class="sr-only">"{game.season.neighbor.title} "</span>
+      if is_known { "knows it" } else { "doesn’t know it" }
+    </span>
+  }
 }

@@ -1,5 +1,7 @@
 import test_tabs { BrowserTab, css }
-import ../helpers { jot, jotted, open_rows }
+import ../helpers { jot, jotted, jotting, open_rows, open_saved }
+import ../rules/helpers as lawns { level, rows }
+import ../rules/round { Play, Round }
 
 with test_tabs
 
@@ -88,4 +90,38 @@ test "nothing can be jotted or removed once the fence is built" {
   expect tab.count(css("#jot")) == 1 and tab.count(css(".remove")) == 4
   tab.click("Build the fence")
   expect tab.count(css("#jot, .remove")) == 0 and jotted(tab).size == 4
+}
+
+fn open_choosing() -> BrowserTab {
+  lawn = rows("teacorn", "teasnlk")
+  passed = Round(built_in, :pip, lawn, level, :sunny, Play {})
+  tab = open_saved(:pip, lawn, :choosing(level), [passed])
+  jot(tab, "tea corn snake cloak")
+  tab
+}
+
+test "pressing a jotting of the player's side fills the field, and doesn't play it" {
+  tab = open_choosing()
+  shown: List<Text> = ["CLOAK 10 cut", "SNAKE 9 shady", "CORN 5 sunny", "TEA 3 both"]
+  expect jotted(tab) == shown and tab.is_visible("Pick a side")
+  tab.click(css("button.shady"))
+  expect jotted(tab) == shown
+  expect tab.texts(css(".slip:disabled b")) == ["CLOAK", "CORN"]
+
+  tab.type("Your word", "SEAL")
+  tab.click(jotting("SNAKE"))
+  expect tab.value("Your word") == "snake" and tab.texts(css(".total strong"))[0] == "0"
+  expect tab.texts(css("#verdict")) == ["SNAKE scores 9, including 2 for its length."]
+  tab.press("enter")
+  expect tab.texts(css(".yours .played strong")) == ["+9"] and jotted(tab) == []
+}
+
+test "a jotting that's on both sides can be pressed on either, and spends that side's apples" {
+  (side, pressable, ids) = each(("sunny", "CORN", [0, 1, 2]), ("shady", "SNAKE", [7, 8, 9]))
+  tab = open_choosing()
+  tab.click(css("button.{side}"))
+  expect tab.texts(css("button.slip:enabled b")) == [pressable, "TEA"]
+  tab.click(jotting("TEA"))
+  expect tab.count(css(".held")) == 3
+  expect ids.all(id => tab.count(css(".held[data-id='{id}']")) == 1)
 }
