@@ -1,6 +1,6 @@
 // Whatever is done in a tab that has fallen behind is dropped, and the tab catches up.
 import test_tabs { BrowserTab, css, open_tab, role }
-import ./helpers { miss_moves, open_rows, pass, settle_fence }
+import ./helpers { jot_down, jotted, jotting, miss_moves, open_rows, pass, settle_fence }
 
 with test_tabs
 
@@ -32,7 +32,7 @@ fn saves(tab: BrowserTab) -> List<Text?> {
 fn shown(tab: BrowserTab) -> List<Text> {
   fields = if tab.count(css("#word")) == 1 { [tab.value("Your word")][..] } else { [] }
   fence = tab.attribute(css(".fence"), "transform") else panic("the lawn has a fence")
-  tab.texts(css(".scoreboard, .turn h2, .garden .letter, .held .letter")) + fields + [fence]
+  tab.texts(css(".scoreboard, .turn h2, .garden .letter, .held .letter, .facts")) + fields + [fence]
 }
 
 fn expect_dropped(tab: BrowserTab, progress: Progress, act: fn()) {
@@ -185,4 +185,62 @@ test "a guess that the tab has missed doesn't cost it a letter" {
 
   tab.type("Your word", "c")
   expect tab.value("Your word") == "c"
+}
+
+fn open_jotted() -> BrowserTab {
+  tab = open_rows(:pip, "orchard", "quizeat")
+  jot_down(tab, "orchard tea")
+  tab
+}
+
+test "jotting and removing are dropped" {
+  set_time_limit(120s)
+  tab = open_jotted()
+  is_removing = each(false, true)
+  expect_dropped(tab, each(Progress.all), () => {
+    if is_removing { tab.click("Remove TEA") } else { jot_down(tab, "card") }
+  })
+}
+
+test "pressing a jotting is dropped" {
+  set_time_limit(120s)
+  tab = open_jotted()
+  tab.click("Build the fence")
+  expect_dropped(tab, each(Progress.all), () => tab.click(jotting("ORCHARD")))
+}
+
+test "no jotting is added or removed once another tab has built the fence" {
+  tab = open_jotted()
+  miss_moves(tab, other => other.click("Build the fence"))
+  if each(false, true) { tab.click("Remove TEA") } else { jot_down(tab, "card") }
+  expect tab.is_focused("Your word") and jotted(tab) == ["ORCHARD 16 sunny", "TEA 3 shady"]
+}
+
+test "nothing that's done here undoes another tab's jottings" {
+  set_time_limit(120s)
+  tab = open_jotted()
+  miss_moves(tab, other => {
+    other.click("Remove TEA")
+    jot_down(other, "quiz")
+  })
+
+  match each(0..4) {
+    0 => jot_down(tab, "card")
+    1 => tab.click("Remove ORCHARD")
+    2 => tab.type("Slide", "35")
+    else => tab.click("Build the fence")
+  }
+
+  for each_tab in [tab, open_tab("/")] {
+    expect jotted(each_tab) == ["ORCHARD 16 sunny", "QUIZ 12 shady"]
+  }
+}
+
+test "a word that's dropped isn't refused for a stale reason, and can be jotted by another Enter" {
+  tab = open_jotted()
+  miss_moves(tab, other => other.click("Remove TEA"))
+  jot_down(tab, "tea")
+  expect tab.texts(css("#refusal")).join("") == "" and jotted(tab) == ["ORCHARD 16 sunny"]
+  tab.press("enter")
+  expect jotted(tab) == ["ORCHARD 16 sunny", "TEA 3 shady"]
 }

@@ -98,7 +98,9 @@ pub fn remove_jotting(word: Str) {
   var changed = copy @sketch
   changed.jottings.remove(word)
   keep(changed)
-  if @may_jot { Window.focus(if is_touch_screen() { "step" } else { "jot" }) }
+  if @may_jot {
+    Window.focus(if is_touch_screen() { "step" } else { "jot" })
+  }
 }
 
 pub fn use_jotting(word: Str) { keep(Sketch { ..@sketch, draft: Draft { text: word } }) }

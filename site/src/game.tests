@@ -1,8 +1,13 @@
 // A fence that's being placed, or a word that's being spelled, waits until it's played.
 import random
 import test_tabs { BrowserTab, css, open_tab }
-import ./helpers { miss_moves, open_rows, pass, settle_fence }
+import ./helpers {
+  jot_down, jotted, miss_moves, open_rows, open_saved, pass, settle_fence, slow_best_word,
+}
+import ./rules/dictionary { built_in }
+import ./rules/helpers as lawns { level, rows }
 import ./rules/neighbors { Neighbor }
+import ./rules/round { Play, Round }
 
 with test_tabs
 
@@ -134,4 +139,55 @@ test "typing in a tab that was frozen in an earlier round leaves the newer word,
   expect tab.is_visible("Round 2 of 8") and tab.value("Your word") == "tea"
   tab.reload()
   expect tab.is_visible("Round 2 of 8") and tab.value("Your word") == "tea"
+}
+
+fn jotted_words(tab: BrowserTab) -> List<Text> { tab.texts(css(".jottings b")) }
+
+test "the jottings that the next lawn can spell stay, with their own neighbor, through a reload" {
+  tab = open_rows(:pip, "orchard", "quizeat")
+  jot_down(tab, "ORCHARD QUIZ TEA")
+  tab.click("Build the fence")
+  pass(tab)
+  tab.click("Next round")
+  expect jotted_words(tab) == ["ORCHARD", "TEA"]
+  tab.click("Bella")
+  expect jotted_words(tab) == []
+  tab.click("Pip")
+  tab.reload()
+  expect jotted_words(tab) == ["ORCHARD", "TEA"]
+
+  tab.click("Remove TEA")
+  jot_down(tab, "card")
+  expect jotted_words(open_tab("/")) == ["ORCHARD", "CARD"]
+}
+
+test "a new season starts with no jottings" {
+  lawn = rows("orchard", "vvwwkkq")
+  passed = Round(built_in, :pip, lawn, level, :sunny, Play {})
+  tab = open_saved(:pip, lawn, :choosing(level), List.filled(7, passed))
+  jot_down(tab, "car rod had oar")
+  expect jotted(tab).size == 4
+  settle_fence(tab)
+  pass(tab)
+  tab.click("End the season")
+  expect jotted(tab) == []
+  tab.click("Play another season")
+  expect tab.is_visible("Place your fence") and jotted(tab) == []
+}
+
+test "words can be jotted when the browser can't save them" {
+  tab = open_rows(:pip, "orchard", "quizeat")
+  tab.set_storage_full(true)
+  jot_down(tab, "tea orchard")
+  tab.click("Build the fence")
+  expect jotted(tab) == ["ORCHARD 16 sunny", "TEA 3 shady"]
+}
+
+test "a newcomer's first jotting outlasts a reload" {
+  tab = open_tab("/")
+  letters = tab.texts(css(".garden .letter")).join("").lower_ascii()
+  word = slow_best_word(letters).upper_ascii()
+  jot_down(tab, word)
+  tab.reload()
+  expect jotted_words(tab) == [word]
 }

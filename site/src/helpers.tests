@@ -70,7 +70,7 @@ pub fn play_word(tab: BrowserTab, word: Str) {
   tab.click("Play word")
 }
 
-pub fn jot(tab: BrowserTab, words: Str) {
+pub fn jot_down(tab: BrowserTab, words: Str) {
   for word in words.words() {
     tab.type("A word to jot down", word)
     tab.press_in("A word to jot down", "enter")

@@ -1,5 +1,5 @@
 import test_tabs { BrowserTab, css }
-import ../helpers { jot, jotted, jotting, open_rows, open_saved }
+import ../helpers { jot_down, jotted, jotting, open_rows, open_saved }
 import ../rules/helpers as lawns { level, rows }
 import ../rules/round { Play, Round }
 
@@ -11,7 +11,7 @@ fn open_four() -> BrowserTab {
   tab = open_rows(:pip, "orchard", "quizeat")
   tab.type(field, " Quiz ")
   tab.press("enter")
-  jot(tab, "chair TEA orchard")
+  jot_down(tab, "chair TEA orchard")
   tab
 }
 
@@ -75,7 +75,7 @@ test "a reason goes when the word is changed, and neither follows the player els
 test "whether the neighbor knows a jotting shows only once the habit is guessed" {
   is_solved = each(false, true)
   tab = open_rows(:pip, "orchard", "quizeat", is_solved: is_solved)
-  jot(tab, "ORCHARD QUIZ ADZE")
+  jot_down(tab, "ORCHARD QUIZ ADZE")
   expect jotted(tab) == ["ORCHARD 16 sunny", "QUIZ 12 shady", "ADZE 9 cut"]
   if is_solved {
     expect tab.texts(css(".knowledge"))
@@ -96,7 +96,7 @@ fn open_choosing() -> BrowserTab {
   lawn = rows("teacorn", "teasnlk")
   passed = Round(built_in, :pip, lawn, level, :sunny, Play {})
   tab = open_saved(:pip, lawn, :choosing(level), [passed])
-  jot(tab, "tea corn snake cloak")
+  jot_down(tab, "tea corn snake cloak")
   tab
 }
 
