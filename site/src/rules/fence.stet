@@ -42,6 +42,15 @@ pub fn Fence.side_of(self, point: Point) -> Side {
   if @scaled_distance(point) < 0 { :sunny } else { :shady }
 }
 
+// As a fence at this angle slides down, the point turns sunny at this offset, and stays so.
+pub fn first_sunny_offset(angle: Angle, point: Point) -> Int {
+  claim every offset: Offset {
+    (Fence { angle, offset }.side_of(point) == :sunny) == (offset >= result)
+  }
+
+  Fence { angle, offset: 0 }.scaled_distance(point).floor_div(sine_scale) + 1
+}
+
 pub fn Fence.distance_to(self, point: Point) -> F64 {
   F64(@scaled_distance(point).abs()) / F64(sine_scale)
 }
