@@ -4,10 +4,11 @@ import ./rules/dictionary { built_in }
 import ./rules/draft { Draft }
 import ./rules/fence { Fence, Side }
 import ./rules/lawn { Apple }
+import ./rules/look_back { LookBack, Outcome }
 import ./rules/neighbors { Habit, Neighbor }
 import ./rules/orchard { Orchard, Rivalry }
 import ./rules/round { Play }
-import ./rules/season { Refusal }
+import ./rules/season { Refusal, Turn }
 import ./rules/sketchbook { Sketch, Sketchbook }
 
 // A newcomer starts with Pip, and nothing is saved until they begin their first move.
@@ -43,14 +44,22 @@ pub live planned_fence = @sketch.fence
 pub live fence = match @season.phase {
   :fencing | :over => @planned_fence
   :choosing(built) | :spelling(built, _) => built
-  :revealed(round) => round.fence
+  :revealed(round) => @shown_instead?.fence else round.fence
 }
 
 pub live your_side: Side? = match @season.phase {
   :spelling(_, side) => side
-  :revealed(round) => round.your_side
+  :revealed(round) => @shown_instead?.your_side else round.your_side
   :fencing | :choosing(_) | :over => none
 }
+
+pub live look_back = LookBack.of(@season, built_in, @jottings)
+
+// The better fence, while it's shown in place of the player's. Nothing of this is saved.
+pub live shown_instead: Outcome? =
+  if @looking_back_on == @season.turn() { @look_back?.better } else { none }
+
+var looking_back_on: Turn? = none
 
 // The forecast has its own value so that dragging the fence doesn't search the whole list again.
 live forecast = @rivalry.forecast(built_in)
@@ -148,6 +157,14 @@ pub fn divide() {
 pub fn choose(side: Side) { make_move(it => it.season.choose(side)) }
 
 pub fn spell(play: Play) { make_move(it => it.spell(built_in, play)) }
+
+pub fn switch_fences() {
+  @looking_back_on = if @shown_instead is none { @season.turn() } else { none }
+
+  // On a phone, the button is a long way below the lawn that it changes.
+  Window.scroll_into_view("onward")
+  Window.scroll_into_view("lawn")
+}
 
 pub fn next_round() { make_move(it => it.season.next_round(built_in)) }
 

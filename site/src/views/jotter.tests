@@ -114,6 +114,7 @@ test "pressing a jotting of the player's side fills the field, and doesn't play 
   expect tab.texts(css("#verdict")) == ["SNAKE scores 9, including 2 for its length."]
   tab.press("enter")
   expect tab.texts(css(".yours .played strong")) == ["+9"] and jotted(tab) == []
+  expect tab.count(css(".look-back")) == 0 and not tab.is_visible("Show a better fence")
 }
 
 test "a jotting that's on both sides can be pressed on either, and spends that side's apples" {

@@ -9,3 +9,8 @@ dl { display: grid; gap: 0; margin: 0; font-size: 0.9rem; }
 dt { color: var(--muted-foreground); font-weight: 400; }
 dd { margin: 0; white-space: nowrap; }
 dd b { letter-spacing: 0.05em; }
+
+.look-back { font-size: 0.9rem; }
+
+#onward { display: flex; flex-wrap: wrap; gap: 0.5rem; }
+#onward button { flex: 1 1 auto; min-height: 2.75rem; }

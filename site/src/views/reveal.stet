@@ -1,13 +1,43 @@
 // The end of a round: the words that were played, and the best that could have been.
 import ../game
 import ../rules/fence { Side }
+import ../rules/look_back { Outcome }
 import ../rules/round { Round, Share }
 import ../rules/season { round_count }
 import ../rules/words { score }
-import ./apples { Row }
+import ./apples { Pile, Row }
 import ./sides { SideLabel }
 
 pub view Reveal(round: Round) {
+  if game.shown_instead is some(better) {
+    <BetterFence better={better}/>
+  } else {
+    <Result round={round}/>
+  }
+  if game.look_back is some(look_back) {
+    <p class="look-back" role="status">
+      if game.shown_instead is some(better) {
+        "This fence has a lead of " <b>"{better.lead()}"</b> ", and yours "
+        <b>"{look_back.own_lead}"</b> "."
+      } else {
+        if look_back.better is none { "No fence does better with your words. " }
+        "Your fence has a lead of " <b>"{look_back.own_lead}"</b> "."
+      }
+    </p>
+  }
+  <div id="onward">
+    if game.look_back?.better is not none {
+      <button type="button" on.click={game.switch_fences()}>
+        if game.shown_instead is none { "Show a better fence" } else { "Show my fence" }
+      </button>
+    }
+    <button type="button" class="primary move" on.click={game.next_round()}>
+      if game.season.rounds().size == round_count { "End the season" } else { "Next round" }
+    </button>
+  </div>
+}
+
+view Result(round: Round) {
   live name = game.season.neighbor.title
   live lead = round.lead()
 
@@ -29,19 +59,12 @@ pub view Reveal(round: Round) {
     side={round.your_side.opposite()}
     share={round.theirs}
   ></Harvest>
-  <button type="button" class="primary move" on.click={game.next_round()}>
-    if game.season.rounds().size == round_count { "End the season" } else { "Next round" }
-  </button>
 }
 
 view Harvest(owner: Str, side: Side, share: Share, children: view(), ...div) {
   live is_best = not share.best.is_empty() and share.play.score() == score(share.best)
 
-  <div class="side-card {side.name}" ...>
-    <div class="line">
-      <SideLabel side={side}/>
-      <strong class="owner">{owner}</strong>
-    </div>
+  <SideCard owner={owner} side={side} ...>
     <div class="line played">
       <Row apples={share.play.apples} label={share.play.word.upper_ascii()} empty="Passed"/>
       <strong class="points">"+{share.play.score()}"</strong>
@@ -54,6 +77,31 @@ view Harvest(owner: Str, side: Side, share: Share, children: view(), ...div) {
       }
       children()
     </dl>
+  </SideCard>
+}
+
+view BetterFence(better: Outcome) {
+  live name = game.season.neighbor.title
+  live their_side = better.your_side.opposite()
+
+  <h2 id="step" class="better-fence" tabindex="-1">"A better fence"</h2>
+  <SideCard class="yours" owner="You" side={better.your_side}>
+    <Pile apples={game.season.lawn.apples_on(better.fence, better.your_side)}/>
+    <dl><Aside label="You could play" word={better.your_word}/></dl>
+  </SideCard>
+  <SideCard class="theirs" owner={@name} side={@their_side}>
+    <Pile apples={game.season.lawn.apples_on(better.fence, @their_side)}/>
+    <dl><Aside label="{@name} would play" word={better.their_word}/></dl>
+  </SideCard>
+}
+
+view SideCard(owner: Str, side: Side, children: view(), ...div) {
+  <div class="side-card {side.name}" ...>
+    <div class="line">
+      <SideLabel side={side}/>
+      <strong class="owner">{owner}</strong>
+    </div>
+    children()
   </div>
 }
 
