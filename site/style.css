@@ -35,7 +35,7 @@ h1, h2, h3, p { margin: 0; }
 }
 
 .lawn { grid-area: lawn; justify-self: center; width: min(100%, max(100dvh - 9.5rem, 22rem)); }
-.lawn:has(> .jottings) { width: min(100%, max(100dvh - 13rem, 22rem)); }
+.lawn:has(> .jottings) { width: min(100%, max(100dvh - 13.5rem, 22rem)); }
 .turn { grid-area: turn; }
 .neighbor { grid-area: neighbor; display: grid; gap: 0.75rem; }
 
@@ -100,21 +100,39 @@ button.side-card:hover { box-shadow: inset 0 0 0 2px var(--primary); }
   .masthead { gap: 0.25rem 0.5rem; margin-bottom: 0.5rem; }
   .masthead h1 { font-size: 1.35rem; }
   .board { grid-template: "score" "lawn" "turn" "neighbor" / minmax(0, 1fr); gap: 0.5rem; }
-  .lawn { width: min(100%, max(100dvh - 22rem, 21rem)); }
+  .lawn { --lawn-size: max(100dvh - 22rem, 21rem); width: min(100%, var(--lawn-size)); }
+  /* This leaves room on the first screen to build the fence, or to spell a word and play it. */
+  .board:has(#word, .directions, .better-fence) .lawn {
+    --lawn-size: max(100dvh - 23.5rem - var(--given-up, 0rem), var(--least-size, 18rem));
+  }
+  .turn:has(#word, .directions, .better-fence) { gap: 0.25rem; padding-top: 0.4rem; }
+  .turn:has(.directions) h2 { font-size: 1.15rem; }
   /* The lawn gives up the notice's height, so that the button stays where it was. */
-  .page:has(> [role="alert"]) .lawn { width: min(100%, max(100dvh - 26rem, 17rem)); }
-  /* This leaves room on the first screen to spell a word and play it. */
-  .board:has(#word) .lawn { width: min(100%, max(100dvh - 23.5rem, 18rem)); }
-  .turn:has(#word) { gap: 0.25rem; padding-top: 0.4rem; }
+  .page:has(> [role="alert"]) { --given-up: 4rem; --least-size: 14rem; }
+  /* It also gives up the height of two rows of jottings. */
+  .lawn:has(> .jottings) { --given-up: 6.25rem; width: 100%; }
+  .lawn > .garden { max-width: var(--lawn-size); margin: auto; }
   .board:has(table) { grid-template-areas: "score" "turn" "lawn" "neighbor"; }
   /* This brings the button that builds the fence up to the first screen. */
   .planned, .sliders { order: 1; }
+  /* The field for jottings goes next to the lawn, which then shows above a phone's keyboard. */
+  .jotter { order: -1; }
   /* The warning takes the place of the directions, so that it pushes nothing down. */
-  .directions, .directions ~ .warning { grid-area: 2 / 1; align-self: end; }
+  .directions, .directions ~ .warning { grid-area: 3 / 1; align-self: end; font-size: 0.8rem; line-height: 1rem; }
   .directions:has(~ .warning) { visibility: hidden; }
   .lawn > .legend { display: none; }
   .neighbor { grid-template-columns: minmax(0, 1fr); }
   .sheet { gap: 0.5rem; padding: 0.75rem; }
+}
+
+/* A short phone has no height to spare, so the jottings stand beside the lawn. */
+@media (width < 46rem) and (height < 46rem) {
+  .lawn:has(> .jottings) {
+    display: grid;
+    grid-template-columns: minmax(0, var(--lawn-size)) 6.5rem;
+    justify-content: center;
+    gap: 0.3rem;
+  }
 }
 
 @keyframes appear { from { opacity: 0; translate: 0 0.4rem; } }

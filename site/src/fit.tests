@@ -1,6 +1,8 @@
 // Whatever is played, the page fits the window, and nothing runs out of its card.
 import test_tabs { BrowserTab, css, wait }
-import ./helpers { is_in_sight, load, open_phone, open_rows, open_saved, pass, play_word }
+import ./helpers {
+  is_in_sight, jot_down, jotting, load, open_phone, open_rows, open_saved, pass, play_word,
+}
 import ./rules/dictionary { built_in }
 import ./rules/fence { Fence, Side }
 import ./rules/helpers as lawns { level, rows }
@@ -21,7 +23,7 @@ fn spills(tab: BrowserTab) -> List<Int> {
   var found = List<Int>()
   for width in widths {
     tab.resize(width, 700)
-    if tab.overflows_horizontally(css("html, .sheet, .side-card, .line, .pile")) {
+    if tab.overflows_horizontally(css("html, .sheet, .side-card, .line, .pile, .slip")) {
       found.push(width)
     }
   }
@@ -176,4 +178,66 @@ test "a phone shows all that spelling needs, however far down the move before it
   }
 
   expect hidden == []
+}
+
+test "a newcomer's first screen has the whole of the button, even with a word refused" {
+  set_time_limit(120s)
+  (width, height) = each(phones)
+  tab = open_phone(width, height)
+  expect is_in_sight(tab, css(".masthead, .garden, #jot, .move"), height)
+  jot_down(tab, "at")
+  expect is_in_sight(tab, css(".masthead, .garden, #jot, #refusal, .move"), height)
+}
+
+// The last of these is tall enough to have the jottings under the lawn.
+test "a phone shows six jottings with the lawn and the move, in fencing and in spelling" {
+  set_time_limit(120s)
+  (width, height) = each(phones[..] + [(390, 844)])
+  tab = open_phone(width, height)
+  board = css(".masthead, .scoreboard, .garden, .jottings li")
+  for neighbor in [Neighbor.captain, :pip] {
+    load(tab, neighbor, rows("orchard", "quizeat"), :fencing, [], is_solved: true)
+    jot_down(tab, "ACQUIRED DIRECTOR EDUCATOR OUTREACH RHETORIC ORCHARD")
+    expect tab.count(css(".knowledge")) == 6
+    expect is_in_sight(tab, board, height) and is_in_sight(tab, css("#jot, .move"), height)
+  }
+
+  tab.finger_down(css(".garden"), -200.0, 0.0)
+  tab.finger_move(css(".garden"), 200.0, 0.0)
+  tab.finger_up()
+  expect tab.value("Turn") == "0"
+  tab.tap("Build the fence")
+  tab.tap(jotting("ORCHARD"))
+  wait(1s)
+  expect tab.texts(css("#verdict")) == ["ORCHARD scores 16, including 6 for its length."]
+  expect is_in_sight(tab, board, height) and shows_all_of_spelling(tab, height)
+  expect not tab.is_focused("Your word")
+}
+
+test "the widest jottings fit, clear of the lawn and of their crosses" {
+  set_time_limit(120s)
+  tab = open_rows(:captain, "wormwoo", "dstechs", is_solved: each(false, true))
+  jot_down(tab, "wormwood smoothed scooted swords worm wood")
+  expect tab.count(css(".slip")) == 6 and spills(tab) == []
+  for width in widths {
+    tab.resize(width, 700)
+    lawn = tab.bounding_box(css(".garden"))
+    expect not tab.bounding_boxes(css(".slip")).any(slip => slip.overlaps(lawn))
+    cross = tab.bounding_boxes(css(".remove svg"))[0]
+    word = tab.bounding_box(jotting("WORMWOOD"))
+    expect cross.y + cross.height / 4.0 >= word.y + word.height
+  }
+}
+
+test "a phone shows the better fence together with its words and the buttons" {
+  set_time_limit(120s)
+  (width, height) = each(phones)
+  tab = open_phone(width, height)
+  load(tab, :pip, rows("orchard", "quizeat"), :spelling(level, :sunny), [])
+  play_word(tab, "orchard")
+  wait(1s)
+  tab.tap("Show a better fence")
+  wait(1s)
+  expect is_in_sight(tab, css(".garden, .turn .side-card, .look-back, #onward button"), height)
+  expect spills(tab) == []
 }

@@ -26,7 +26,8 @@ fn saves(tab: BrowserTab) -> List<Text?> {
 
 test "the better fence is shown on the full lawn, with both words and both leads" {
   tab = open_reveal(:pip, "", "orchard")
-  expect look_back(tab) == ["Your fence has a lead of 4."] and tab.count(css(".spent")) == 11
+  expect look_back(tab) == ["With your words, your fence has a lead of 4."]
+    and tab.count(css(".spent")) == 11
   tab.click("Show a better fence")
   expect look_back(tab) == ["This fence has a lead of 9, and yours 4."]
   expect pile(tab, ".yours") == "ACDHOQRR" and pile(tab, ".theirs") == "AEITUZ"
@@ -97,7 +98,7 @@ test "the same fence is shown after a reload, and only when it's asked for" {
 
 test "the reveal says when no fence does better" {
   tab = open_reveal(:bella, "", "orchard")
-  expect look_back(tab) == ["No fence does better with your words. Your fence has a lead of 5."]
+  expect look_back(tab) == ["No fence does better with your words. Yours has a lead of 5."]
   expect not tab.is_visible("Show a better fence")
 }
 

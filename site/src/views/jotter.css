@@ -9,7 +9,7 @@
 
 .jottings {
   display: grid;
-  grid-template-columns: repeat(auto-fit, minmax(6.25rem, 6.5rem));
+  grid-template-columns: repeat(3, minmax(0, 9rem));
   justify-content: center;
   gap: 0.2rem;
   margin: 0.4rem 0 0;
@@ -29,8 +29,8 @@ li { position: relative; margin: 0; border: 1px solid var(--rule); border-radius
   justify-content: start;
   gap: 0;
   width: 100%;
-  height: 2.75rem;
-  padding: 0 0.3rem;
+  height: 3rem;
+  padding: 0 0.4rem;
   font-size: 0.8rem;
   line-height: 0.875rem;
   white-space: nowrap;
@@ -46,4 +46,26 @@ button.slip:disabled { opacity: 0.7; }
 .knowledge { display: flex; align-items: center; gap: 0.2rem; font-size: 0.7rem; --portrait-size: 0.85rem; }
 .is-known { color: var(--theirs); font-weight: 600; }
 
-.remove { position: absolute; inset: 0 0 0 auto; justify-content: end; width: 1.75rem; height: auto; min-height: 0; padding: 0 0.15rem 0 0; color: var(--muted-foreground); }
+.remove {
+  position: absolute;
+  inset: 0 0 0 auto;
+  display: grid;
+  place-content: center end;
+  width: 2rem;
+  height: auto;
+  min-height: 0;
+  padding: 0 0.25rem 0 0;
+  color: var(--muted-foreground);
+}
+
+/* The cross keeps to the second line, since a long word fills the first. */
+li:not(:has(.knowledge)) .remove { padding-top: 0.875rem; }
+
+@media (width < 46rem) {
+  .slip { height: 2.75rem; padding: 0 0.25rem; }
+}
+
+/* Here style.css stands the jottings beside the lawn, and six have to be no taller than it was. */
+@media (width < 46rem) and (height < 46rem) {
+  .jottings { grid-template-columns: minmax(0, 1fr); align-content: center; gap: 0.125rem; margin: 0; }
+}

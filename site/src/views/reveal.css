@@ -12,5 +12,5 @@ dd b { letter-spacing: 0.05em; }
 
 .look-back { font-size: 0.9rem; }
 
-#onward { display: flex; flex-wrap: wrap; gap: 0.5rem; }
+#onward { display: flex; flex-wrap: wrap; gap: 0.5rem; scroll-margin-bottom: 0.25rem; }
 #onward button { flex: 1 1 auto; min-height: 2.75rem; }

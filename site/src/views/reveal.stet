@@ -19,9 +19,10 @@ pub view Reveal(round: Round) {
       if game.shown_instead is some(better) {
         "This fence has a lead of " <b>"{better.lead()}"</b> ", and yours "
         <b>"{look_back.own_lead}"</b> "."
+      } else if look_back.better is none {
+        "No fence does better with your words. Yours has a lead of " <b>"{look_back.own_lead}"</b> "."
       } else {
-        if look_back.better is none { "No fence does better with your words. " }
-        "Your fence has a lead of " <b>"{look_back.own_lead}"</b> "."
+        "With your words, your fence has a lead of " <b>"{look_back.own_lead}"</b> "."
       }
     </p>
   }

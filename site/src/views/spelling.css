@@ -2,7 +2,7 @@
 .rack button { padding: 0; width: auto; border-radius: 50%; transition: opacity 120ms, scale 120ms; }
 .rack button[aria-pressed="true"] { background: none; opacity: 0.3; scale: 0.85; }
 
-form { display: grid; gap: 0.5rem; }
+form { display: grid; gap: 0.5rem; scroll-margin-bottom: 0.25rem; }
 
 #word {
   width: 100%;
