@@ -6,6 +6,7 @@ import ./jottings { Jottings }
 import ./lawn { Lawn }
 import ./round { Play }
 import ./season { Season }
+import ./shortlist { Shortlist }
 import ./strategy { choose_side, letters_on, top_score, words_on }
 import ./words { best_word, can_spell, score }
 
@@ -78,14 +79,20 @@ spec fn is_sound(
 }
 
 fn compare(vocabulary: [Text], yours: [Text], lawn: Lawn, built: Fence) -> LookBack {
-  within_reach = words_on(vocabulary, lawn)
-  own_lead = outcome(within_reach, yours, lawn, built).lead()
-  outcomes = distinct_fences(lawn).map(fence => outcome(within_reach, yours, lawn, fence))
+  shortlist = Shortlist(words_on(vocabulary, lawn))
+  own_lead = quick_outcome(shortlist, yours, lawn, built).lead()
+  outcomes = distinct_fences(lawn).map(fence => quick_outcome(shortlist, yours, lawn, fence))
   best = outcomes.filter(it => not it.your_word.is_empty()).max_by(it => it.lead())
-  LookBack {
-    own_lead,
-    better: if best is some(found) and found.lead() > own_lead { found } else { none },
+  if best is some(found) and found.lead() > own_lead {
+    // What's shown is worked out just as a round is, from the whole vocabulary.
+    return LookBack { own_lead, better: outcome(vocabulary, yours, lawn, found.fence) }
   }
+
+  LookBack { own_lead, better: none }
+}
+
+fn quick_outcome(shortlist: Shortlist, yours: [Text], lawn: Lawn, fence: Fence) -> Outcome {
+  outcome(shortlist.favorites(lawn, fence), yours, lawn, fence)
 }
 
 fn outcome(vocabulary: [Text], yours: [Text], lawn: Lawn, fence: Fence) -> Outcome {

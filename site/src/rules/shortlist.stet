@@ -1,0 +1,58 @@
+// The words of a vocabulary that a lawn can spell, made ready for trying hundreds of fences at
+// once.
+import ./fence { Fence, Side }
+import ./lawn { Lawn }
+import ./strategy { letters_on, top_score }
+import ./words { can_spell, score }
+
+data Entry { word: Text, points: Int, letters: u32 }
+
+pub type Shortlist { entries: List<Entry> }
+  claim every entry in @entries {
+    entry.points == score(entry.word) and entry.letters == letter_set(entry.word.bytes)
+  }
+
+pub fn Shortlist.new(words: [Text]) -> Shortlist {
+  claim result.words() == words
+
+  entries = words.map(word => Entry { word, points: score(word), letters: letter_set(word.bytes) })
+  Shortlist { entries }
+}
+
+pub spec fn Shortlist.words(self) -> [Text] { @entries.map(entry => entry.word) }
+
+// A best word for each side. At this fence, the two stand in for all the rest.
+pub fn Shortlist.favorites(self, lawn: Lawn, fence: Fence) -> List<Text> {
+  claim every side: Side {
+    top_score(result, lawn, fence, side) == top_score(@words(), lawn, fence, side)
+  }
+
+  [@best(letters_on(lawn, fence, :sunny)), @best(letters_on(lawn, fence, :shady))]
+}
+
+fn Shortlist.best(self, letters: [u8]) -> Text {
+  claim (result.is_empty() or @words().has(result)) and can_spell(result, letters)
+  claim every word in @words() {
+    if can_spell(word, letters) { score(word) <= score(result) }
+  }
+
+  // Two cheap tests spare nearly every word the counting of its letters.
+  lacking = ~letter_set(letters)
+  var best = "", most = 0
+  for entry in @entries {
+    if entry.points > most and (entry.letters & lacking) == 0 and can_spell(entry.word, letters) {
+      best = entry.word
+      most = entry.points
+    }
+  }
+
+  best
+}
+
+fn letter_set(letters: [u8]) -> u32 {
+  var set: u32 = 0
+  for letter in letters { set |= bit_of(letter) }
+  set
+}
+
+fn bit_of(letter: u8) -> u32 { u32(1) << (letter % 32) }
