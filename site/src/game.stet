@@ -56,8 +56,11 @@ pub live your_side: Side? = match @season.phase {
 pub live look_back = LookBack.of(@season, built_in, @jottings)
 
 // The better fence, while it's shown in place of the player's. Nothing of this is saved.
-pub live shown_instead: Outcome? =
-  if @looking_back_on == @season.turn() { @look_back?.better } else { none }
+pub live shown_instead: Outcome? = if @looking_back_on == @season.turn() {
+  @look_back?.better
+} else {
+  none
+}
 
 var looking_back_on: Turn? = none
 

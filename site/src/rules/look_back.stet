@@ -1,6 +1,6 @@
 // Whether another fence would have done better with the words that the player had in mind.
 import ./dictionary { Dictionary }
-import ./divisions { distinct_fences }
+import ./divisions { distinct_fences, division, one_division_gives_the_same_sides }
 import ./fence { Fence, Side }
 import ./jottings { Jottings }
 import ./lawn { Lawn }
@@ -73,15 +73,32 @@ spec fn is_sound(
     and if look_back.better is some(better) {
       better.lead() > look_back.own_lead
         and better.lead() == lead_with(known, yours, lawn, better.fence)
-        and not better.your_word.is_empty()
+        and yours.has(better.your_word)
         and better == outcome(known, yours, lawn, better.fence)
     }
 }
 
 fn compare(vocabulary: [Text], yours: [Text], lawn: Lawn, built: Fence) -> LookBack {
+  claim is_sound(result, vocabulary, yours, lawn, built)
+
   shortlist = Shortlist(words_on(vocabulary, lawn))
   own_lead = quick_outcome(shortlist, yours, lawn, built).lead()
   outcomes = distinct_fences(lawn).map(fence => quick_outcome(shortlist, yours, lawn, fence))
+  prove every fence: Fence {
+    lead_with(shortlist.words(), yours, lawn, fence) == lead_with(vocabulary, yours, lawn, fence)
+      and leaves_a_word(shortlist.words(), yours, lawn, fence)
+        == leaves_a_word(vocabulary, yours, lawn, fence)
+  }
+
+  prove every fence: Fence {
+    outcomes.any(
+      it => it.lead() == lead_with(vocabulary, yours, lawn, fence)
+        and it.your_word.is_empty() != leaves_a_word(vocabulary, yours, lawn, fence)
+    )
+  } by {
+    some_fence_does_the_same(vocabulary, yours, lawn, fence)
+  }
+
   best = outcomes.filter(it => not it.your_word.is_empty()).max_by(it => it.lead())
   if best is some(found) and found.lead() > own_lead {
     // What's shown is worked out just as a round is, from the whole vocabulary.
@@ -91,11 +108,30 @@ fn compare(vocabulary: [Text], yours: [Text], lawn: Lawn, built: Fence) -> LookB
   LookBack { own_lead, better: none }
 }
 
+proof fn some_fence_does_the_same(vocabulary: [Text], yours: [Text], lawn: Lawn, fence: Fence) {
+  claim distinct_fences(lawn).any(
+    kept => lead_with(vocabulary, yours, lawn, kept) == lead_with(vocabulary, yours, lawn, fence)
+      and leaves_a_word(vocabulary, yours, lawn, kept)
+        == leaves_a_word(vocabulary, yours, lawn, fence)
+  )
+
+  if distinct_fences(lawn).first_where(kept => division(lawn, kept) == division(lawn, fence))
+      is some(alike) {
+    one_division_gives_the_same_sides(lawn, alike, fence)
+  }
+}
+
 fn quick_outcome(shortlist: Shortlist, yours: [Text], lawn: Lawn, fence: Fence) -> Outcome {
+  claim result.fence == fence and result.lead() == lead_with(shortlist.words(), yours, lawn, fence)
+  claim result.your_word.is_empty() != leaves_a_word(shortlist.words(), yours, lawn, fence)
+
   outcome(shortlist.favorites(lawn, fence), yours, lawn, fence)
 }
 
 fn outcome(vocabulary: [Text], yours: [Text], lawn: Lawn, fence: Fence) -> Outcome {
+  claim result.fence == fence and result.lead() == lead_with(vocabulary, yours, lawn, fence)
+  claim result.your_word.is_empty() != leaves_a_word(vocabulary, yours, lawn, fence)
+
   taken = choose_side(vocabulary, lawn, fence)
   Outcome {
     fence,
@@ -103,4 +139,34 @@ fn outcome(vocabulary: [Text], yours: [Text], lawn: Lawn, fence: Fence) -> Outco
     your_word: best_word(yours, letters_on(lawn, fence, taken.opposite())),
     their_word: best_word(vocabulary, letters_on(lawn, fence, taken)),
   }
+}
+
+// This plays a round, and then plays it again with the better fence that was shown.
+pub fn comes_true(
+  season: Season,
+  dictionary: Dictionary,
+  built: Fence,
+  jottings: Jottings,
+  play: Play,
+  replay: Play,
+) -> Bool {
+  claim result
+
+  var played = season, replayed = season
+  {
+    played.divide(dictionary, built)
+    played.spell(dictionary, play)
+  } catch _ {
+    return true
+  }
+
+  better = LookBack.of(played, dictionary, jottings)?.better else return true
+  replayed.divide(dictionary, better.fence) catch _ { return false }
+  if replayed.phase != :spelling(better.fence, better.your_side) { return false }
+  if not can_spell(better.your_word, letters_on(season.lawn, better.fence, better.your_side)) {
+    return false
+  }
+
+  replayed.spell(dictionary, replay) catch _ { return true }
+  replayed.phase is :revealed(round) and round.theirs.play.word == better.their_word
 }

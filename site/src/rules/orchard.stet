@@ -84,7 +84,9 @@ pub fn Rivalry.forecast(self, dictionary: Dictionary) -> Forecast? {
 // It also earns an answer to whether the neighbor knows a word.
 pub fn Rivalry.knows(self, dictionary: Dictionary, word: Str) -> Bool? {
   claim (result is not none) == @notebook.is_solved
-  claim if result is some(is_known) { is_known == @season.neighbor.vocabulary(dictionary).has(word) }
+  claim if result is some(is_known) {
+    is_known == @season.neighbor.vocabulary(dictionary).has(word)
+  }
 
   if not @notebook.is_solved { return none }
   @season.neighbor.habit.allows(word) and dictionary.everyday.has(word)

@@ -39,7 +39,12 @@ fn Shortlist.best(self, letters: [u8]) -> Text {
   // Two cheap tests spare nearly every word the counting of its letters.
   lacking = ~letter_set(letters)
   var best = "", most = 0
-  for entry in @entries {
+  for at, entry in @entries {
+    invariant most == score(best) and every done in @entries[..at] {
+      if can_spell(done.word, letters) { done.points <= most }
+    }
+
+    proof a_word_lacks_no_letter(entry.word, letters)
     if entry.points > most and (entry.letters & lacking) == 0 and can_spell(entry.word, letters) {
       best = entry.word
       most = entry.points
@@ -49,7 +54,16 @@ fn Shortlist.best(self, letters: [u8]) -> Text {
   best
 }
 
+proof fn a_word_lacks_no_letter(word: Str, letters: [u8]) {
+  claim if can_spell(word, letters) { (letter_set(word.bytes) & ~letter_set(letters)) == 0 }
+}
+
 fn letter_set(letters: [u8]) -> u32 {
+  claim every letter in letters { (bit_of(letter) & ~result) == 0 }
+  claim every others: u32 {
+    if letters.all(letter => (bit_of(letter) & others) == 0) { (result & others) == 0 }
+  }
+
   var set: u32 = 0
   for letter in letters { set |= bit_of(letter) }
   set

@@ -69,7 +69,16 @@ pub fn keeps_the_jottings_of_the_new_lawn(
   if kept_in != season.turn() and not kept_in.is_before(season.turn()) { return true }
   sketchbook.keep(kept_in, kept)
   before = sketchbook.sketch_for(season).jottings.words
+  spec earlier = season
   season.next_round(dictionary)
+  prove season.turn() == Turn { ..earlier.turn(), round: earlier.past.size + 1 }
+  prove season.lawns_since(kept_in.round)
+    == if kept_in == earlier.turn() {
+      [season.lawn]
+    } else {
+      earlier.lawns_since(kept_in.round) + [season.lawn]
+    }
+
   after = sketchbook.sketch_for(season).jottings.words
   after.all(word => before.has(word))
     and before.all(word => after.has(word) == is_on(season.lawn, word))

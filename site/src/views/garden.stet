@@ -140,8 +140,9 @@ view Pickets(fence: Fence, has_handles: Bool) {
 
 view Windfall(apple: Apple, fence: Fence) {
   live spot = layout.resting_spot(apple.at, fence)
-  live is_spent =
-    game.season.phase is :revealed(round) and game.shown_instead is none and round.spent().has(apple)
+  live is_spent = game.season.phase is :revealed(round)
+    and game.shown_instead is none
+    and round.spent().has(apple)
 
   // A spent apple is carried off to its owner's gate.
   live carried = if @is_spent { layout.gate(fence, fence.side_of(apple.at)) } else { @spot }

@@ -20,7 +20,8 @@ pub view Reveal(round: Round) {
         "This fence has a lead of " <b>"{better.lead()}"</b> ", and yours "
         <b>"{look_back.own_lead}"</b> "."
       } else if look_back.better is none {
-        "No fence does better with your words. Yours has a lead of " <b>"{look_back.own_lead}"</b> "."
+        "No fence does better with your words. Yours has a lead of "
+        <b>"{look_back.own_lead}"</b> "."
       } else {
         "With your words, your fence has a lead of " <b>"{look_back.own_lead}"</b> "."
       }
