@@ -11,8 +11,6 @@ pub proof fn one_division_gives_the_same_sides(lawn: Lawn, a: Fence, b: Fence) {
   require division(lawn, a) == division(lawn, b)
   claim every side: Side { lawn.apples_on(a, side) == lawn.apples_on(b, side) }
 
-  prove every i in 0..lawn.apples.size { division(lawn, a)[i] == division(lawn, b)[i] }
-  prove every apple in lawn.apples { a.side_of(apple.at) == b.side_of(apple.at) }
   prove every side: Side { lawn.apples_on(a, side) == lawn.apples_on(b, side) } by {
     filter_same(
       lawn.apples,
@@ -30,11 +28,10 @@ pub fn distinct_fences(lawn: Lawn) -> List<Fence> {
 
   var fences = List<Fence>(), seen = Set<List<Side>>()
   for angle in 0..360 {
-    invariant every sides in seen { fences.any(kept => division(lawn, kept) == sides) }
-    invariant every fence: Fence { fence.angle >= angle or seen.has(division(lawn, fence)) }
-
     offsets = turning_points(lawn, angle)
     for at, offset in offsets {
+      // Each division that has been seen has its fence, and those of the fences so far are all
+      // seen.
       invariant every sides in seen { fences.any(kept => division(lawn, kept) == sides) }
       invariant every fence: Fence { fence.angle >= angle or seen.has(division(lawn, fence)) }
       invariant every done in offsets[..at] {
