@@ -2,7 +2,8 @@
 import random
 import test_tabs { BrowserTab, css, open_tab }
 import ./helpers {
-  jot_down, jotted, miss_moves, open_rows, open_saved, pass, settle_fence, slow_best_word,
+  jot_down, jotted, miss_moves, open_rows, open_saved, pass, play_word, settle_fence,
+  slow_best_word,
 }
 import ./rules/dictionary { built_in }
 import ./rules/helpers as lawns { level, rows }
@@ -159,6 +160,22 @@ test "the jottings that the next lawn can spell stay, with their own neighbor, t
   tab.click("Remove TEA")
   jot_down(tab, "card")
   expect jotted_words(open_tab("/")) == ["ORCHARD", "CARD"]
+}
+
+test "a round goes just the same with jottings and a look back as without" {
+  var saves = List<Text?>()
+  for words in ["", "orchard quiz adze zit"] {
+    tab = open_rows(:pip, "orchard", "quizeat")
+    jot_down(tab, words)
+    tab.click("Build the fence")
+    play_word(tab, "road")
+    if not words.is_empty() { tab.click("Show a better fence") }
+    tab.click("Next round")
+    saves.push(tab.stored(:local, "orchard"))
+    tab.close()
+  }
+
+  expect saves[0] is not none and saves[0] == saves[1]
 }
 
 test "a new season starts with no jottings" {
