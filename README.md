@@ -56,14 +56,18 @@ none fits, less the neighbor's best on the side that it would take.
 - As many apples fall as were spent, so none does if both players pass. The lawn always has five
   vowels, and no letter three times.
 - Picking an apple drops any typed letter that your side can't supply.
-- On a phone, the lawn is a little smaller while you spell, so that it shows together with the rack,
-  your word, its score and the buttons. A move that leads to spelling scrolls them into sight.
+- On a phone, the lawn is a little smaller while you fence or spell, so that it shows together with
+  the button, and with the rack, your word and its score. A move that leads to spelling scrolls them
+  into sight. On a short phone your jottings stand beside the lawn, which makes it smaller still.
 - The notebook keeps the newest twelve words that were found, and twelve that were missed.
 - Each neighbor's season, notebook and record are saved in the browser after every move. A fence
   that you're placing, or a word that you're spelling, is saved too, and waits on its own lawn.
 - A tab that was frozen can fall behind another. A move, a letter, a pick or a drag that's meant for
   an earlier board is dropped, and the tab catches up. So is a change to a fence or a word that
-  another tab has changed since.
+  another tab has changed since. Jotting, removing or pressing a jotting is dropped in the same way,
+  and so is a change to the fence or the word if another tab has changed the jottings.
+- What's typed for a jotting isn't saved until it's jotted. If it's refused or dropped, it stays in
+  the field for as long as you're on that step.
 - If the page opens on a save that it can't read, it starts afresh with all six neighbors, and says
   so until you make a move or dismiss the notice. The new game is saved at your first move or visit,
   and the old text is then kept under "orchard.unread". A reload before that starts afresh once more,
@@ -72,7 +76,8 @@ none fits, less the neighbor's best on the side that it would take.
   you can.
 - The words in site/words/coarse_words.txt are yours alone too, for their usual score. The notebook
   doesn't write one down, and the reveal calls one the best only if no other word there scores as
-  much, or if you played it. What an older save has in its rounds and notebooks is left as it was.
+  much, or if you played it. You can jot one, and the look back then counts it. What an older save
+  has in its rounds and notebooks is left as it was.
 
 ## Limits
 
@@ -116,6 +121,16 @@ These hold for every call of the rules that returns:
   notebook, and adds the last season's result to the record.
 - **An unplayed fence or word is kept for just its own round,** and keeping it disturbs no other
   neighbor's. That the page files it under the right round is only tested.
+- **A word is jotted** when it's listed, the lawn can spell it, it's new and there are fewer than six,
+  and not otherwise. Removing one leaves the rest. They're ordered by score, and then alphabetically.
+- **A jotting is placed on a side exactly when that side's apples can spell it.** It's called known
+  exactly when it's in the neighbor's vocabulary, and there's no answer until you've guessed the habit.
+- **The next round has just the jottings that its lawn can spell,** so one that has gone doesn't come
+  back. None reaches another neighbor, or a season with another seed. A new season's seed is random.
+- **The better fence comes true.** Had you built it, the neighbor would have taken that side and
+  played that word, and the word shown for you is one of yours that your side can spell.
+- **No fence that leaves you one of your words has a greater lead,** of all 158,760. A better fence is
+  given just when one of those beats yours, and there's a look back just when you fenced and have a word.
 
 ### Where the proofs stop
 
@@ -142,6 +157,10 @@ its scores, its best words, its mix of letters or whose notebook it is.
 - Which 90 fences a neighbor tries, and that among equals it prefers an even split.
 - That the notebook does write down what was missed, and which words make way on a full page.
 - Who won a round or a season.
+- Which reason a refused jotting gets, that jottings can't be changed once the side is settled, and
+  which of them can be pressed.
+- That jotting and looking back change no score, apple, notebook or move. Jottings are saved apart
+  from those, no move's rule is given them, and the look back saves nothing.
 - Saving, and that a tab which has fallen behind another changes nothing on a board that it isn't showing.
 - The notice about a save that can't be read.
 - All that the page draws. That includes starring your own word as the best when it ties with it.
@@ -152,7 +171,9 @@ tabs and full storage, and one takes random turns in two tabs to see that unplay
 warning is tried in windows from 320 to 1280 pixels wide, and so are the rack, the reveal and the
 ledger with the widest words, in the fonts of the machine that runs the tests. Spelling and the notice
 are tried on touch screens of 375 by 667 and 390 by 700. Typing, picking and fencing are each tried
-in a frozen tab, against each kind of progress that it may have missed.
+in a frozen tab, against each kind of progress that it may have missed, and so are jotting, removing
+and pressing a jotting. Six jottings, a newcomer's first screen and the better fence are tried on
+those touch screens too. For each neighbor, a look back is compared with trying every fence.
 
 ## The code
 
@@ -167,4 +188,5 @@ The page uses Stet's look, icons, tabs, dialogs and data table. It leaves out ex
 is for panning and zooming, where the fence needs to know what was grabbed. It also leaves out
 tooltips, since each message stays beside what it's about, and shortcuts, since typing is for
 spelling. The notice about a lost save is the look's alert and not a toast, which on a phone would
-cover the button that builds the fence.
+cover the button that builds the fence. The jottings aren't widgets/combobox's MultiSelect, whose
+chips sit in the field and take any text, where these follow the lawn and outlast the field.

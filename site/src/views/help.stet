@@ -2,6 +2,7 @@ import icons { Icon }
 import widgets/dialog
 import ../rules/dictionary { built_in }
 import ../rules/fence { Point }
+import ../rules/jottings { max_jottings }
 import ../rules/lawn { Apple }
 import ../rules/season { round_count }
 import ../rules/words { bonus_per_letter, longest_word, shortest_word, variety_of }
@@ -40,6 +41,14 @@ pub view Help() {
         <h3>"Know your neighbor"</h3>
         <p>
           "Each neighbor sticks to everyday words, and only to one kind of those. Read your notebook, and listen to how they talk. Then leave them a side that they’ll like, and keep a better word that they can’t see."
+        </p>
+        <h3>"Jot down words"</h3>
+        <p>
+          "While you fence or pick a side, jot down up to {max_jottings} listed words that the lawn can spell. Each shows its score, and where it can be spelled: sunny, shady, both, or cut by the fence. Once you’ve guessed your neighbor’s habit, it also says whether they know it. When you spell, press one of your side’s to fill it in. Those that the next lawn can spell stay."
+        </p>
+        <h3>"Look back"</h3>
+        <p>
+          "After a round that you fenced, your words are your jottings and the word that you played. A fence’s lead is your best word on the side that you’d be left, less your neighbor’s best on the other. If another fence leaves you a word and has a greater lead than yours, “Show a better fence” draws the best one. Looking changes nothing."
         </p>
         <button type="button" class="primary" on.click={@is_open = false}>
           "Back to the lawn"
