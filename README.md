@@ -15,6 +15,14 @@ place your fence.
 
 It's written in Stet, whose pages are experimental. It has been tried only in Chromium.
 
+## Open question for the owner
+
+**Should neighbors learn the words that you add?** They don't. The ticket calls an added word an
+everyday one, and a neighbor knows the everyday words that suit its habit. But SPEC.md gives each
+neighbor a fixed vocabulary, and the ticket doesn't lift that. If Dr. Quince learned CHADOR while you
+were spelling, he could have left you the side with his best word, and a made-up word could lure him
+to either side. So an added word is an everyday one in every way but that.
+
 ## Playing
 
 - **To fence,** drag a post, drag the rail, draw a line on the grass, or use the two sliders.
@@ -45,6 +53,24 @@ none fits, less the neighbor's best on the side that it would take.
   round's full lawn. It's the same one after a reload. Otherwise the reveal says that none does better.
 - There's no look back if the neighbor fenced, or if you have no words.
 - Neither jotting nor looking back changes a score, an apple, the notebook or a neighbor's move.
+
+### Your own words
+
+- When a word that you're spelling or jotting is refused as unlisted, the reason comes with "Add to
+  the list". No other refusal has that button, and Enter in the field never adds a word.
+- It adds just that spelling, with no other endings. Capitals and outer spaces don't matter. The word
+  stays in its field, and nothing is played or jotted.
+- You can then play or jot it against every neighbor, in every season. It can be revealed as a side's
+  best word, where it ranks in a tie as an everyday word does, and the notebook can have it as missed.
+- No neighbor learns it, even if it suits the habit, so none plays it, or chooses or fences by it.
+- "How to play" lists your words alphabetically, and you can remove any. A removed word is unlisted
+  again, and a jotting of it goes for good, whichever neighbor it's with. The look back then goes
+  without that jotting, but still counts the word if you played it.
+- A built-in word can't be removed. If a later list has one of your words, it's shown as yours no longer.
+- Adding or removing a word changes no total, no notebook, and no round that has been played.
+- Your words are saved in the browser, apart from the game, and older saves open with none. A tab that
+  has fallen behind adds or removes just the word that you pressed for, and catches up. It can't play
+  or jot a word that another tab has removed.
 
 ### Beyond the brief
 
