@@ -1,6 +1,7 @@
 // The built-in list, which is put together from the files in site/words when the page is built.
+import ./additions { Additions }
 import ./inflection { Pattern }
-import ./words { longest_word, shortest_word }
+import ./words { is_well_formed, longest_word, shortest_word }
 
 // The player may spell any word in `all`. A neighbor's vocabulary is a part of `everyday`.
 pub type Dictionary {
@@ -10,16 +11,14 @@ pub type Dictionary {
 }
   claim every word in @everyday { @all.has(word) and not @coarse.has(word) }
   claim every word in @coarse { @all.has(word) }
+  // As many words as are everyday come before the first coarse one.
+  claim @everyday.size <= @all.size and every i in 0..@everyday.size { not @coarse.has(@all[i]) }
   // The coarse words come last, so that they lose every tie for the best word.
   claim every later in 0..@all.size {
     every earlier in 0..later { not @coarse.has(@all[earlier]) or @coarse.has(@all[later]) }
   }
   // Whatever is listed can be typed, and has from 3 to 8 letters.
   claim every word in @all { is_well_formed(word) }
-
-fn is_well_formed(word: Str) -> Bool {
-  3 <= word.size <= 8 and word.bytes.all(letter => letter is 'a'..='z')
-}
 
 // A word in `coarse` is coarse even if another list has it, since a harmless stem can give one.
 pub fn Dictionary.new(everyday: [Text], uncommon: [Text], coarse: [Text] = []) -> Dictionary {
@@ -39,6 +38,28 @@ fn without(listed: [Text], unwanted: [Text]) -> List<Text> {
   }
 
   listed.filter(word => not unwanted.has(word))
+}
+
+// The list with the player's own words in it. They stay out of `everyday`, since each neighbor's
+// vocabulary is fixed, but stand among the everyday words in `all`, and so fare alike in a tie.
+pub fn Dictionary.with_added(self, additions: Additions) -> Dictionary {
+  claim every word: Text {
+    result.all.has(word) == (@all.has(word) or additions.words.has(word))
+  }
+
+  claim result.everyday == @everyday and result.coarse == @coarse
+
+  if additions.words.is_empty() { return self }
+  ordinary = @all[..@everyday.size] + @lacking(additions)
+  Dictionary { ..self, all: ordinary.sorted() + @all[@everyday.size..] }
+}
+
+// A later version of the list may have a word that the player once had to add.
+pub fn Dictionary.lacking(self, additions: Additions) -> List<Text> {
+  claim result == additions.words.filter(word => not @all.has(word))
+
+  listed = Set.of(@all)
+  additions.words.filter(word => not listed.has(word))
 }
 
 const nouns: Str = embed "../../words/nouns.txt"

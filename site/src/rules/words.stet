@@ -22,6 +22,10 @@ pub table variety_of(letter: u8) -> Variety {
   else                            => :green
 }
 
+pub fn is_well_formed(word: Str) -> Bool {
+  3 <= word.size <= 8 and word.bytes.all(letter => letter is 'a'..='z')
+}
+
 pub fn is_vowel(letter: u8) -> Bool { letter is 'a' | 'e' | 'i' | 'o' | 'u' }
 
 pub fn length_bonus(length: Size) -> Int { max(length - plain_length, 0) * bonus_per_letter }
