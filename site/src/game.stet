@@ -1,5 +1,6 @@
 // The page's state, and the moves that change it.
 import storage
+import ./rules/additions { Additions }
 import ./rules/dictionary { built_in }
 import ./rules/draft { Draft }
 import ./rules/fence { Fence, Side }
@@ -31,6 +32,13 @@ pub live season = @rivalry.season
 // the browser can't save, the next move says so.
 live sketches = storage.slot("sketches", Sketchbook(), shows_notice: false)
 live sketch = @sketches.value.sketch_for(@season)
+
+// These are saved apart too, so that a change to them can't touch a round that has been played.
+live additions = storage.slot("additions", Additions())
+
+// The player's words are judged by this. A neighbor chooses and fences by `built_in`.
+pub live dictionary = built_in.with_added(@additions.value)
+pub live added_words = built_in.lacking(@additions.value)
 
 // A drag lasts only while this stays the same, so that the rest of one doesn't land on a board that
 // the tab has just caught up to.
@@ -76,7 +84,7 @@ pub live your_apples: List<Apple> = match @season.phase {
 
 pub live draft = @sketch.draft
 pub live held_apples = @draft.apples(@your_apples)
-pub live verdict = @draft.verdict(built_in, @your_apples)
+pub live verdict = @draft.verdict(@dictionary, @your_apples)
 
 pub live jottings = @sketch.jottings
 pub live may_jot = @season.phase is :fencing | :choosing(_)
@@ -101,7 +109,7 @@ pub fn clear_word() {
 pub fn jot(text: Str) -> Bool {
   if drop_if_behind() { return false }
   var changed = copy @sketch
-  changed.jottings.add(built_in, @season.lawn, text)
+  changed.jottings.add(@dictionary, @season.lawn, text)
   save_sketch(changed)
   true
 }
@@ -110,12 +118,17 @@ pub fn remove_jotting(word: Str) {
   var changed = copy @sketch
   changed.jottings.remove(word)
   keep(changed)
-  if @may_jot {
-    Window.focus(if is_touch_screen() { "step" } else { "jot" })
-  }
+  if @may_jot { focus_jotter() }
 }
 
 pub fn use_jotting(word: Str) { keep(Sketch { ..@sketch, draft: Draft { text: word } }) }
+
+// The word is wanted whichever board is showing, so this isn't dropped in a tab that's behind.
+pub fn add_word(take text: Text) {
+  @additions.change(it => it.add(text))
+  catch_up()
+  if @may_jot { focus_jotter() } else { move_focus() }
+}
 
 fn keep(changed: Sketch) {
   if not drop_if_behind() { save_sketch(changed) }
@@ -145,6 +158,7 @@ fn save_sketch(changed: Sketch) {
 fn catch_up() {
   @saved.read_again()
   @sketches.read_again()
+  @additions.read_again()
 }
 
 pub fn dismiss_lost_save() {
@@ -159,7 +173,10 @@ pub fn divide() {
 
 pub fn choose(side: Side) { make_move(it => it.season.choose(side)) }
 
-pub fn spell(play: Play) { make_move(it => it.spell(built_in, play)) }
+pub fn spell(play: Play) {
+  listed = @dictionary
+  make_move(it => it.spell(listed, play))
+}
 
 pub fn switch_fences() {
   @looking_back_on = if @shown_instead is none { @season.turn() } else { none }
@@ -207,6 +224,8 @@ fn move_focus() {
   is_typing = is_spelling and not is_touch_screen()
   Window.focus(if is_typing { "word" } else { "step" })
 }
+
+fn focus_jotter() { Window.focus(if is_touch_screen() { "step" } else { "jot" }) }
 
 fn is_touch_screen() -> Bool { Window.matches_media("(pointer: coarse)") }
 

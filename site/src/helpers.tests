@@ -77,6 +77,14 @@ pub fn jot_down(tab: BrowserTab, words: Str) {
   }
 }
 
+// Adds each word to the list when it's refused as a jotting, and doesn't jot it.
+pub fn add_words(tab: BrowserTab, words: Str) {
+  for word in words.words() {
+    jot_down(tab, word)
+    tab.click("Add to the list")
+  }
+}
+
 // Each jotting's word, score and place, in the order that they're shown.
 pub fn jotted(tab: BrowserTab) -> List<Text> { tab.texts(css(".jottings .facts")) }
 

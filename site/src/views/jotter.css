@@ -5,7 +5,8 @@
 /* The page's own red would look like an error here. */
 #jot:focus { border-color: var(--yours); outline-color: var(--yours); }
 
-#refusal { grid-column: 1 / -1; color: var(--theirs); font-size: 0.875rem; line-height: 1.25rem; }
+.objection { grid-column: 1 / -1; display: flex; align-items: center; justify-content: space-between; gap: 0.5rem; }
+#refusal { color: var(--theirs); font-size: 0.875rem; line-height: 1.25rem; }
 
 .jottings {
   display: grid;

@@ -6,17 +6,22 @@ import ../rules/jottings { Jottings, Objection, Place, max_jottings, place_of }
 import ../rules/lawn { letters_of }
 import ../rules/words { can_spell, score }
 import ./portraits { Portrait }
-import ./spelling { advice }
+import ./spelling { AddButton, advice }
 
 pub view Jotter() {
   var text = ""
 
-  // A reason stands only until the word or the jottings change.
-  var refusal: (Objection, Text, Jottings)? = none
+  // A reason stands only until the word, the jottings or the list change.
+  live grounds = (@text, game.jottings, game.added_words)
+  var refusal: (Objection, (Text, Jottings, List<Text>))? = none
+  live objection: Objection? = match @refusal {
+    some((objection, grounds)) if grounds == @grounds => objection
+    else => none
+  }
 
   fn submit() {
     is_jotted = game.jot(@text) catch objection {
-      @refusal = (objection, @text, game.jottings)
+      @refusal = (objection, @grounds)
       return
     }
 
@@ -37,11 +42,12 @@ pub view Jotter() {
     />
     // Stopping the mousedown leaves the focus in the field, ready for the next word.
     <button on.mousedown={event.prevent_default()}>"Jot it"</button>
-    <p id="refusal" role="status">
-      if @refusal is some((objection, word, others)) and (word, others) == (@text, game.jottings) {
-        {reason(objection)}
-      }
-    </p>
+    <div class="objection">
+      <p id="refusal" role="status">
+        if @objection is some(objection) { {reason(objection)} }
+      </p>
+      if @objection is some(:unfit(:unlisted)) { <AddButton text={@text}/> }
+    </div>
   </form>
 }
 

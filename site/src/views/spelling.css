@@ -18,7 +18,11 @@ form { display: grid; gap: 0.5rem; scroll-margin-bottom: 0.25rem; }
 /* The page's own red would look like an error here. */
 #word:focus { border-color: var(--yours); outline-color: var(--yours); }
 
-#verdict { min-height: 1.5em; color: var(--muted-foreground); text-align: center; }
+/* The row is as tall without its button as with it, so that nothing moves as a word is typed. */
+.advice { display: flex; align-items: center; justify-content: center; gap: 0.5rem; min-height: 2rem; }
+.add { flex: none; height: 2rem; min-height: 0; }
+
+#verdict { color: var(--muted-foreground); text-align: center; }
 #verdict.good { color: var(--good); font-weight: 600; }
 
 .buttons { display: flex; gap: 0.5rem; }
@@ -35,5 +39,5 @@ form { display: grid; gap: 0.5rem; scroll-margin-bottom: 0.25rem; }
   .rack button { flex: 0 1 2.6rem; min-width: 0; --apple-size: 100%; }
   form { gap: 0.125rem; }
   #word { height: 2.75rem; font-size: 1.5rem; }
-  #verdict { display: grid; align-content: center; min-height: 2rem; font-size: 0.875rem; line-height: 1rem; }
+  #verdict { font-size: 0.875rem; line-height: 1rem; }
 }

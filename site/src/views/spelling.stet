@@ -31,9 +31,12 @@ pub view Spelling(side: Side) {
       value={game.draft.text}
       on.input={game.type_word(value)}
     />
-    <p id="verdict" role="status" class.good={game.verdict is :good(_)}>
-      {spelling_advice(game.verdict)}
-    </p>
+    <div class="advice">
+      <p id="verdict" role="status" class.good={game.verdict is :good(_)}>
+        {spelling_advice(game.verdict)}
+      </p>
+      if game.verdict is :unlisted { <AddButton text={game.draft.text}/> }
+    </div>
     <div class="buttons">
       <button class="primary" disabled={game.verdict is not :good(_)}>"Play word"</button>
       <button type="button" disabled={game.draft.text.is_empty()} on.click={game.clear_word()}>
@@ -42,6 +45,11 @@ pub view Spelling(side: Side) {
       <button type="button" class="ghost" on.click={await offer_pass()}>"Pass"</button>
     </div>
   </form>
+}
+
+// This isn't a submit button, so Enter in the field never adds a word.
+pub view AddButton(text: Str) {
+  <button type="button" class="small add" on.click={game.add_word(text)}>"Add to the list"</button>
 }
 
 view Rack(side: Side) {
