@@ -1,6 +1,9 @@
 // Words that the player adds to the list.
 import test_tabs { BrowserTab, css }
-import ./helpers { add_words, jot_down, jotted, load, open_rows, open_saved, pass, play_word }
+import ./helpers {
+  add_words, added_words, jot_down, jotted, load, open_rows, open_saved, pass, play_word,
+  remove_word, settle_fence,
+}
 import ./rules/dictionary { built_in }
 import ./rules/helpers as lawns { level, rows }
 import ./rules/neighbors { Neighbor }
@@ -159,4 +162,96 @@ test "a word can be added and played when the browser can't save it" {
   tab.click("Build the fence")
   play_word(tab, "chador")
   expect totals(tab) == ["13", "12"]
+}
+
+test "an older save has no added words, and the list's size counts those that are added" {
+  tab = open_rows(:pip, "chadorn", "quizeat")
+  tab.click("How to play")
+  expect tab.is_visible("You haven’t added any words.") and tab.count(css(".added")) == 0
+  tab.click("Back to the lawn")
+  add_words(tab, "chador")
+  tab.click("How to play")
+  expect tab.has_text(css("dialog"), "The list has {(built_in.all.size + 1).with_commas()} words")
+}
+
+test "a word that's removed is unlisted again, and its jotting with another neighbor goes" {
+  tab = open_rows(:pip, "chadorn", "quizeat")
+  add_words(tab, "chador carotid")
+  jot_down(tab, "chador carotid")
+  tab.click("Bella")
+  expect added_words(tab) == ["CAROTID", "CHADOR"]
+  remove_word(tab, "CHADOR")
+  expect added_words(tab) == ["CAROTID"]
+
+  tab.click("Pip")
+  expect jotted(tab) == ["CAROTID 15 cut"]
+  tab.click("Build the fence")
+  tab.type("Your word", "chador")
+  expect verdict(tab) == unlisted and tab.is_visible(add)
+  pass(tab)
+  expect best_on_your_side(tab) == "Best word there ANCHOR 12"
+}
+
+test "a word that's removed while it's in the field can't be played, and its jotting stays gone" {
+  tab = open_rows(:pip, "chadorn", "quizeat")
+  add_words(tab, "chador")
+  jot_down(tab, "chador anchor")
+  tab.click("Build the fence")
+  tab.type("Your word", "chador")
+  remove_word(tab, "CHADOR")
+  expect verdict(tab) == unlisted and tab.is_disabled("Play word")
+  tab.click(add)
+  tab.reload()
+  expect verdict(tab) == chador_scores and jotted(tab) == ["ANCHOR 12 sunny"]
+}
+
+test "removing a word that was played changes nothing in its round, right to the season's end" {
+  set_time_limit(120s)
+  tab = open_rows(:pip, "chadorn", "quizeat")
+  add_words(tab, "chador")
+  tab.click("Build the fence")
+  play_word(tab, "chador")
+  (saved, shown) = (tab.stored(:local, "orchard"), tab.texts(css(".turn, .notebook")))
+  remove_word(tab, "CHADOR")
+  for _ in 0..2 {
+    expect best_on_your_side(tab) == "★ Best word there CHADOR 13" and totals(tab) == ["13", "12"]
+    expect (tab.stored(:local, "orchard"), tab.texts(css(".turn, .notebook"))) == (saved, shown)
+    tab.reload()
+  }
+
+  for _ in 2..=8 {
+    tab.click("Next round")
+    settle_fence(tab)
+    pass(tab)
+  }
+
+  tab.click("End the season")
+  expect tab.texts(css(".ledger strong.yours"))[0] == "CHADOR 13" and totals(tab)[0] == "13"
+}
+
+test "adding a word doesn't make it the best of a round that has been played" {
+  tab = open_rows(:pip, "chadorn", "quizeat")
+  tab.click("Build the fence")
+  play_word(tab, "anchor")
+  tab.store(:local, "additions", `{"words": ["chador"]}`)
+  expect added_words(tab) == ["CHADOR"]
+  expect best_on_your_side(tab) == "★ Best word there ANCHOR 12" and totals(tab) == ["12", "12"]
+}
+
+test "the look back goes without the jotting of a word that has been removed" {
+  tab = open_rows(:pip, "chadorn", "quizeat")
+  add_words(tab, "chador")
+  jot_down(tab, "chador")
+  tab.click("Build the fence")
+  pass(tab)
+  tab.click("Show a better fence")
+  remove_word(tab, "CHADOR")
+  expect tab.count(css(".look-back")) == 0
+  expect best_on_your_side(tab) == "Best word there CHADOR 13" and totals(tab) == ["0", "12"]
+}
+
+test "a word that the built-in list has gained since it was added can't be removed" {
+  tab = open_rows(:pip, "chadorn", "quizeat")
+  tab.store(:local, "additions", `{"words": ["anchor", "chador"]}`)
+  expect added_words(tab) == ["CHADOR"]
 }

@@ -48,7 +48,8 @@ test "the rules open and close, and give the apples' values" {
   tab.click("How to play")
   expect tab.is_visible("One divides, and the other chooses")
   expect tab.texts(css("dialog .legend .points")) == ["1", "2", "3", "5"]
-  expect tab.texts(css("dialog h3")) == ["Know your neighbor", "Jot down words", "Look back"]
+  expect tab.texts(css("dialog h3"))
+    == ["Know your neighbor", "Jot down words", "Look back", "Add a missing word"]
   tab.press("escape")
   expect not tab.is_visible("One divides, and the other chooses")
 }

@@ -130,6 +130,13 @@ pub fn add_word(take text: Text) {
   if @may_jot { focus_jotter() } else { move_focus() }
 }
 
+// The jottings go first, so that no other tab ever sees one of an unlisted word.
+pub fn remove_word(word: Str) {
+  @sketches.change(it => it.remove_jotting(word))
+  @additions.change(it => it.remove(word))
+  catch_up()
+}
+
 fn keep(changed: Sketch) {
   if not drop_if_behind() { save_sketch(changed) }
 }

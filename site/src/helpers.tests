@@ -85,6 +85,20 @@ pub fn add_words(tab: BrowserTab, words: Str) {
   }
 }
 
+pub fn remove_word(tab: BrowserTab, word: Str) {
+  tab.click("How to play")
+  tab.click("Remove {word} from the list")
+  tab.click("Back to the lawn")
+}
+
+// The player's own words, as "How to play" lists them.
+pub fn added_words(tab: BrowserTab) -> List<Text> {
+  tab.click("How to play")
+  words = tab.texts(css(".added b"))
+  tab.click("Back to the lawn")
+  words
+}
+
 // Each jotting's word, score and place, in the order that they're shown.
 pub fn jotted(tab: BrowserTab) -> List<Text> { tab.texts(css(".jottings .facts")) }
 

@@ -55,6 +55,23 @@ pub fn Sketchbook.keep(edit self, turn: Turn, sketch: Sketch) {
   @pages.insert(0, Page { turn, sketch })
 }
 
+// Takes a word out of the jottings, whichever neighbors it's with.
+pub fn Sketchbook.remove_jotting(edit self, unwanted: Str) {
+  claim every season: Season {
+    every word: Text {
+      @sketch_for(season).jottings.words.has(word)
+        == (old @sketch_for(season).jottings.words.has(word) and word != unwanted)
+    }
+  }
+
+  claim every season: Season {
+    @sketch_for(season).fence == old @sketch_for(season).fence
+      and @sketch_for(season).draft == old @sketch_for(season).draft
+  }
+
+  for edit page in @pages { page.sketch.jottings.remove(unwanted) }
+}
+
 // This takes the page's path into the next round, however long ago a sketch was last kept.
 pub fn keeps_the_jottings_of_the_new_lawn(
   take sketchbook: Sketchbook,

@@ -56,3 +56,12 @@ test "a sketchbook that was saved before there were jottings opens with none" {
   expect json.decode<Sketchbook>(older).sketch_for(season_on([plenty]))
     == Sketch { fence: level, draft: Draft { text: "car" } }
 }
+
+test "removing a jotting everywhere leaves the rest of the sketch, in this round and in later ones" {
+  var sketchbook = begun_in(season_on([plenty]))
+  sketchbook.remove_jotting("quiz")
+  sketch = sketchbook.sketch_for(season_on([plenty]))
+  expect sketch.jottings.words == list("orchard tea")
+  expect sketch.fence == level and sketch.draft.text == "car"
+  expect sketchbook.sketch_for(season_on([plenty, plenty])).jottings.words == list("orchard tea")
+}

@@ -2,9 +2,20 @@
 
 .rules { display: grid; gap: 0.8rem; }
 .rules h2 { font-size: 1.5rem; outline: none; }
-.rules h3 { font-size: 1.2rem; }
+.rules h3 { font-size: 1.2rem; outline: none; }
 .rules ol { display: grid; gap: 0.4rem; margin: 0; padding-left: 1.3rem; }
 .rules li { margin: 0; }
+
+.added { display: flex; flex-wrap: wrap; gap: 0.4rem; margin: 0; padding: 0; list-style: none; }
+
+.added li {
+  display: flex;
+  align-items: center;
+  padding-left: 0.6rem;
+  border: 1px solid var(--rule);
+  border-radius: var(--radius);
+  background: var(--inset);
+}
 
 .legend {
   display: flex;

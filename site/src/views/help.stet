@@ -1,6 +1,6 @@
 import icons { Icon }
 import widgets/dialog
-import ../rules/dictionary { built_in }
+import ../game
 import ../rules/fence { Point }
 import ../rules/jottings { max_jottings }
 import ../rules/lawn { Apple }
@@ -30,7 +30,7 @@ pub view Help() {
           </li>
           <li>
             <strong>"Spell. "</strong>
-            "You each make one word of {shortest_word} to {longest_word} letters from your own apples. The list has {built_in.all.size.with_commas()} words, in American spelling."
+            "You each make one word of {shortest_word} to {longest_word} letters from your own apples. The list has {game.dictionary.all.size.with_commas()} words, in American spelling."
           </li>
           <li>
             <strong>"Swap. "</strong>
@@ -50,11 +50,43 @@ pub view Help() {
         <p>
           "After a round that you fenced, your words are your jottings and the word that you played. A fence’s lead is your best word on the side that you’d be left, less your neighbor’s best on the other. If another fence leaves you a word and has a greater lead than yours, “Show a better fence” draws the best one. Looking changes nothing."
         </p>
+        <AddedWords/>
         <button type="button" class="primary" on.click={@is_open = false}>
           "Back to the lawn"
         </button>
       </div>
     </dialog.Dialog>
+  }
+}
+
+view AddedWords() {
+  fn remove(word: Str) {
+    game.remove_word(word)
+    Window.focus("added-words")
+  }
+
+  <h3 id="added-words" tabindex="-1">"Add a missing word"</h3>
+  <p>
+    "If a real word is refused as unlisted, press “Add to the list”, on your honor. That adds just that spelling, for you to play or jot against any neighbor, in any season. Your neighbors don’t learn it. If you remove it here, any jotting of it goes too, and rounds that have been played stay as they are."
+  </p>
+  if game.added_words.is_empty() {
+    <p class="muted">"You haven’t added any words."</p>
+  } else {
+    <ul class="added" aria-label="Words that you’ve added">
+      for word in game.added_words {
+        <li>
+          <b>{word.upper_ascii()}</b>
+          <button
+            type="button"
+            class="ghost icon"
+            aria-label="Remove {word.upper_ascii()} from the list"
+            on.click={remove(word)}
+          >
+            <Icon name={icons.x}/>
+          </button>
+        </li>
+      }
+    </ul>
   }
 }
 
