@@ -181,6 +181,8 @@ pub fn divide() {
 pub fn choose(side: Side) { make_move(it => it.season.choose(side)) }
 
 pub fn spell(play: Play) {
+  // Another tab may have removed this word, or added a better one, while this tab was frozen.
+  @additions.read_again()
   listed = @dictionary
   make_move(it => it.spell(listed, play))
 }

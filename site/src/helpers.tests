@@ -116,7 +116,7 @@ pub fn settle_fence(tab: BrowserTab) {
 
 // Another tab plays these moves while this one is frozen, and so doesn't hear of them.
 pub fn miss_moves(tab: BrowserTab, moves: fn(BrowserTab)) {
-  keys = ["orchard", "sketches"]
+  keys = ["orchard", "sketches", "additions"]
   other = open_tab("/", browser: "other")
   for key in keys { other.store(:local, key, tab.stored(:local, key)) }
   other.reload()
