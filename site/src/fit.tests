@@ -189,6 +189,13 @@ test "a newcomer's first screen has the whole of the button, even with a word re
   expect is_in_sight(tab, css(".masthead, .garden, #jot, #refusal, .move"), height)
 }
 
+// Unlike the sliders, this needs no scrolling.
+fn draw_level_fence(tab: BrowserTab) {
+  tab.finger_down(css(".garden"), -200.0, 0.0)
+  tab.finger_move(css(".garden"), 200.0, 0.0)
+  tab.finger_up()
+}
+
 // The last of these is tall enough to have the jottings under the lawn.
 test "a phone shows six jottings with the lawn and the move, in fencing and in spelling" {
   set_time_limit(120s)
@@ -202,9 +209,7 @@ test "a phone shows six jottings with the lawn and the move, in fencing and in s
     expect is_in_sight(tab, board, height) and is_in_sight(tab, css("#jot, .move"), height)
   }
 
-  tab.finger_down(css(".garden"), -200.0, 0.0)
-  tab.finger_move(css(".garden"), 200.0, 0.0)
-  tab.finger_up()
+  draw_level_fence(tab)
   expect tab.value("Turn") == "0"
   tab.tap("Build the fence")
   tab.tap(jotting("ORCHARD"))
@@ -240,4 +245,45 @@ test "a phone shows the better fence together with its words and the buttons" {
   wait(1s)
   expect is_in_sight(tab, css(".garden, .turn .side-card, .look-back, #onward button"), height)
   expect spills(tab) == []
+}
+
+test "on a phone, the button that adds a word moves nothing that spelling shows" {
+  set_time_limit(120s)
+  (width, height) = each(phones[..] + [(320, 667)])
+  tab = open_phone(width, height)
+  load(tab, :pip, rows("chadorn", "quizeat"), :fencing, [])
+  jot_down(tab, "ANCHOR CHORD CHAIR QUIET QUIZ TEA")
+  draw_level_fence(tab)
+  tab.tap("Build the fence")
+  wait(1s)
+  spelling = css(".garden, .jottings li, .rack, #word, .buttons button, .outcome")
+  before = tab.bounding_boxes(spelling)
+  for id in 0..6 { tab.tap(css(".apple[data-id='{id}'] .letter")) }
+  wait(1s)
+  expect tab.value("Your word") == "chador" and tab.count(css(".jottings li")) == 6
+  expect tab.bounding_boxes(spelling) == before and shows_all_of_spelling(tab, height)
+  expect is_in_sight(tab, css(".masthead, .scoreboard, .jottings li"), height)
+  expect is_in_sight(tab, "Add to the list", height)
+
+  tab.tap("Add to the list")
+  wait(1s)
+  expect tab.texts(css("#verdict")) == ["CHADOR scores 13, including 4 for its length."]
+  expect tab.bounding_boxes(spelling) == before and not tab.is_focused("Your word")
+}
+
+test "on a phone, the button that adds a jotting leaves the whole of the move in sight" {
+  set_time_limit(120s)
+  (width, height) = each(phones[..] + [(390, 844)])
+  tab = open_phone(width, height)
+  load(tab, :captain, rows("chadorn", "quizeat"), :fencing, [])
+  for words in ["chador", "ANCHOR CHORD CHAIR QUIET QUIZ TEA chador"] {
+    jot_down(tab, words)
+    expect is_in_sight(tab, "Add to the list", height)
+    expect is_in_sight(tab, css(".masthead, .garden, #jot, #refusal, .move"), height)
+  }
+
+  expect spills(tab) == []
+  tab.resize(width, height)
+  tab.tap("Add to the list")
+  expect not tab.is_visible("Add to the list") and tab.value("A word to jot down") == "chador"
 }

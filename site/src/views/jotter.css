@@ -5,7 +5,8 @@
 /* The page's own red would look like an error here. */
 #jot:focus { border-color: var(--yours); outline-color: var(--yours); }
 
-.objection { grid-column: 1 / -1; display: flex; align-items: center; justify-content: space-between; gap: 0.5rem; }
+.objection { grid-column: 1 / -1; display: flex; align-items: baseline; justify-content: space-between; gap: 0.5rem; }
+.addition { margin-top: 0.125rem; }
 #refusal { color: var(--theirs); font-size: 0.875rem; line-height: 1.25rem; }
 
 .jottings {
@@ -64,6 +65,9 @@ li:not(:has(.knowledge)) .remove { padding-top: 0.875rem; }
 
 @media (width < 46rem) {
   .slip { height: 2.75rem; padding: 0 0.25rem; }
+  /* This hangs beside the short heading that follows, so it takes no more height than a reason does. */
+  .objection { align-items: start; }
+  .addition { position: relative; margin-bottom: -0.875rem; }
 }
 
 /* Here style.css stands the jottings beside the lawn, and six have to be no taller than it was. */

@@ -46,7 +46,7 @@ pub view Jotter() {
       <p id="refusal" role="status">
         if @objection is some(objection) { {reason(objection)} }
       </p>
-      if @objection is some(:unfit(:unlisted)) { <AddButton text={@text}/> }
+      if @objection is some(:unfit(:unlisted)) { <AddButton class="addition" text={@text}/> }
     </div>
   </form>
 }
