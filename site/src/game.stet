@@ -234,7 +234,9 @@ fn move_focus() {
   Window.focus(if is_typing { "word" } else { "step" })
 }
 
-fn focus_jotter() { Window.focus(if is_touch_screen() { "step" } else { "jot" }) }
+fn focus_jotter() {
+  Window.focus(if is_touch_screen() { "step" } else { "jot" })
+}
 
 fn is_touch_screen() -> Bool { Window.matches_media("(pointer: coarse)") }
 

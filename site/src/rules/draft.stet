@@ -1,9 +1,10 @@
 // The word that the player is putting together, by typing or by picking apples.
 import json { Json }
+import ./additions { Additions }
 import ./dictionary { Dictionary }
 import ./lawn { Apple, are_distinct, letters_of }
 import ./round { Play, gather }
-import ./words { can_spell, copies_of, longest_word, shortest_word }
+import ./words { can_spell, copies_of, is_well_formed, longest_word, shortest_word }
 
 // Where a letter is on two apples, `picked` says which of them to spend.
 pub data Draft is Json { text: Text = "", picked: List<Apple> = [] }
@@ -57,6 +58,12 @@ pub fn Draft.verdict(self, dictionary: Dictionary, pile: [Apple]) -> Verdict {
   // Nor does it hold back a listed word that the apples can spell.
   claim if dictionary.all.has(typed) and can_spell(typed, letters_of(pile)) { result is :good(_) }
 
+  // A word is called unlisted, and so can be added, only if nothing else is wrong with it.
+  claim (result is :unlisted)
+    == (is_well_formed(typed)
+      and can_spell(typed, letters_of(pile))
+      and not dictionary.all.has(typed))
+
   claim never panics
 
   word = @word()
@@ -66,6 +73,24 @@ pub fn Draft.verdict(self, dictionary: Dictionary, pile: [Apple]) -> Verdict {
   if word.size < shortest_word { return :too_short }
   if word.size > longest_word { return :too_long }
   if dictionary.all.has(word) { :good(play) } else { :unlisted }
+}
+
+// This takes the page's path as a refused word is added, and then removed again.
+pub fn accepts_an_added_word_until_it_is_removed(
+  built_in: Dictionary,
+  take additions: Additions,
+  draft: Draft,
+  pile: [Apple],
+) -> Bool {
+  require are_distinct(pile)
+  claim result
+  claim never panics
+
+  if draft.verdict(built_in.with_added(additions), pile) is not :unlisted { return true }
+  additions.add(draft.text)
+  :good(play) = draft.verdict(built_in.with_added(additions), pile) else return false
+  additions.remove(play.word)
+  draft.verdict(built_in.with_added(additions), pile) is :unlisted
 }
 
 fn shortage(word: Str, letters: [u8]) -> Verdict {

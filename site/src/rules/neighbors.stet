@@ -1,5 +1,6 @@
 // The neighbors, and the words that each of them knows.
 import json { Json }
+import ./additions { Additions }
 import ./dictionary { Dictionary }
 import ./words { copies_of, is_vowel }
 
@@ -62,4 +63,15 @@ pub fn Neighbor.vocabulary(self, dictionary: Dictionary) -> List<Text> {
   claim every word in dictionary.everyday { result.has(word) == @habit.allows(word) }
 
   dictionary.everyday.filter(word => @habit.allows(word))
+}
+
+// Nor can the player change it by adding to the list.
+pub fn learns_no_added_word(
+  neighbor: Neighbor,
+  built_in: Dictionary,
+  additions: Additions,
+) -> Bool {
+  claim result
+
+  neighbor.vocabulary(built_in.with_added(additions)) == neighbor.vocabulary(built_in)
 }

@@ -49,7 +49,9 @@ pub view Spelling(side: Side) {
 
 // This isn't a submit button, so Enter in the field never adds a word.
 pub view AddButton(text: Str, ...button) {
-  <button type="button" class="small add" on.click={game.add_word(text)} ...>"Add to the list"</button>
+  <button type="button" class="small add" on.click={game.add_word(text)} ...>
+    "Add to the list"
+  </button>
 }
 
 view Rack(side: Side) {
