@@ -107,7 +107,8 @@ none fits, less the neighbor's best on the side that it would take.
 
 ## Limits
 
-- The list was written for this game, and not taken from a dictionary, so it refuses some real words.
+- The list was written for this game, and not taken from a dictionary, so it refuses some real words
+  until you add them. Nothing checks that a word which you add is real, or polite.
 - A browser that crashes may lose its last minute of play.
 - A save that's edited by hand is its editor's affair. It may have false scores, or stop a move from working.
 
@@ -125,8 +126,8 @@ These hold for every call of the rules that returns:
   apples you picked. A refused move leaves the season as it was.
 - **The neighbor chooses by the best word in its own vocabulary.** It never leaves you a side with a
   word that it knows and that beats its best on the side it took, it breaks ties as above, and it
-  plays that best word. Its vocabulary is exactly the everyday words that suit its habit, whatever
-  has been played.
+  plays that best word. Its vocabulary is exactly the built-in everyday words that suit its habit,
+  whatever has been played, added or removed.
 - **No neighbor plays a coarse word,** or counts one in choosing or fencing, since none is an everyday
   word. No round adds one to the notebook.
 - **The neighbor fences by its own vocabulary too.** None of the fences that it tries has a better
@@ -157,6 +158,13 @@ These hold for every call of the rules that returns:
   played that word, and the word shown for you is one of yours that your side can spell.
 - **No fence that leaves you one of your words has a greater lead,** of all 158,760. A better fence is
   given just when one of those beats yours, and there's a look back just when you fenced and have a word.
+- **A word is refused as unlisted** just when it has 3 to 8 letters, the apples can spell it, and the
+  list lacks it. Once it's added it's accepted, and once it's removed it's unlisted again.
+- **The list is exactly the built-in words and yours,** so the rules above for playing, jotting and the
+  best word treat them alike. Adding gives just that spelling, removing takes just that word, and
+  yours stay in alphabetical order.
+- **Taking a removed word out of the jottings** reaches every neighbor and every later round, and leaves
+  all other jottings, fences and unplayed words as they were. That the page does so is only tested.
 
 ### Where the proofs stop
 
@@ -172,7 +180,9 @@ draws their answers, is only tested.
 
 The build stops if a listed word isn't 3 to 8 small letters. A save is checked as it's read, and one
 that breaks the claims on a lawn, a round, a season or a notebook can't be read. That doesn't check
-its scores, its best words, its mix of letters or whose notebook it is.
+its scores, its best words, its mix of letters or whose notebook it is. Saved words of yours are
+checked to be 3 to 8 small letters and in order. If they can't be read, the page opens with none, and
+the old text is kept under "additions.unread" when you next add one.
 
 ### Only tested
 
@@ -187,6 +197,10 @@ its scores, its best words, its mix of letters or whose notebook it is.
   which of them can be pressed.
 - That jotting and looking back change no score, apple, notebook or move. Jottings are saved apart
   from those, no move's rule is given them, and the look back saves nothing.
+- That adding or removing a word changes no total and no round that has been played. Your words are
+  saved apart from the game, and a round is saved with its own words.
+- That only an unlisted word has the button, how an added word ranks in a tie, and that no tab loses
+  another's word.
 - Saving, and that a tab which has fallen behind another changes nothing on a board that it isn't showing.
 - The notice about a save that can't be read.
 - All that the page draws. That includes starring your own word as the best when it ties with it.
@@ -199,7 +213,7 @@ ledger with the widest words, in the fonts of the machine that runs the tests. S
 are tried on touch screens of 375 by 667 and 390 by 700. Typing, picking and fencing are each tried
 in a frozen tab, against each kind of progress that it may have missed, and so are jotting, removing
 and pressing a jotting. Six jottings, a newcomer's first screen and the better fence are tried on
-those touch screens too. For each neighbor, a look back is compared with trying every fence.
+those touch screens too, and so is "Add to the list". For each neighbor, a look back is compared with trying every fence.
 
 ## The code
 
@@ -208,11 +222,12 @@ those touch screens too. For each neighbor, a look back is compared with trying 
 | site/src/rules | The rules and their claims, with no vars or views. neighbors.stet gives the habits away |
 | site/src/game.stet | The page's state, and the moves that change it |
 | site/src/views | The views, most of them with their styles and tests beside them |
-| site/words | The word list, as stems in a file for each pattern of endings. Add a missing word there. A word in coarse_words.txt is coarse whichever other file gives it |
+| site/words | The word list, as stems in a file for each pattern of endings. Add a missing word there, for every player. A word in coarse_words.txt is coarse whichever other file gives it |
 
 The page uses Stet's look, icons, tabs, dialogs and data table. It leaves out extra/gestures, which
 is for panning and zooming, where the fence needs to know what was grabbed. It also leaves out
 tooltips, since each message stays beside what it's about, and shortcuts, since typing is for
 spelling. The notice about a lost save is the look's alert and not a toast, which on a phone would
 cover the button that builds the fence. The jottings aren't widgets/combobox's MultiSelect, whose
-chips sit in the field and take any text, where these follow the lawn and outlast the field.
+chips sit in the field and take any text, where these follow the lawn and outlast the field. Nor are
+your own words in "How to play", which have no field.

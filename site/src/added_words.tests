@@ -335,3 +335,12 @@ test "adding or removing in a frozen tab leaves what another has played and begu
     tab.reload()
   }
 }
+
+test "saved words that can't be read cost no game, and are kept aside" {
+  tab = open_rows(:pip, "chadorn", "quizeat")
+  tab.store(:local, "additions", "not words")
+  tab.reload()
+  expect added_words(tab) == [] and tab.texts(css(".garden .letter")).join("") == "CHADORNQUIZEAT"
+  add_words(tab, "chador")
+  expect added_words(tab) == ["CHADOR"] and tab.stored(:local, "additions.unread") == "not words"
+}

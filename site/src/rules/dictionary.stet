@@ -1,4 +1,5 @@
-// The built-in list, which is put together from the files in site/words when the page is built.
+// The built-in list, which is put together from the files in site/words when the page is built,
+// and the same list with the player's own words in it.
 import ./additions { Additions }
 import ./inflection { Pattern }
 import ./words { is_well_formed, longest_word, shortest_word }
