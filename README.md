@@ -116,65 +116,79 @@ none fits, less the neighbor's best on the side that it would take.
 
 ### Proved
 
-These hold for every call of the rules that returns:
+These are proved of the rules, for any lawn, fence and word. The page that uses them is only tested.
+
+**A round**
 
 - **Every apple lies on exactly one side** of any fence.
 - **An apple can be spent only by its side's owner,** only once in a word, and only as its own letter.
-  That's a claim on the type of a round, so it also holds for one that's read from a save.
-- **Your word is accepted** when it's your turn to spell, it's on the list and your apples can spell
-  it, and not otherwise. That runs from the text that you typed to the word that's played, whichever
-  apples you picked. A refused move leaves the season as it was.
-- **The neighbor chooses by the best word in its own vocabulary.** It never leaves you a side with a
-  word that it knows and that beats its best on the side it took, it breaks ties as above, and it
-  plays that best word. Its vocabulary is exactly the built-in everyday words that suit its habit,
-  whatever has been played, added or removed.
-- **No neighbor plays a coarse word,** or counts one in choosing or fencing, since none is an everyday
-  word. No round adds one to the notebook.
-- **The neighbor fences by its own vocabulary too.** None of the fences that it tries has a better
-  worse side than the one that it builds.
-- **The preview of the neighbor's pick comes true,** for any fence. There is one just when you've
-  guessed the habit and are placing a fence.
-- **The best word that's recorded for a side** is on the list, can be spelled there, and is beaten by
-  no other that can, coarse or not. It's coarse only if every word there that isn't scores less. If
-  there's no such word, none is recorded.
+  A saved round that breaks this can't be read.
+- **The word that you type is accepted** when it's your turn to spell, it's on the list and your apples
+  can spell it, and not otherwise. A refused move changes nothing.
+- **The best word on each side** is one that was on the list when the round was played, and that the
+  side can spell. No other such word scores more. A coarse word is named only if it beats every word
+  there that isn't coarse. A side that can spell nothing has no best word.
 - **Unused apples stay,** with their letters and in their places. Spent ones go, and the lawn is
   made up to fourteen again, with five vowels and no letter three times.
 - **The roles reverse** each round, and a season ends after eight. Each total goes up by its owner's
   word, once.
+
+**The neighbors**
+
+- **A neighbor's vocabulary is fixed.** It's exactly the built-in everyday words that suit its habit,
+  whatever has been played, added or removed.
+- **It takes the side with the best word that it knows,** and plays that word. In a tie it takes the
+  side with more apples, and then the sunny one.
+- **It fences by its own vocabulary too.** Of the fences that it tries, it builds one whose worse side
+  scores the most for it.
+- **No neighbor plays a coarse word,** or counts one in choosing or fencing, and no round adds one to the
+  notebook. That covers only the words in coarse_words.txt. A rude word that you add can reach the notebook.
+- **The preview of the neighbor's pick comes true.** You get one just when you've guessed the habit and
+  are placing a fence.
 - **The notebook** adds a word as found only if the neighbor knows it, and as missed only if it
-  breaks the habit. It drops no word while a page has room for all that a round can add. A wrong guess
-  stays crossed off, the true habit never is, and a guess uses up the one that a round earns.
-- **No season, notebook or record is lost** by visiting another neighbor. A new season keeps the
-  notebook, and adds the last season's result to the record.
-- **An unplayed fence or word is kept for just its own round,** and keeping it disturbs no other
-  neighbor's. That the page files it under the right round is only tested.
+  breaks the habit. A round drops none while there are at most ten found and eight missed. A wrong guess
+  stays crossed off, and the true habit never is. A round earns one guess, and guessing uses it up.
+- **Visiting another neighbor loses no season, notebook or record.** A new season keeps the notebook,
+  and adds the last season's result to the record.
+
+**Jottings and the look back**
+
 - **A word is jotted** when it's listed, the lawn can spell it, it's new and there are fewer than six,
   and not otherwise. Removing one leaves the rest. They're ordered by score, and then alphabetically.
-- **A jotting is placed on a side exactly when that side's apples can spell it.** It's called known
-  exactly when it's in the neighbor's vocabulary, and there's no answer until you've guessed the habit.
-- **The next round has just the jottings that its lawn can spell,** so one that has gone doesn't come
-  back. None reaches another neighbor, or a season with another seed. A new season's seed is random.
-- **The better fence comes true.** Had you built it, the neighbor would have taken that side and
-  played that word, and the word shown for you is one of yours that your side can spell.
-- **No fence that leaves you one of your words has a greater lead,** of all 158,760. A better fence is
-  given just when one of those beats yours, and there's a look back just when you fenced and have a word.
-- **A word is refused as unlisted** just when it has 3 to 8 letters, the apples can spell it, and the
-  list lacks it. Once it's added it's accepted, and once it's removed it's unlisted again.
+- **A jotting is placed on a side exactly when that side's apples can spell it.** Once you've guessed the
+  habit, and not before, you're told truly whether the neighbor knows it.
+- **The next round keeps just the jottings that its lawn can spell,** and one that has gone doesn't come
+  back. None passes to another neighbor. That a new season starts with none is only tested.
+- **An unplayed fence or word is kept for just its own round,** and disturbs no other neighbor's.
+- **There's a look back** just when you fenced the round, and jotted or played a word.
+- **The better fence comes true.** Had you built it, the neighbor would have taken that side and played
+  that word. The word shown for you is one that you jotted or played, and your side could spell it. It
+  isn't checked against the list again.
+- **The better fence is the best** of all 158,760 fences: none that leaves you a word that you jotted or
+  played has a greater lead. You're offered one just when such a fence beats yours.
+
+**Your own words**
+
+- **A word that you spell is refused as unlisted** just when it has 3 to 8 letters, your apples can spell
+  it, and the list lacks it. Once it's added it's accepted, and once it's removed it's unlisted again.
 - **The list is exactly the built-in words and yours,** so the rules above for playing, jotting and the
   best word treat them alike. Adding gives just that spelling, removing takes just that word, and
   yours stay in alphabetical order.
-- **Taking a removed word out of the jottings** reaches every neighbor and every later round, and leaves
-  all other jottings, fences and unplayed words as they were. That the page does so is only tested.
+- **Clearing a removed word from the jottings** clears it for every neighbor, and leaves all other
+  jottings, fences and unplayed words as they were.
 
 ### Where the proofs stop
 
-They take some definitions as given, which are only tested: which side of a line a point is on, what
-a word scores, which letters are vowels, whether some letters can spell a word, and which words a
-habit allows. They don't show that a move ends. Judging your word, working out a reveal and
-finding a letter for an apple are proved not to panic, but that it finds a place to fall is only tested.
-
-They cover site/src/rules. That the page hands those rules the right list, apples and fence, and
-draws their answers, is only tested.
+- **They cover site/src/rules, and not the page.** That the page calls the right rule, with the right
+  list, round, apples and fence, and draws its answer, is only tested.
+- **They don't cover saving.** The game, the jottings and your own words are saved separately. If the
+  browser's storage is full, one may be saved without the others. After a reload, jottings may then be
+  gone, or one may be unlisted or not on the lawn. REVIEWS.md has the cases.
+- **They take some definitions as given,** which are only tested: which side of a line a point is on,
+  what a word scores, which letters are vowels, whether some letters can spell a word, and which words
+  a habit allows.
+- **They don't show that a move always finishes.** Judging your word, working out a reveal and choosing
+  a new apple's letter are proved not to crash. That the apple finds a place to fall is only tested.
 
 ### Checked as it's built or run
 
