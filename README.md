@@ -15,14 +15,6 @@ place your fence.
 
 It's written in Stet, whose pages are experimental. It has been tried only in Chromium.
 
-## Open question for the owner
-
-**Should neighbors learn the words that you add?** They don't. The ticket calls an added word an
-everyday one, and a neighbor knows the everyday words that suit its habit. But SPEC.md gives each
-neighbor a fixed vocabulary, and the ticket doesn't lift that. If Dr. Quince learned CHADOR while you
-were spelling, he could have left you the side with his best word, and a made-up word could lure him
-to either side. So an added word is an everyday one in every way but that.
-
 ## Playing
 
 - **To fence,** drag a post, drag the rail, draw a line on the grass, or use the two sliders.
@@ -109,6 +101,8 @@ none fits, less the neighbor's best on the side that it would take.
 
 - The list was written for this game, and not taken from a dictionary, so it refuses some real words
   until you add them. Nothing checks that a word which you add is real, or polite.
+- A phone that's sideways, or smaller than 375 by 667, may need scrolling.
+- Full storage may lose a jotting without a notice, and added words that can't be read go without one.
 - A browser that crashes may lose its last minute of play.
 - A save that's edited by hand is its editor's affair. It may have false scores, or stop a move from working.
 
