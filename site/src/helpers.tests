@@ -2,7 +2,7 @@
 import json
 import test_tabs { BrowserTab, css, open_blank_tab, open_tab }
 import ./rules/dictionary { built_in }
-import ./rules/helpers { rows }
+import ./rules/helpers { level, rows }
 import ./rules/lawn { Lawn }
 import ./rules/neighbors { Neighbor }
 import ./rules/round { Round }
@@ -63,6 +63,34 @@ pub fn open_rows(neighbor: Neighbor, top: Str, bottom: Str, is_solved: Bool = fa
   tab = open_saved(neighbor, rows(top, bottom), :fencing, [], is_solved: is_solved)
   tab.type("Turn", "0")
   tab
+}
+
+// Plays ANCHOR against Pip's QUIZ. Round 2 then has AADLSTW in the sun, and DEEHIRS in the shade.
+pub fn play_first_round(tab: BrowserTab) {
+  load(tab, :pip, rows("chadorn", "quizeat"), :spelling(level, :sunny), [])
+  play_word(tab, "anchor")
+}
+
+// Taps or clicks this point of the lawn, whatever is there.
+pub fn press_lawn(tab: BrowserTab, x: F64, y: F64, is_touch: Bool) {
+  if is_touch {
+    tab.finger_down(css(".garden"), x, y)
+    tab.finger_up()
+  } else {
+    tab.point_at(css(".garden"), x, y)
+    tab.pointer_down()
+    tab.pointer_up()
+  }
+}
+
+// The middle of each match, as a point of the lawn.
+pub fn lawn_points(tab: BrowserTab, target: Str) -> List<(F64, F64)> {
+  lawn = tab.bounding_box(css(".garden"))
+  scale = 744.0 / lawn.width
+  tab.bounding_boxes(target).map(box => (
+    (box.x + box.width / 2.0 - lawn.x) * scale - 372.0,
+    (box.y + box.height / 2.0 - lawn.y) * scale - 372.0,
+  ))
 }
 
 pub fn play_word(tab: BrowserTab, word: Str) {

@@ -1,5 +1,5 @@
-import test_tabs { BrowserTab, css, wait }
-import ../helpers { open_rows, play_word }
+import test_tabs { BrowserTab, css, open_tab, wait }
+import ../helpers { lawn_points, open_phone, open_rows, play_first_round, play_word, press_lawn }
 
 with test_tabs
 
@@ -72,6 +72,25 @@ test "clicking the grass in front of a gate takes that gate's side" {
   tab.pointer_down()
   tab.pointer_up()
   expect tab.texts(css(".gate.{side.name}")) == ["You"]
+}
+
+test "pressing an apple, the fence or the grass takes no side, and leaves what's typed" {
+  set_time_limit(120s)
+  is_touch = each(true, false)
+  tab = if is_touch { open_phone(375, 667) } else { open_tab("/") }
+  play_first_round(tab)
+  tab.click("Next round")
+  tab.type("A word to jot down", "TE")
+  wait(2s)
+  grass = lawn_points(tab, css(".gate")).map(((x, y)) => (x * 0.85, y * 0.85))
+  for (x, y) in lawn_points(tab, css(".garden .skin, .grab, .post")) + grass {
+    press_lawn(tab, x, y, is_touch)
+    expect tab.is_visible("Pick a side") and tab.value("A word to jot down") == "TE"
+  }
+
+  (target, rack) = each((css(".gate.shady"), "DEEHIRS"), (css("button.sunny"), "AADLSTW"))
+  if is_touch { tab.tap(target) } else { tab.click(target) }
+  expect tab.texts(css(".rack .letter")).join("") == rack
 }
 
 test "on a phone, the warning about a lopsided fence is on the screen with the button" {
