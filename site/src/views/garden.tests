@@ -1,6 +1,8 @@
 import test_tabs { BoundingBox, BrowserTab, css, open_blank_tab, open_tab, wait }
-import ../helpers { open_saved }
+import ../helpers { lawn_points, load, open_phone, open_saved, press_lawn }
+import ../rules/dictionary { built_in }
 import ../rules/helpers as lawns { ring }
+import ../rules/round { Play, Round }
 import ../rules/season { Phase }
 
 with test_tabs
@@ -112,5 +114,41 @@ test "nothing is drawn over an apple's letter, even at the lawn's edge" {
       box = tab.bounding_box(letter)
       expect tab.point_at(letter, x * box.width, y * box.height) succeeds
     }
+  }
+}
+
+// The second fence rolls an apple onto the cloud, and a press there is a press on the apple.
+test "wherever the lawn is pressed, a side is taken just when that's on its sun or cloud" {
+  set_time_limit(120s)
+  is_touch = each(true, false)
+  fence = each(Fence { angle: 130, offset: -60 }, Fence { angle: 0, offset: 220 })
+  lawn = ring("orchardquizeat")
+  passed = Round(built_in, :pip, lawn, fence, :sunny, Play {})
+  tab = if is_touch { open_phone(375, 667) } else { open_tab("/") }
+  tab.set_reduced_motion(true)
+  load(tab, :pip, lawn, :choosing(fence), [passed])
+  before = tab.stored(:local, "orchard")
+  gates = lawn_points(tab, css(".gate"))
+  var elsewhere = lawn_points(tab, css(".garden .letter, .post"))
+  for x in -4..=4 {
+    for y in -4..=4 {
+      point = (F64(x) * 85.0, F64(y) * 85.0)
+      if gates.all(gate => (gate.0 - point.0).hypot(gate.1 - point.1) > 40.0) {
+        elsewhere.push(point)
+      }
+    }
+  }
+
+  for (x, y) in elsewhere {
+    press_lawn(tab, x, y, is_touch)
+    is_unchanged = tab.stored(:local, "orchard") == before
+    expect is_unchanged
+  }
+
+  // This is the gate's outer half, which no apple reaches.
+  for i, side in Side.all {
+    load(tab, :pip, lawn, :choosing(fence), [passed])
+    press_lawn(tab, gates[i].0 * 1.06, gates[i].1 * 1.06, is_touch)
+    expect tab.texts(css(".gate.{side.name}")) == ["You"]
   }
 }

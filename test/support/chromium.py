@@ -1,0 +1,164 @@
+"""Opens the built site in Chromium, for what test_tabs can't ask: cursors, pixels and forced colors."""
+import base64
+import contextlib
+import fcntl
+import functools
+import http.server
+import json
+import os
+import shutil
+import struct
+import subprocess
+import tempfile
+import threading
+import time
+import zlib
+
+
+class Tab:
+    """Speaks the DevTools protocol, whose messages are JSON texts that end in a zero byte."""
+
+    def __init__(self, commands, replies):
+        self.commands, self.replies, self.count, self.session = commands, replies, 0, {}
+        target = self.send("Target.createTarget", url="about:blank")
+        self.session = self.send("Target.attachToTarget", flatten=True, **target)
+
+    def send(self, method, **params):
+        self.count += 1
+        command = {"id": self.count, "method": method, "params": params, **self.session}
+        self.commands.write(json.dumps(command).encode() + b"\0")
+        self.commands.flush()
+        while True:
+            text = bytearray()
+            while (byte := self.replies.read(1)) != b"\0":
+                assert byte, "Chromium has ended"
+                text += byte
+            reply = json.loads(text)
+            if reply.get("id") == self.count:
+                assert "error" not in reply, reply
+                return reply["result"]
+
+    def run(self, script):
+        reply = self.send("Runtime.evaluate", expression=script, returnByValue=True, awaitPromise=True)
+        assert "exceptionDetails" not in reply, reply
+        return reply["result"].get("value")
+
+    def wait_for(self, selector):
+        deadline = time.monotonic() + 60
+        while not self.run(f"!!document.querySelector({selector!r})"):
+            assert time.monotonic() < deadline, f"there's no {selector}"
+            time.sleep(0.05)
+
+    def press(self, selector):
+        self.wait_for(selector)
+        self.run(f"document.querySelector({selector!r}).click()")
+
+    def set_media(self, features):
+        features = {"prefers-reduced-motion": "reduce", **features}
+        listed = [{"name": name, "value": value} for name, value in features.items()]
+        self.send("Emulation.setEmulatedMedia", features=listed)
+
+    def boxes(self, selector):
+        """The x, y, width and height of each match."""
+        return self.run(f"""[...document.querySelectorAll({selector!r})]
+            .map(it => it.getBoundingClientRect()).map(({{x, y, width, height}}) => ({{x, y, width, height}}))""")
+
+    def picture(self, box):
+        """That part of the window, as rows of (red, green, blue)."""
+        shot = self.send("Page.captureScreenshot", clip={**box, "scale": 1}, optimizeForSpeed=True)
+        return decode_png(base64.b64decode(shot["data"]))
+
+
+def decode_png(png):
+    width, height, depth, kind = struct.unpack(">IIBB", png[16:26])
+    assert depth == 8 and kind in (2, 6)
+    step = 3 if kind == 2 else 4
+    packed, at = b"", 8
+    while at < len(png):
+        size, name = struct.unpack(">I4s", png[at:at + 8])
+        if name == b"IDAT":
+            packed += png[at + 8:at + 8 + size]
+        at += size + 12
+
+    filtered, stride = zlib.decompress(packed), width * step + 1
+    rows, above = [], bytes(stride + step)
+    for y in range(height):
+        method, row = filtered[y * stride], bytearray(step) + filtered[y * stride + 1:(y + 1) * stride]
+        for i in range(step, len(row)):
+            left, up, corner = row[i - step], above[i], above[i - step]
+            paeth = min(left, up, corner, key=lambda it: abs(left + up - corner - it))
+            row[i] = (row[i] + (0, left, up, (left + up) // 2, paeth)[method]) % 256
+        rows.append([tuple(row[i:i + 3]) for i in range(step, len(row), step)])
+        above = row
+    return rows
+
+
+class QuietFiles(http.server.SimpleHTTPRequestHandler):
+    def log_message(self, *_):
+        pass
+
+
+@contextlib.contextmanager
+def open_browser():
+    # Chromium reads its commands from descriptor 3, and replies on 4.
+    (its_input, commands), (replies, its_output) = os.pipe(), os.pipe()
+
+    def connect():
+        for number, end in enumerate([fcntl.fcntl(end, fcntl.F_DUPFD, 5) for end in (its_input, its_output)], 3):
+            os.dup2(end, number)
+
+    with tempfile.TemporaryDirectory(ignore_cleanup_errors=True) as profile:
+        command = [os.environ.get("CHROME_PATH") or shutil.which("chromium") or "google-chrome"]
+        command += ["--headless", "--remote-debugging-pipe", "--disable-background-networking"]
+        command += [f"--user-data-dir={profile}", "--window-size=1280,900"]
+        # A headless browser otherwise says that its mouse can't hover.
+        command.append("--blink-settings=primaryHoverType=2,primaryPointerType=4")
+        # Chromium won't start as root with its sandbox. It opens only this site.
+        if os.geteuid() == 0:
+            command.append("--no-sandbox")
+        browser = subprocess.Popen(command, preexec_fn=connect, close_fds=False, stderr=subprocess.DEVNULL)
+        os.close(its_input)
+        os.close(its_output)
+
+        # Chromium ends when its commands do.
+        with open(replies, "rb") as reader, browser, open(commands, "wb") as writer:
+            yield Tab(writer, reader)
+
+
+@contextlib.contextmanager
+def open_first_round():
+    """Round 1 against Pip, who has taken QUIZEAT and left the player CHADORN to spell with."""
+    apples = [
+        {"id": id, "letter": ord(letter), "at": {"x": id % 7 * 80 - 240, "y": id // 7 * 200 - 100}}
+        for id, letter in enumerate("chadornquizeat")
+    ]
+    season = {"neighbor": "pip", "seed": 1, "lawn": {"apples": apples, "next_id": 14}, "phase": "fencing", "past": []}
+    saved = json.dumps({"current": {"season": season, "notebook": {"neighbor": "pip"}}})
+
+    files = functools.partial(QuietFiles, directory=os.environ["SITE"])
+    with open_browser() as tab, http.server.ThreadingHTTPServer(("127.0.0.1", 0), files) as server:
+        threading.Thread(target=server.serve_forever, daemon=True).start()
+        tab.set_media({})
+        tab.send("Page.enable")
+        tab.send("Page.addScriptToEvaluateOnNewDocument", source=f"localStorage.orchard ??= {saved!r}")
+        tab.send("Page.navigate", url=f"http://127.0.0.1:{server.server_port}/")
+        tab.wait_for(".sliders input")
+        type_in(tab, ".sliders input", "0")
+        tab.press(".move")
+        tab.wait_for("#word")
+        yield tab
+        server.shutdown()
+
+
+def type_in(tab, selector, text):
+    tab.run(f"""{{
+        const field = document.querySelector({selector!r});
+        field.value = {text!r};
+        field.dispatchEvent(new Event("input", {{bubbles: true}}));
+    }}""")
+
+
+def play(tab, word):
+    type_in(tab, "#word", word)
+    tab.press("#spelling .primary:enabled")
+    tab.wait_for("#onward")
