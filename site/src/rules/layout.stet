@@ -3,7 +3,7 @@ import ./fence { Angle, Fence, Point, Side, lawn_radius, max_offset }
 
 pub data Spot { x: F64, y: F64 }
 
-fn Spot.distance_to(self, other: Spot) -> F64 { (@x - other.x).hypot(@y - other.y) }
+pub fn Spot.distance_to(self, other: Spot) -> F64 { (@x - other.x).hypot(@y - other.y) }
 
 // The spot that's `along` a line through the center at this angle, and `depth` to its shady side.
 fn turned(angle: Angle, along: F64, depth: F64) -> Spot {

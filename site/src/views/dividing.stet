@@ -60,7 +60,7 @@ pub view Fencing() {
 pub view Choosing(fence: Fence) {
   <h2 id="step" tabindex="-1">"Pick a side"</h2>
   <p class="muted">
-    "{game.season.neighbor.title} built this fence, so you choose first. Which side has the better word for you?"
+    "{game.season.neighbor.title} built this fence, so you choose first. To take a side, press its “Take it” card, or its sun or cloud at the hedge."
   </p>
   for side in Side.all {
     <button type="button" class="plain side-card {side.name}" on.click={game.choose(side)}>

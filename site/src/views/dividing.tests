@@ -56,30 +56,13 @@ test "a reload in the middle of a round doesn't take a move back" {
   expect tab.attribute(css(".fence"), "transform") == "rotate(0) translate(0 0)"
 }
 
-test "clicking the grass in front of a gate takes that gate's side" {
-  set_time_limit(120s)
-  side = each(Side.all)
-  tab = open_first_reveal()
-  tab.click("Next round")
-  wait(2s)
-  (lawn, gate) = (tab.bounding_box(css(".garden")), tab.bounding_box(css(".gate.{side.name}")))
-
-  // This goes four fifths of the way from the lawn's center to the gate.
-  scale = 0.8 * 744.0 / lawn.width
-  x = (gate.x + gate.width / 2.0 - lawn.x - lawn.width / 2.0) * scale
-  y = (gate.y + gate.height / 2.0 - lawn.y - lawn.height / 2.0) * scale
-  tab.point_at(css(".garden"), x, y)
-  tab.pointer_down()
-  tab.pointer_up()
-  expect tab.texts(css(".gate.{side.name}")) == ["You"]
-}
-
 test "pressing an apple, the fence or the grass takes no side, and leaves what's typed" {
   set_time_limit(120s)
   is_touch = each(true, false)
   tab = if is_touch { open_phone(375, 667) } else { open_tab("/") }
   play_first_round(tab)
   tab.click("Next round")
+  expect tab.has_text(css(".turn"), "press its “Take it” card, or its sun or cloud at the hedge")
   tab.type("A word to jot down", "TE")
   wait(2s)
   grass = lawn_points(tab, css(".gate")).map(((x, y)) => (x * 0.85, y * 0.85))

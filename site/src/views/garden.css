@@ -3,12 +3,7 @@
 
 .light.sunny { fill: #fff07a; opacity: 0.22; }
 .light.shady { fill: #0c4257; opacity: 0.27; }
-.choosing .light, .choosing .gate { cursor: pointer; }
-.choosing .apple { pointer-events: none; }
-
-@media (hover: hover) {
-  .choosing .light:hover { fill: #fff; opacity: 0.35; }
-}
+.choosing .gate { cursor: pointer; }
 
 .fence-shadow { stroke: #12300f; stroke-width: 18; opacity: 0.2; }
 .rails { stroke: #8a6238; stroke-width: 4; }

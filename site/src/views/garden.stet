@@ -11,6 +11,7 @@ import ./scenery { Grass, Hedge }
 import ./sides { Weather }
 
 const picture_size = 744.0
+const gate_radius = 34.0
 
 // `before` is put back if the browser takes the gesture away.
 data Drag { pointer: Int, grip: Grip, before: Fence, began_in: (Turn, Int) }
@@ -21,6 +22,10 @@ fn Drag.goes_on_with(self, event: PointerEvent) -> Bool {
 
 // Whether the board changed under the last drag. The click that ends it then means nothing.
 var was_overtaken = false
+
+// Where the last press came down, if it was a finger's. A phone moves the click that follows onto
+// anything nearby that can be pressed.
+var touched_at: Spot? = none
 
 fn spot_under(event: PointerEvent) -> Spot {
   Spot {
@@ -35,6 +40,7 @@ pub view Garden() {
 
   fn press(event: PointerEvent) {
     @was_overtaken = false
+    @touched_at = if event.touch { spot_under(event) } else { none }
     if not @is_fencing or event.button != 0 or @drag is not none { return }
     before = game.planned_fence
     grip = layout.grip_at(spot_under(event), before)
@@ -82,32 +88,11 @@ pub view Garden() {
   </svg>
 }
 
-// Clicking the picture is a shortcut. Each thing that it does also has a button beside the lawn.
-fn claim_side(event: PointerEvent, side: Side) {
-  if @was_overtaken { return }
-  if game.season.phase is :choosing(_) and event.click_count <= 1 { game.choose(side) }
-}
-
 view Light(fence: Fence) {
   <g clip-path="url(#lawn-edge)">
     <g transform={placement(fence)}>
-      <rect
-        class="light sunny"
-        role="presentation"
-        on.click={claim_side(event, :sunny)}
-        x="-400"
-        y="-600"
-        width="800"
-        height="600"
-      />
-      <rect
-        class="light shady"
-        role="presentation"
-        on.click={claim_side(event, :shady)}
-        x="-400"
-        width="800"
-        height="600"
-      />
+      <rect class="light sunny" x="-400" y="-600" width="800" height="600"/>
+      <rect class="light shady" x="-400" width="800" height="600"/>
     </g>
   </g>
 }
@@ -179,14 +164,22 @@ view Windfall(apple: Apple, fence: Fence) {
 view Gate(fence: Fence, side: Side) {
   live spot = layout.gate(fence, side)
 
+  // This is a shortcut for the side's card. It can't be undone, so nothing else on the lawn does
+  // it.
+  fn take_side(event: PointerEvent) {
+    is_beside = @touched_at is some(touched) and touched.distance_to(@spot) > gate_radius
+    if @was_overtaken or is_beside { return }
+    if game.season.phase is :choosing(_) and event.click_count <= 1 { game.choose(side) }
+  }
+
   <g
     class="gate {side.name}"
     role="presentation"
-    on.click={claim_side(event, side)}
+    on.click={take_side(event)}
     transform="translate({@spot.x.round_to(1)} {@spot.y.round_to(1)})"
   >
     if game.your_side is none {
-      <circle class="gate-rim" r="34"/>
+      <circle class="gate-rim" r={gate_radius}/>
       <Weather side={side}/>
       if game.eyed_side == side {
         <g transform="translate(34 -16) scale(0.52)">
