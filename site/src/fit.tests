@@ -1,7 +1,8 @@
 // Whatever is played, the page fits the window, and nothing runs out of its card.
 import test_tabs { BrowserTab, css, wait }
 import ./helpers {
-  is_in_sight, jot_down, jotting, load, open_phone, open_rows, open_saved, pass, play_word,
+  is_in_sight, jot_down, jotting, load, open_phone, open_rows, open_saved, pass, play_first_round,
+  play_word,
 }
 import ./rules/dictionary { built_in }
 import ./rules/fence { Fence, Side }
@@ -286,4 +287,37 @@ test "on a phone, the button that adds a jotting leaves the whole of the move in
   tab.resize(width, height)
   tab.tap("Add to the list")
   expect not tab.is_visible("Add to the list") and tab.value("A word to jot down") == "chador"
+}
+
+fn scroll_down(tab: BrowserTab, distance: Int) {
+  tab.scroll_by(css(".scoreboard"), 0.0, F64(distance))
+  wait(1s)
+}
+
+test "on a phone, round 3 opens with its apples and its button in sight, after scrolling" {
+  set_time_limit(120s)
+  (width, height) = each(phones)
+  tab = open_phone(width, height)
+  play_first_round(tab)
+  tab.tap("Next round")
+  tab.tap(css("button.sunny"))
+  play_word(tab, "salad")
+  wait(1s)
+  scroll_down(tab, each(150, 300))
+  tab.tap("Next round")
+  wait(2s)
+  expect tab.is_visible("Round 3 of 8") and tab.count(css(".garden .skin")) == 14
+  expect is_in_sight(tab, css(".garden .skin, .move"), height)
+}
+
+test "on a phone, round 2 opens with its apples, sun and cloud in sight, from as far down as can be" {
+  set_time_limit(120s)
+  (width, height) = each(phones)
+  tab = open_phone(width, height)
+  play_first_round(tab)
+  wait(1s)
+  scroll_down(tab, tab.bounding_box("Next round").y.to_int_clamped())
+  tab.tap("Next round")
+  wait(2s)
+  expect tab.is_visible("Pick a side") and is_in_sight(tab, css(".garden .skin, .gate"), height)
 }
