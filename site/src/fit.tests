@@ -321,3 +321,59 @@ test "on a phone, round 2 opens with its apples, sun and cloud in sight, from as
   wait(2s)
   expect tab.is_visible("Pick a side") and is_in_sight(tab, css(".garden .skin, .gate"), height)
 }
+
+type Opening = choice | fence | fence_with_jottings | after_look_back | rematch | call | visit
+
+// Plays up to the press that opens a round, and returns its target.
+fn lead_up_to(tab: BrowserTab, opening: Opening) -> Text {
+  lawn = rows("orchard", "quizeat")
+  play = gather("orchard", lawn.apples) else panic("ORCHARD is there")
+  won = Round(built_in, :pip, lawn, level, :sunny, play)
+  match opening {
+    :choice | :after_look_back | :visit => load(tab, :pip, lawn, :revealed(won), [])
+    :fence => load(tab, :pip, lawn, :revealed(won), [won])
+    :fence_with_jottings => {
+      load(tab, :pip, lawn, :choosing(level), [won], is_solved: true)
+      jot_down(tab, "orchard chord card road hard char")
+      tab.tap(css("button.sunny"))
+      pass(tab)
+    }
+    :rematch | :call => load(tab, :pip, lawn, :over, List.filled(8, won))
+  }
+
+  if opening == :after_look_back { tab.tap("Show a better fence") }
+  match opening {
+    :rematch => "Play another season"
+    :call => "Call on Captain Rook"
+    :visit => "Bella"
+    else => "Next round"
+  }
+}
+
+test "a phone shows the whole lawn, and any button to fence with, however a round is opened" {
+  set_time_limit(120s)
+  (width, height) = each(phones)
+  opening = each(Opening.all)
+  tab = open_phone(width, height)
+  tab.set_reduced_motion(true)
+  var hidden_at = List<Int>()
+
+  // The page is scrolled until the target is this far down the screen, or as near to that as it
+  // goes.
+  for depth in [height - 50, height / 2, 0] {
+    target = lead_up_to(tab, opening)
+    wait(1s)
+    distance = tab.bounding_box(target).y - F64(depth)
+    tab.scroll_by(css("html"), 0.0, distance)
+    wait(1s)
+    tab.tap(target)
+    wait(1s)
+    is_choice = opening is :choice | :after_look_back
+    expect tab.is_visible(if is_choice { "Pick a side" } else { "Build the fence" })
+    expect tab.count(css(".slip")) == if opening == :fence_with_jottings { 6 } else { 0 }
+    if not is_in_sight(tab, css(".garden, .slip, .move"), height) { hidden_at.push(depth) }
+    tab.store(:local, "sketches", none)
+  }
+
+  expect hidden_at == []
+}
