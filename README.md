@@ -79,6 +79,8 @@ none fits, less the neighbor's best on the side that it would take.
 - On a phone, the lawn is a little smaller while you fence or spell, so that it shows together with
   the button, and with the rack, your word and its score. A move that leads to spelling scrolls them
   into sight. On a short phone your jottings stand beside the lawn, which makes it smaller still.
+- However far you had scrolled, a round opens with the whole lawn in sight, and with "Build the fence"
+  if you're to fence.
 - The notebook keeps the newest twelve words that were found, and twelve that were missed.
 - Each neighbor's season, notebook and record are saved in the browser after every move. A fence
   that you're placing, or a word that you're spelling, is saved too, and waits on its own lawn.

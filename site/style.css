@@ -52,6 +52,7 @@ h1, h2, h3, p { margin: 0; }
 .sheet h2 { font-size: 1.35rem; }
 
 #step { outline: none; }
+#build { scroll-margin-bottom: 0.25rem; }
 button.move { min-height: 2.75rem; font-size: 1rem; }
 
 .yours .owner { color: var(--yours); }

@@ -189,10 +189,7 @@ pub fn spell(play: Play) {
 
 pub fn switch_fences() {
   @looking_back_on = if @shown_instead is none { @season.turn() } else { none }
-
-  // On a phone, the button is a long way below the lawn that it changes.
-  Window.scroll_into_view("onward")
-  Window.scroll_into_view("lawn")
+  show_lawn_with("onward")
 }
 
 pub fn next_round() { make_move(it => it.season.next_round(built_in)) }
@@ -223,15 +220,22 @@ fn change_rivalry(change: pure fn(edit Rivalry) fails Refusal) {
 // The control that made a move is gone afterward. On a touch screen the field is left alone, since
 // its keyboard would cover the apples.
 fn move_focus() {
-  is_spelling = @season.phase is :spelling(_, _)
-  if is_spelling {
-    // The move may have been made far down the page, and the apples have to show with the word.
-    Window.scroll_into_view("spelling")
-    Window.scroll_into_view("lawn")
+  match @season.phase {
+    :fencing => show_lawn_with("build")
+    :choosing(_) => show_lawn_with("step")
+    :spelling(_, _) => show_lawn_with("spelling")
+    :revealed(_) | :over => {}
   }
 
-  is_typing = is_spelling and not is_touch_screen()
+  is_typing = @season.phase is :spelling(_, _) and not is_touch_screen()
   Window.focus(if is_typing { "word" } else { "step" })
+}
+
+// On a phone, a button may be a long way below the lawn that it changes. If the two don't both fit,
+// the lawn wins.
+fn show_lawn_with(id: Str) {
+  Window.scroll_into_view(id)
+  Window.scroll_into_view("lawn")
 }
 
 fn focus_jotter() {
