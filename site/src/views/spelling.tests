@@ -1,5 +1,7 @@
 import test_tabs { BrowserTab, css, role, wait }
-import ../helpers { is_in_sight, load, open_phone, open_rows, open_saved, play_word }
+import ../helpers {
+  is_in_sight, jot_down, jotting, load, open_phone, open_rows, open_saved, play_word,
+}
 import ../rules/fence { Fence }
 import ../rules/helpers as lawns { level, rows }
 
@@ -122,4 +124,44 @@ test "on a phone, a word that's picked on the lawn is in sight with its score an
   expect tab.value("Your word") == "orchard" and tab.is_enabled("Play word")
   expect tab.texts(css("#verdict")) == ["ORCHARD scores 16, including 6 for its length."]
   expect is_in_sight(tab, in_use, height)
+}
+
+const pass_question = "Pass this round?"
+
+fn totals(tab: BrowserTab) -> List<Text> { tab.texts(css(".total strong")) }
+
+fn apple(id: Int) -> Text { css(".apple[data-id='{id}'] .letter") }
+
+test "after Pass and Keep looking, Enter plays the apples that were clicked, if they're a word" {
+  tab = open_rows(:pip, "chadorn", "quizeat")
+  tab.click("Build the fence")
+  tab.click("Pass")
+  tab.click("Keep looking")
+  for id in [2, 6] { tab.click(apple(id)) }
+  tab.press("enter")
+  expect totals(tab) == ["0", "0"] and not tab.is_visible(pass_question)
+
+  for id in [0, 1, 4, 5] { tab.click(apple(id)) }
+  tab.press("enter")
+  expect totals(tab) == ["12", "12"]
+}
+
+test "after How to play, Enter plays the jotting that was clicked" {
+  tab = open_rows(:pip, "chadorn", "quizeat")
+  jot_down(tab, "chord")
+  tab.click("Build the fence")
+  tab.click("How to play")
+  tab.click("Back to the lawn")
+  tab.click(jotting("CHORD"))
+  tab.press("enter")
+  expect totals(tab) == ["10", "12"]
+}
+
+test "a button that's reached by Tab answers to Enter itself" {
+  tab = open_rows(:pip, "chadorn", "quizeat")
+  tab.click("Build the fence")
+  for id in [2, 6, 0, 1, 4, 5] { tab.click(apple(id)) }
+  for _ in ["Play word", "Clear", "Pass"] { tab.press("tab") }
+  tab.press("enter")
+  expect tab.is_visible(pass_question) and totals(tab) == ["0", "0"]
 }
