@@ -1,9 +1,12 @@
-import test_tabs { BrowserTab, css, role, wait }
+import test_tabs { BrowserTab, css, open_tab, role, wait }
 import ../helpers {
-  is_in_sight, jot_down, jotting, load, open_phone, open_rows, open_saved, play_word,
+  is_in_sight, jot_down, jotting, lawn_points, load, open_phone, open_rows, open_saved, play_word,
+  press_lawn,
 }
+import ../rules/dictionary { built_in }
 import ../rules/fence { Fence }
 import ../rules/helpers as lawns { level, rows }
+import ../rules/round { Play, Round }
 
 with test_tabs
 
@@ -164,4 +167,82 @@ test "a button that's reached by Tab answers to Enter itself" {
   for _ in ["Play word", "Clear", "Pass"] { tab.press("tab") }
   tab.press("enter")
   expect tab.is_visible(pass_question) and totals(tab) == ["0", "0"]
+}
+
+// Opens round 2 with CHORD and QUIZ jotted, CHORD's apples in the rack, and CHAR typed.
+fn begin_word(tab: BrowserTab) {
+  lawn = rows("chadorn", "quizeat")
+  tab.store(:local, "sketches", none)
+  load(tab, :pip, lawn, :choosing(level), [Round(built_in, :pip, lawn, level, :sunny, Play {})])
+  jot_down(tab, "chord quiz")
+  tab.click(css("button.sunny"))
+  tab.type("Your word", "char")
+}
+
+// Unlike a click or a tap, this presses a target that's disabled too.
+fn press_on(tab: BrowserTab, target: Str, is_touch: Bool) {
+  box = tab.bounding_box(target)
+  if is_touch {
+    tab.finger_down(target, box.width / 2.0, box.height / 2.0)
+    tab.finger_up()
+  } else {
+    tab.point_at(target, box.width / 2.0, box.height / 2.0)
+    tab.pointer_down()
+    tab.pointer_up()
+  }
+}
+
+test "Enter plays the word after any apple or jotting is pressed, whatever had the focus" {
+  set_time_limit(120s)
+  is_touch = each(false, true)
+  (target, points) = each(
+    (css(".apple[data-id='3']"), "10"),
+    (css(".apple[data-id='9']"), "6"),
+    (role(:button, "D"), "10"),
+    (css(".jottings li", showing: "CHORD"), "10"),
+    (css(".jottings li", showing: "QUIZ"), "6"),
+  )
+
+  tab = if is_touch { open_phone(375, 667) } else { open_tab("/") }
+  tab.set_reduced_motion(true)
+  for earlier in ["Pass", "Clear", "How to play", role(:tab, "Pip"), role(:button, "N"), "step"] {
+    begin_word(tab)
+    tab.focus(if earlier == "step" { css("#step") } else { earlier })
+    if target.contains("data-id") {
+      (x, y) = lawn_points(tab, target)[0]
+      press_lawn(tab, x, y, is_touch)
+    } else {
+      press_on(tab, target, is_touch)
+    }
+
+    // The field's focus is what brings up a phone's keyboard.
+    expect tab.is_focused("Your word") == not is_touch
+    tab.press("enter")
+    expect totals(tab)[0] == points
+  }
+}
+
+test "an apple or a jotting that's pressed by a key keeps the focus, and plays nothing" {
+  tab = open_tab("/")
+  begin_word(tab)
+  (target, word) = each((role(:button, "D"), "chard"), (css("button.slip:enabled"), "chord"))
+  tab.press_in(target, each("enter", "space"))
+  expect tab.is_focused(target) and tab.value("Your word") == word and totals(tab)[0] == "0"
+}
+
+test "a tap on an apple neither scrolls a phone nor puts its keyboard away" {
+  set_time_limit(120s)
+  (width, height) = each((375, 667), (667, 375))
+  is_typing = each(false, true)
+  tab = open_phone(width, height)
+  tab.set_reduced_motion(true)
+  begin_word(tab)
+  tab.focus(if is_typing { "Your word" } else { "Pass" })
+  tab.scroll_by(css("html"), 0.0, -1000.0)
+  wait(1s)
+  before = tab.bounding_box(css(".garden"))
+  tab.tap(apple(3))
+  wait(1s)
+  expect tab.value("Your word") == "chard" and tab.bounding_box(css(".garden")) == before
+  expect tab.is_focused("Your word") == is_typing
 }
