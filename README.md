@@ -20,7 +20,9 @@ It's written in Stet, whose pages are experimental. It has been tried only in Ch
 - **To fence,** drag a post, drag the rail, draw a line on the grass, or use the two sliders.
 - **To take a side** of your neighbor's fence, press its "Take it" card, or its sun or cloud at the
   hedge. Nothing else takes one. A press on the grass, the fence or an apple makes no move.
-- **To spell,** type a word of 3 to 8 letters, or pick its apples. You may pass for no points.
+- **To spell,** type a word of 3 to 8 letters, or pick its apples. You may pass for no points. Once
+  you've clicked an apple or a jotting, Enter does what it does in the word's field. A button that you
+  reach by Tab answers to Enter itself, and a tap doesn't bring up a phone's keyboard.
 - **A word scores** its apples, which are worth 1, 2, 3 or 5, and 2 for each letter after the fourth.
 
 ### Jottings

@@ -238,6 +238,14 @@ fn show_lawn_with(id: Str) {
   Window.scroll_into_view("lawn")
 }
 
+// Once an apple or a jotting has been clicked, Enter is for the word, whatever had the focus. One
+// that's pressed by a key keeps it. A tap brings up no keyboard, and puts none away.
+pub fn focus_word(click: PointerEvent) {
+  if @season.phase is not :spelling(_, _) or click.click_count == 0 { return }
+  id = if click.touch or is_touch_screen() { "step" } else { "word" }
+  if not Window.find("#word, #{id}", "").any(((_, has_focus)) => has_focus) { Window.focus(id) }
+}
+
 fn focus_jotter() {
   Window.focus(if is_touch_screen() { "step" } else { "jot" })
 }

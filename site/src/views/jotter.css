@@ -40,7 +40,7 @@ li { position: relative; margin: 0; border: 1px solid var(--rule); border-radius
 
 button.slip { border-radius: 0.45rem; }
 button.slip:enabled { box-shadow: 0 0 0 1px var(--yours), inset 0 0 0 1px var(--yours); }
-button.slip:disabled { opacity: 0.7; }
+button.slip:disabled { opacity: 0.7; pointer-events: none; }
 
 .facts b { display: block; }
 .points { font-weight: 600; }

@@ -82,16 +82,21 @@ view Jotting(word: Str) {
         <Icon name={icons.x}/>
       </button>
     } else {
-      // As in the rack, the focus stays in the field, so that Enter still plays the word.
-      <button
-        type="button"
-        class="plain slip"
-        disabled={not can_spell(word, letters_of(game.your_apples))}
+      // This sends the focus to the word, as the rack does, even if the button is disabled.
+      <div
+        role="presentation"
         on.mousedown={event.prevent_default()}
-        on.click={game.use_jotting(word)}
+        on.click={game.focus_word(event)}
       >
-        <Facts word={word} place={@place}/>
-      </button>
+        <button
+          type="button"
+          class="plain slip"
+          disabled={not can_spell(word, letters_of(game.your_apples))}
+          on.click={game.use_jotting(word)}
+        >
+          <Facts word={word} place={@place}/>
+        </button>
+      </div>
     }
   </li>
 }

@@ -32,8 +32,8 @@ form { display: grid; gap: 0.5rem; scroll-margin-bottom: 0.25rem; }
 /* On a phone, the rack and the form have to fit under the lawn, whose size in style.css counts on
    their height. So the rack keeps to one row, and the verdict always has room for two lines. */
 @media (width < 46rem) {
-  /* The heading is left to screen readers. */
-  h2 { position: absolute; clip-path: inset(50%); }
+  /* The heading is left to screen readers. It's fixed, so that giving it the focus scrolls nothing. */
+  h2 { position: fixed; top: 0; clip-path: inset(50%); }
   .outcome { order: 1; margin-top: 0.4rem; }
   .rack { flex-wrap: nowrap; align-items: center; height: 2.75rem; padding: 0 0.25rem; }
   .rack button { flex: 0 1 2.6rem; min-width: 0; --apple-size: 100%; }

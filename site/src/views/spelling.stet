@@ -10,7 +10,12 @@ import ./apples { SmallApple, capital }
 pub view Spelling(side: Side) {
   live season = game.season
 
-  <h2 id="step" tabindex="-1">"Spell a word"</h2>
+  fn play_word() {
+    if game.verdict is :good(play) { game.spell(play) }
+  }
+
+  // On a touch screen, this has the focus in place of the field.
+  <h2 id="step" tabindex="-1" on.keydown.enter={play_word()}>"Spell a word"</h2>
   <p class="muted outcome">
     if @season.is_your_fence() {
       "{@season.neighbor.title} took the {side.opposite().name} side, so the {side.name} side is yours."
@@ -19,7 +24,7 @@ pub view Spelling(side: Side) {
     }
   </p>
   <Rack side={side}/>
-  <form id="spelling" on.submit={if game.verdict is :good(play) { game.spell(play) }}>
+  <form id="spelling" on.submit={play_word()}>
     <input
       id="word"
       aria-label="Your word"
@@ -57,14 +62,17 @@ pub view AddButton(text: Str, ...button) {
 view Rack(side: Side) {
   <div class="rack side-card {side.name}" role="group" aria-label="Your apples">
     for apple in game.your_apples.sorted_by(apple => apple.letter) {
-      // Stopping the mousedown leaves the focus in the field, so that Enter still plays the word.
+      // Stopping the mousedown keeps the focus off the button.
       <button
         type="button"
         class="plain"
         aria-label={capital(apple.letter)}
         aria-pressed={game.held_apples.has(apple)}
         on.mousedown={event.prevent_default()}
-        on.click={game.pick(apple)}
+        on.click={
+          game.pick(apple)
+          game.focus_word(event)
+        }
       >
         <SmallApple apple={apple}/>
       </button>

@@ -172,7 +172,6 @@ test "a button that's reached by Tab answers to Enter itself" {
 // Opens round 2 with CHORD and QUIZ jotted, CHORD's apples in the rack, and CHAR typed.
 fn begin_word(tab: BrowserTab) {
   lawn = rows("chadorn", "quizeat")
-  tab.store(:local, "sketches", none)
   load(tab, :pip, lawn, :choosing(level), [Round(built_in, :pip, lawn, level, :sunny, Play {})])
   jot_down(tab, "chord quiz")
   tab.click(css("button.sunny"))
@@ -205,9 +204,14 @@ test "Enter plays the word after any apple or jotting is pressed, whatever had t
 
   tab = if is_touch { open_phone(375, 667) } else { open_tab("/") }
   tab.set_reduced_motion(true)
-  for earlier in ["Pass", "Clear", "How to play", role(:tab, "Pip"), role(:button, "N"), "step"] {
-    begin_word(tab)
-    tab.focus(if earlier == "step" { css("#step") } else { earlier })
+  begin_word(tab)
+  begun = (tab.stored(:local, "orchard"), tab.stored(:local, "sketches"))
+  for earlier in [
+    "Pass", "Clear", "How to play", role(:tab, "Pip"), role(:button, "N"), css("#step"),
+  ] {
+    tab.store(:local, "orchard", begun.0)
+    tab.store(:local, "sketches", begun.1)
+    tab.focus(earlier)
     if target.contains("data-id") {
       (x, y) = lawn_points(tab, target)[0]
       press_lawn(tab, x, y, is_touch)
