@@ -1,5 +1,4 @@
 """Opens the built site in Chromium, for what test_tabs can't ask: cursors, pixels and forced colors."""
-import base64
 import contextlib
 import fcntl
 import functools
@@ -7,12 +6,10 @@ import http.server
 import json
 import os
 import shutil
-import struct
 import subprocess
 import tempfile
 import threading
 import time
-import zlib
 
 
 class Tab:
@@ -63,34 +60,20 @@ class Tab:
         return self.run(f"""[...document.querySelectorAll({selector!r})]
             .map(it => it.getBoundingClientRect()).map(({{x, y, width, height}}) => ({{x, y, width, height}}))""")
 
-    def picture(self, box):
-        """That part of the window, as rows of (red, green, blue)."""
-        shot = self.send("Page.captureScreenshot", clip={**box, "scale": 1}, optimizeForSpeed=True)
-        return decode_png(base64.b64decode(shot["data"]))
-
-
-def decode_png(png):
-    width, height, depth, kind = struct.unpack(">IIBB", png[16:26])
-    assert depth == 8 and kind in (2, 6)
-    step = 3 if kind == 2 else 4
-    packed, at = b"", 8
-    while at < len(png):
-        size, name = struct.unpack(">I4s", png[at:at + 8])
-        if name == b"IDAT":
-            packed += png[at + 8:at + 8 + size]
-        at += size + 12
-
-    filtered, stride = zlib.decompress(packed), width * step + 1
-    rows, above = [], bytes(stride + step)
-    for y in range(height):
-        method, row = filtered[y * stride], bytearray(step) + filtered[y * stride + 1:(y + 1) * stride]
-        for i in range(step, len(row)):
-            left, up, corner = row[i - step], above[i], above[i - step]
-            paeth = min(left, up, corner, key=lambda it: abs(left + up - corner - it))
-            row[i] = (row[i] + (0, left, up, (left + up) // 2, paeth)[method]) % 256
-        rows.append([tuple(row[i:i + 3]) for i in range(step, len(row), step)])
-        above = row
-    return rows
+    def pictures(self, boxes):
+        """The pixels in each box, as rows of [red, green, blue]."""
+        png = self.send("Page.captureScreenshot")["data"]
+        return self.run(f"""(async () => {{
+            const image = await createImageBitmap(new Blob([Uint8Array.from(atob({png!r}), it => it.charCodeAt())]));
+            const canvas = new OffscreenCanvas(image.width, image.height).getContext("2d");
+            canvas.drawImage(image, 0, 0);
+            return {json.dumps(boxes)}.map(box => {{
+                const edges = [box.x, box.y, box.width, box.height].map(it => Math.round(it * devicePixelRatio));
+                const {{data, width, height}} = canvas.getImageData(...edges);
+                const pixel = at => [...data.slice(4 * at, 4 * at + 3)];
+                return Array.from({{length: height}}, (_, y) => Array.from({{length: width}}, (_, x) => pixel(y * width + x)));
+            }});
+        }})()""")
 
 
 class QuietFiles(http.server.SimpleHTTPRequestHandler):
@@ -110,7 +93,7 @@ def open_browser():
     with tempfile.TemporaryDirectory(ignore_cleanup_errors=True) as profile:
         command = [os.environ.get("CHROME_PATH") or shutil.which("chromium") or "google-chrome"]
         command += ["--headless", "--remote-debugging-pipe", "--disable-background-networking"]
-        command += [f"--user-data-dir={profile}", "--window-size=1280,900"]
+        command += [f"--user-data-dir={profile}"]
         # A headless browser otherwise says that its mouse can't hover.
         command.append("--blink-settings=primaryHoverType=2,primaryPointerType=4")
         # Chromium won't start as root with its sandbox. It opens only this site.
@@ -139,13 +122,13 @@ def open_first_round():
     with open_browser() as tab, http.server.ThreadingHTTPServer(("127.0.0.1", 0), files) as server:
         threading.Thread(target=server.serve_forever, daemon=True).start()
         tab.set_media({})
+        tab.send("Emulation.setDeviceMetricsOverride", width=1280, height=800, deviceScaleFactor=2, mobile=False)
         tab.send("Page.enable")
         tab.send("Page.addScriptToEvaluateOnNewDocument", source=f"localStorage.orchard ??= {saved!r}")
         tab.send("Page.navigate", url=f"http://127.0.0.1:{server.server_port}/")
         tab.wait_for(".sliders input")
         type_in(tab, ".sliders input", "0")
         tab.press(".move")
-        tab.wait_for("#word")
         yield tab
         server.shutdown()
 
@@ -159,6 +142,12 @@ def type_in(tab, selector, text):
 
 
 def play(tab, word):
-    type_in(tab, "#word", word)
-    tab.press("#spelling .primary:enabled")
+    """Passes if the word is empty."""
+    tab.wait_for("#word")
+    if word:
+        type_in(tab, "#word", word)
+        tab.press("#spelling .primary:enabled")
+    else:
+        tab.press("#spelling .ghost")
+        tab.press("dialog[open] .primary")
     tab.wait_for("#onward")
