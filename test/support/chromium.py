@@ -16,7 +16,8 @@ class Tab:
     """Speaks the DevTools protocol, whose messages are JSON texts that end in a zero byte."""
 
     def __init__(self, commands, replies):
-        self.commands, self.replies, self.count, self.session = commands, replies, 0, {}
+        self.commands, self.replies = commands, replies
+        self.count, self.session, self.unread = 0, {}, b""
         target = self.send("Target.createTarget", url="about:blank")
         self.session = self.send("Target.attachToTarget", flatten=True, **target)
 
@@ -26,10 +27,11 @@ class Tab:
         self.commands.write(json.dumps(command).encode() + b"\0")
         self.commands.flush()
         while True:
-            text = bytearray()
-            while (byte := self.replies.read(1)) != b"\0":
-                assert byte, "Chromium has ended"
-                text += byte
+            while b"\0" not in self.unread:
+                more = self.replies.read1(1 << 20)
+                assert more, "Chromium has ended"
+                self.unread += more
+            text, self.unread = self.unread.split(b"\0", 1)
             reply = json.loads(text)
             if reply.get("id") == self.count:
                 assert "error" not in reply, reply
@@ -61,19 +63,19 @@ class Tab:
             .map(it => it.getBoundingClientRect()).map(({{x, y, width, height}}) => ({{x, y, width, height}}))""")
 
     def pictures(self, boxes):
-        """The pixels in each box, as rows of [red, green, blue]."""
+        """The pixels in each box, as rows of 0xBBGGRR."""
         png = self.send("Page.captureScreenshot")["data"]
-        return self.run(f"""(async () => {{
+        return json.loads(self.run(f"""(async () => {{
             const image = await createImageBitmap(new Blob([Uint8Array.from(atob({png!r}), it => it.charCodeAt())]));
             const canvas = new OffscreenCanvas(image.width, image.height).getContext("2d");
             canvas.drawImage(image, 0, 0);
-            return {json.dumps(boxes)}.map(box => {{
+            return JSON.stringify({json.dumps(boxes)}.map(box => {{
                 const edges = [box.x, box.y, box.width, box.height].map(it => Math.round(it * devicePixelRatio));
                 const {{data, width, height}} = canvas.getImageData(...edges);
-                const pixel = at => [...data.slice(4 * at, 4 * at + 3)];
-                return Array.from({{length: height}}, (_, y) => Array.from({{length: width}}, (_, x) => pixel(y * width + x)));
-            }});
-        }})()""")
+                const pixels = [...new Uint32Array(data.buffer)].map(it => it & 0xffffff);
+                return Array.from({{length: height}}, (_, y) => pixels.slice(y * width, (y + 1) * width));
+            }}));
+        }})()"""))
 
 
 class QuietFiles(http.server.SimpleHTTPRequestHandler):
