@@ -83,6 +83,8 @@ none fits, less the neighbor's best on the side that it would take.
   into sight. On a short phone your jottings stand beside the lawn, which makes it smaller still.
 - However far you had scrolled, a round opens with the whole lawn in sight, and with "Build the fence"
   if you're to fence.
+- In high contrast, the chosen neighbor's tab is highlighted, and the scoreboard's dots have shapes: a
+  disc is won, a cross lost, half a disc tied, a bull's-eye under way, and a ring still to come.
 - The notebook keeps the newest twelve words that were found, and twelve that were missed.
 - Each neighbor's season, notebook and record are saved in the browser after every move. A fence
   that you're placing, or a word that you're spelling, is saved too, and waits on its own lawn.

@@ -16,6 +16,11 @@
 
 .lane :global([aria-selected="true"]) { border-color: var(--rule); background: var(--paper); }
 
+/* The look keeps a chosen tab's colors from being forced, so they have to be the theme's own. */
+@media (forced-colors: active) {
+  .lane :global([aria-selected="true"]) { border-color: Highlight; background: Highlight; color: HighlightText; }
+}
+
 .name { font-size: 0.78rem; white-space: nowrap; }
 .prize { position: absolute; top: 1.2rem; left: calc(50% + 0.6rem); --rosette-size: 1.3rem; }
 

@@ -21,3 +21,9 @@
   border: 0.5rem solid transparent;
   border-bottom-color: var(--inset);
 }
+
+/* Forced colors would fill in the tail's transparent borders, and take away the bubble's own fill. */
+@media (forced-colors: active) {
+  .remark { border: 1px solid; }
+  .remark::before { content: none; }
+}

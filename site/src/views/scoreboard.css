@@ -18,6 +18,20 @@
 .pip.lost { border-color: transparent; background: var(--theirs); }
 .pip.tied { border-color: transparent; background: var(--muted-foreground); }
 
+/* Without color, shapes tell the dots apart: a disc is won, a cross lost, and half a disc tied. The
+   round that's under way is a bull's-eye, and the rest are rings. */
+@media (forced-colors: active) {
+  .pips .pip { width: 0.75rem; height: 0.75rem; border: 1px solid CanvasText; forced-color-adjust: none; }
+  .pip.now { background: radial-gradient(closest-side, CanvasText 60%, Canvas 70%); }
+  .pip.won { background: CanvasText; }
+  .pip.tied { background: linear-gradient(90deg, CanvasText 50%, Canvas 50%); }
+  .pip.lost {
+    border-radius: 0;
+    background: CanvasText;
+    clip-path: polygon(15% 0, 50% 35%, 85% 0, 100% 15%, 65% 50%, 100% 85%, 85% 100%, 50% 65%, 15% 100%, 0 85%, 35% 50%, 0 15%);
+  }
+}
+
 @media (width < 46rem) {
   .scoreboard { padding-block: 0.25rem; line-height: 1.1; }
   .total strong { font-size: 1.4rem; }
