@@ -31,7 +31,7 @@ pub live season = @rivalry.season
 // Sketches change with every drag and key, so they're saved apart from the far larger orchard. If
 // the browser can't save, the next move says so.
 live sketches = storage.slot("sketches", Sketchbook(), shows_notice: false)
-live sketch = @sketches.value.sketch_for(@season)
+live sketch = @sketches.value.sketch_for(@dictionary, @season)
 
 // These are saved apart too, so that a change to them can't touch a round that has been played.
 live additions = storage.slot("additions", Additions())

@@ -1,6 +1,8 @@
 // The game, the jottings and the player's words are saved apart, so full storage may lose just one.
 import test_tabs { BrowserTab, css }
-import ./helpers { add_words, added_words, jot_down, jotted, open_rows, pass, play_word }
+import ./helpers {
+  add_words, added_words, jot_down, jotted, open_rows, pass, play_word, settle_fence, slow_best_of,
+}
 
 with test_tabs
 
@@ -38,4 +40,82 @@ test "a jotting from a round that couldn't be saved doesn't turn up on a lawn th
   pass(tab)
   tab.click("Next round")
   expect tab.texts(css(".jottings b")) == ["DATE"]
+}
+
+test "adding such a word again doesn't jot it" {
+  tab = jot_unsaved_word()
+  tab.reload()
+  add_words(tab, "chador")
+  expect added_words(tab) == ["CHADOR"] and jotted(tab) == []
+  tab.press("enter")
+  expect jotted(tab) == ["CHADOR 13 sunny"]
+}
+
+fn jotted_words(tab: BrowserTab) -> List<Text> {
+  tab.texts(css(".jottings b")).map(word => word.lower_ascii())
+}
+
+// `lawns` has the letters of each round so far.
+data SavedGame { text: Text?, lawns: List<Text>, is_revealed: Bool }
+data SavedJottings { text: Text?, round: Int, words: List<Text> }
+data Saves { games: List<SavedGame> = [], jottings: List<SavedJottings> = [] }
+
+// Plays three rounds, with a pass wherever there's no word, and notes all that's saved on the way.
+fn Saves.play(edit self, words: [Str]) {
+  tab = open_rows(:pip, "chadorn", "quizeat")
+  add_words(tab, "chador")
+  var lawns = List<Text>()
+  for round, word in words {
+    lawns.push(tab.texts(css(".garden .letter")).join("").lower_ascii())
+    jot_down(tab, ["chador quiz date", "whistle anchor tale", "hired"][round])
+    @jottings.push(SavedJottings {
+      text: tab.stored(:local, "sketches"),
+      round,
+      words: jotted_words(tab),
+    })
+
+    @games.push(SavedGame { text: tab.stored(:local, "orchard"), lawns, is_revealed: false })
+    settle_fence(tab)
+    if word.is_empty() { pass(tab) } else { play_word(tab, word) }
+    if word.is_empty() and round % 2 == 0 {
+      @games.push(SavedGame { text: tab.stored(:local, "orchard"), lawns, is_revealed: true })
+    }
+
+    tab.click("Next round")
+  }
+
+  tab.store(:local, "sketches", none)
+  tab.store(:local, "additions", none)
+  tab.close()
+}
+
+test "with any mix of what was ever saved, the jottings are just those that are listed and on the lawn" {
+  set_time_limit(120s)
+  var saves = Saves {}
+  saves.play(["anchor", "salad", ""])
+  saves.play(["", "", ""])
+  tab = open_rows(:pip, "chadorn", "quizeat")
+  (additions, is_added) =
+    each<(Text?, Bool)>((`{"words": ["chador"]}`, true), (none, false), ("not words", false))
+  for game in saves.games {
+    for jottings in saves.jottings {
+      tab.store(:local, "orchard", game.text, is_heard: false)
+      tab.store(:local, "sketches", jottings.text, is_heard: false)
+      tab.store(:local, "additions", additions, is_heard: false)
+      tab.reload()
+
+      // A word has to have been on every lawn since it was saved.
+      rightful = jottings.words.filter(
+        word => jottings.round < game.lawns.size
+          and (is_added or word != "chador")
+          and game.lawns[jottings.round..].all(letters => slow_best_of([word], letters) == word)
+      )
+
+      if game.is_revealed {
+        expect tab.count(css(".look-back")) == Int(not rightful.is_empty())
+      } else {
+        expect jotted_words(tab) == rightful
+      }
+    }
+  }
 }

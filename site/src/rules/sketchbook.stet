@@ -20,12 +20,17 @@ pub type Sketchbook { pages: List<Page> }
 pub Sketchbook is Json
 
 pub fn Sketchbook.new() -> Sketchbook {
-  claim every season: Season { result.sketch_for(season) == Sketch {} }
+  claim every dictionary: Dictionary, season: Season { result.sketch_for(dictionary, season) == Sketch {} }
 
   Sketchbook { pages: [] }
 }
 
-pub fn Sketchbook.sketch_for(self, season: Season) -> Sketch {
+pub fn Sketchbook.sketch_for(self, dictionary: Dictionary, season: Season) -> Sketch {
+  // The sketchbook, the list and the season are saved apart, and this holds of any three.
+  claim every word in result.jottings.words {
+    dictionary.all.has(word) and is_on(season.lawn, word)
+  }
+
   page = @pages.first_where(page => page.turn.neighbor == season.neighbor) else return Sketch {}
   if page.turn == season.turn() { return page.sketch }
   if not page.turn.is_before(season.turn()) { return Sketch {} }
@@ -38,16 +43,16 @@ pub fn Sketchbook.sketch_for(self, season: Season) -> Sketch {
 pub fn Sketchbook.keep(edit self, turn: Turn, sketch: Sketch) {
   // What was begun with anyone else stays. Only this sketch's jottings turn up in another round,
   // and then only later in the same season.
-  claim every season: Season {
+  claim every dictionary: Dictionary, season: Season {
     if season.neighbor != turn.neighbor {
-      @sketch_for(season) == old @sketch_for(season)
+      @sketch_for(dictionary, season) == old @sketch_for(dictionary, season)
     } else if season.turn() == turn {
-      @sketch_for(season) == sketch
+      @sketch_for(dictionary, season) == sketch
     } else if season.turn().seed == turn.seed and season.past.size > turn.round {
-      @sketch_for(season)
+      @sketch_for(dictionary, season)
         == Sketch { jottings: sketch.jottings.left_after(season.lawns_since(turn.round)) }
     } else {
-      @sketch_for(season) == Sketch {}
+      @sketch_for(dictionary, season) == Sketch {}
     }
   }
 
@@ -57,16 +62,16 @@ pub fn Sketchbook.keep(edit self, turn: Turn, sketch: Sketch) {
 
 // Takes a word out of the jottings, whichever neighbors it's with.
 pub fn Sketchbook.remove_jotting(edit self, unwanted: Str) {
-  claim every season: Season {
+  claim every dictionary: Dictionary, season: Season {
     every word: Text {
-      @sketch_for(season).jottings.words.has(word)
-        == (old @sketch_for(season).jottings.words.has(word) and word != unwanted)
+      @sketch_for(dictionary, season).jottings.words.has(word)
+        == (old @sketch_for(dictionary, season).jottings.words.has(word) and word != unwanted)
     }
   }
 
-  claim every season: Season {
-    @sketch_for(season).fence == old @sketch_for(season).fence
-      and @sketch_for(season).draft == old @sketch_for(season).draft
+  claim every dictionary: Dictionary, season: Season {
+    @sketch_for(dictionary, season).fence == old @sketch_for(dictionary, season).fence
+      and @sketch_for(dictionary, season).draft == old @sketch_for(dictionary, season).draft
   }
 
   for edit page in @pages { page.sketch.jottings.remove(unwanted) }
@@ -85,7 +90,7 @@ pub fn keeps_the_jottings_of_the_new_lawn(
   if season.phase is not :revealed(_) { return true }
   if kept_in != season.turn() and not kept_in.is_before(season.turn()) { return true }
   sketchbook.keep(kept_in, kept)
-  before = sketchbook.sketch_for(season).jottings.words
+  before = sketchbook.sketch_for(dictionary, season).jottings.words
   spec earlier = season
   season.next_round(dictionary)
   prove season.turn() == Turn { ..earlier.turn(), round: earlier.past.size + 1 }
@@ -96,7 +101,7 @@ pub fn keeps_the_jottings_of_the_new_lawn(
       earlier.lawns_since(kept_in.round) + [season.lawn]
     }
 
-  after = sketchbook.sketch_for(season).jottings.words
+  after = sketchbook.sketch_for(dictionary, season).jottings.words
   after.all(word => before.has(word))
     and before.all(word => after.has(word) == is_on(season.lawn, word))
 }

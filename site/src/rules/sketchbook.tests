@@ -24,26 +24,26 @@ fn begun_in(season: Season) -> Sketchbook {
 }
 
 test "the next round has the jottings that its lawn can spell, and no fence or word" {
-  sketch = begun_in(season_on([plenty])).sketch_for(season_on([plenty, without_z]))
+  sketch = begun_in(season_on([plenty])).sketch_for(built_in, season_on([plenty, without_z]))
   expect sketch.jottings.words == list("orchard tea")
   expect sketch == Sketch { jottings: sketch.jottings }
 }
 
 test "a jotting that has gone doesn't come back with its letters" {
   sketchbook = begun_in(season_on([plenty]))
-  expect sketchbook.sketch_for(season_on([plenty, plenty, plenty])).jottings.words.size == 3
-  expect sketchbook.sketch_for(season_on([plenty, without_z, plenty])).jottings.words
+  expect sketchbook.sketch_for(built_in, season_on([plenty, plenty, plenty])).jottings.words.size == 3
+  expect sketchbook.sketch_for(built_in, season_on([plenty, without_z, plenty])).jottings.words
     == list("orchard tea")
 }
 
 test "a lawn from before a word was jotted doesn't take it away" {
   sketchbook = begun_in(season_on([without_z, plenty]))
-  expect sketchbook.sketch_for(season_on([without_z, plenty, plenty])).jottings.words.size == 3
+  expect sketchbook.sketch_for(built_in, season_on([without_z, plenty, plenty])).jottings.words.size == 3
 }
 
 test "another season has no jottings, even on the same lawn" {
   lawns = List.filled(each(1, 2), plenty)
-  expect begun_in(season_on([plenty])).sketch_for(season_on(lawns, seed: 2)) == Sketch {}
+  expect begun_in(season_on([plenty])).sketch_for(built_in, season_on(lawns, seed: 2)) == Sketch {}
 }
 
 test "a sketchbook that was saved before there were jottings opens with none" {
@@ -53,15 +53,15 @@ test "a sketchbook that was saved before there were jottings opens with none" {
       "sketch": \{"fence": \{"angle": 0, "offset": 0}, "draft": \{"text": "car", "picked": []}}
     }]}
     """
-  expect json.decode<Sketchbook>(older).sketch_for(season_on([plenty]))
+  expect json.decode<Sketchbook>(older).sketch_for(built_in, season_on([plenty]))
     == Sketch { fence: level, draft: Draft { text: "car" } }
 }
 
 test "removing a jotting everywhere leaves the rest of the sketch, in this round and in later ones" {
   var sketchbook = begun_in(season_on([plenty]))
   sketchbook.remove_jotting("quiz")
-  sketch = sketchbook.sketch_for(season_on([plenty]))
+  sketch = sketchbook.sketch_for(built_in, season_on([plenty]))
   expect sketch.jottings.words == list("orchard tea")
   expect sketch.fence == level and sketch.draft.text == "car"
-  expect sketchbook.sketch_for(season_on([plenty, plenty])).jottings.words == list("orchard tea")
+  expect sketchbook.sketch_for(built_in, season_on([plenty, plenty])).jottings.words == list("orchard tea")
 }
