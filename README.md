@@ -37,6 +37,9 @@ It's written in Stet, whose pages are experimental. It has been tried only in Ch
   typed or picked. It isn't played until you play it.
 - At the next round, those that the new lawn can spell stay, and the rest go for good. A new season
   starts with none. They're saved for each neighbor, as an unplayed word is.
+- Whatever the browser managed to save, a jotting is shown, and counts in the look back, only if it's
+  listed and its round's lawn can spell it. If an added word is lost, so is its jotting, and adding
+  the word again doesn't jot it.
 
 ### The look back
 
@@ -157,6 +160,9 @@ These are proved of the rules, for any lawn, fence and word. The page that uses 
 
 - **A word is jotted** when it's listed, the lawn can spell it, it's new and there are fewer than six,
   and not otherwise. Removing one leaves the rest. They're ordered by score, and then alphabetically.
+- **Every jotting that's read back is listed, and the round's lawn can spell it,** even if the game, the
+  jottings and your words were saved at different times. One that was kept in this round, and is both,
+  is always read back.
 - **A jotting is placed on a side exactly when that side's apples can spell it.** Once you've guessed the
   habit, and not before, you're told truly whether the neighbor knows it.
 - **The next round keeps just the jottings that its lawn can spell,** and one that has gone doesn't come
@@ -164,8 +170,8 @@ These are proved of the rules, for any lawn, fence and word. The page that uses 
 - **An unplayed fence or word is kept for just its own round,** and disturbs no other neighbor's.
 - **There's a look back** just when you fenced the round, and jotted or played a word.
 - **The better fence comes true.** Had you built it, the neighbor would have taken that side and played
-  that word. The word shown for you is one that you jotted or played, and your side could spell it. It
-  isn't checked against the list again.
+  that word. The word shown for you is one that you jotted or played, and your side could spell it. One
+  that you played isn't checked against the list again.
 - **The better fence is the best** of all 158,760 fences: none that leaves you a word that you jotted or
   played has a greater lead. You're offered one just when such a fence beats yours.
 
@@ -184,8 +190,8 @@ These are proved of the rules, for any lawn, fence and word. The page that uses 
 - **They cover site/src/rules, and not the page.** That the page calls the right rule, with the right
   list, round, apples and fence, and draws its answer, is only tested.
 - **They don't cover saving.** The game, the jottings and your own words are saved separately. If the
-  browser's storage is full, one may be saved without the others. After a reload, jottings may then be
-  gone, or one may be unlisted or not on the lawn. REVIEWS.md has the cases.
+  browser's storage is full, one may be saved without the others. After a reload, moves, jottings or
+  added words may then be gone.
 - **They take some definitions as given,** which are only tested: which side of a line a point is on,
   what a word scores, which letters are vowels, whether some letters can spell a word, and which words
   a habit allows.

@@ -294,6 +294,18 @@ test "a frozen tab can jot a word that another has added, and can't jot one that
   expect refusal(tab) == unlisted and jotted(tab) == ["CHADOR 13 sunny"]
 }
 
+test "adding a word in a frozen tab leaves it jotted, if another has added and jotted it" {
+  tab = open_rows(:pip, "chadorn", "quizeat")
+  jot_down(tab, "chador")
+  miss_moves(tab, other => {
+    add_words(other, "chador")
+    other.press("enter")
+  })
+
+  tab.click(add)
+  expect jotted(tab) == ["CHADOR 13 sunny"]
+}
+
 test "a frozen tab can't play a word that another has removed" {
   tab = open_rows(:pip, "chadorn", "quizeat")
   add_words(tab, "chador")

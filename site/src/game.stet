@@ -124,13 +124,16 @@ pub fn remove_jotting(word: Str) {
 pub fn use_jotting(word: Str) { keep(Sketch { ..@sketch, draft: Draft { text: word } }) }
 
 // The word is wanted whichever board is showing, so this isn't dropped in a tab that's behind.
-pub fn add_word(take text: Text) {
-  @additions.change(it => it.add(text))
+pub fn add_word(text: Str) {
   catch_up()
+
+  // A jotting of a word that the list lost is only hidden, and mustn't come back with it.
+  word = text.trim().lower_ascii()
+  if not @dictionary.all.has(word) { @sketches.change(it => it.remove_jotting(word)) }
+  @additions.change(it => it.add(word))
   if @may_jot { focus_jotter() } else { move_focus() }
 }
 
-// The jottings go first, so that no other tab ever sees one of an unlisted word.
 pub fn remove_word(word: Str) {
   @sketches.change(it => it.remove_jotting(word))
   @additions.change(it => it.remove(word))

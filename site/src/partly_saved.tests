@@ -2,6 +2,7 @@
 import test_tabs { BrowserTab, css }
 import ./helpers {
   add_words, added_words, jot_down, jotted, open_rows, pass, play_word, settle_fence, slow_best_of,
+  slow_best_word,
 }
 
 with test_tabs
@@ -47,7 +48,7 @@ test "adding such a word again doesn't jot it" {
   tab.reload()
   add_words(tab, "chador")
   expect added_words(tab) == ["CHADOR"] and jotted(tab) == []
-  tab.press("enter")
+  tab.click("Jot it")
   expect jotted(tab) == ["CHADOR 13 sunny"]
 }
 
@@ -67,7 +68,9 @@ fn Saves.play(edit self, words: [Str]) {
   var lawns = List<Text>()
   for round, word in words {
     lawns.push(tab.texts(css(".garden .letter")).join("").lower_ascii())
-    jot_down(tab, ["chador quiz date", "whistle anchor tale", "hired"][round])
+    earlier = tab.stored(:local, "sketches")
+    jot_down(tab, ["chador quiz date", "whistle anchor tale", slow_best_word(lawns[round])][round])
+    expect tab.stored(:local, "sketches") != earlier
     @jottings.push(SavedJottings {
       text: tab.stored(:local, "sketches"),
       round,

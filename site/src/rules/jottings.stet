@@ -44,13 +44,14 @@ pub fn Jottings.remove(edit self, unwanted: Str) {
   @words.retain(word => word != unwanted)
 }
 
-// The jottings that last through all of these lawns.
-pub fn Jottings.left_after(self, lawns: [Lawn]) -> Jottings {
+// The jottings that are listed, and last through all of these lawns.
+pub fn Jottings.left_after(self, dictionary: Dictionary, lawns: [Lawn]) -> Jottings {
   claim every word: Text {
-    result.words.has(word) == (@words.has(word) and lawns.all(lawn => is_on(lawn, word)))
+    result.words.has(word)
+      == (@words.has(word) and dictionary.all.has(word) and lawns.all(lawn => is_on(lawn, word)))
   }
 
-  Jottings { words: @words.filter(word => lawns.all(lawn => is_on(lawn, word))) }
+  Jottings { words: @words.filter(word => dictionary.all.has(word) and lawns.all(lawn => is_on(lawn, word))) }
 }
 
 pub fn is_on(lawn: Lawn, word: Str) -> Bool { can_spell(word, letters_of(lawn.apples)) }

@@ -63,11 +63,11 @@ pub fn Season.rounds(self) -> List<Round> {
   if @phase is :revealed(round) { @past + [round] } else { @past }
 }
 
-// The lawn of each round since this earlier one, up to the present.
-pub fn Season.lawns_since(self, round: Size) -> List<Lawn> {
-  proved require round < @past.size
+// The lawn of this round and of each later one, up to the present.
+pub fn Season.lawns_from(self, round: Size) -> List<Lawn> {
+  proved require round <= @past.size
 
-  @past[round + 1..].map(later => later.lawn) + [@lawn]
+  @past[round..].map(played => played.lawn) + [@lawn]
 }
 
 pub fn Season.your_score(self) -> Int { @rounds().sum(round => round.yours.play.score()) }

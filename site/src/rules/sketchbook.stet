@@ -20,7 +20,9 @@ pub type Sketchbook { pages: List<Page> }
 pub Sketchbook is Json
 
 pub fn Sketchbook.new() -> Sketchbook {
-  claim every dictionary: Dictionary, season: Season { result.sketch_for(dictionary, season) == Sketch {} }
+  claim every dictionary: Dictionary, season: Season {
+    result.sketch_for(dictionary, season) == Sketch {}
+  }
 
   Sketchbook { pages: [] }
 }
@@ -32,11 +34,13 @@ pub fn Sketchbook.sketch_for(self, dictionary: Dictionary, season: Season) -> Sk
   }
 
   page = @pages.first_where(page => page.turn.neighbor == season.neighbor) else return Sketch {}
-  if page.turn == season.turn() { return page.sketch }
-  if not page.turn.is_before(season.turn()) { return Sketch {} }
+  is_current = page.turn == season.turn()
+  if not is_current and not page.turn.is_before(season.turn()) { return Sketch {} }
 
-  // The page may be several rounds old, and a word that one lawn lacked doesn't come back.
-  Sketch { jottings: page.sketch.jottings.left_after(season.lawns_since(page.turn.round)) }
+  // The page may be several rounds old, and a word that one lawn lacked doesn't come back. Even its
+  // own round's lawn may differ, if the round before wasn't saved and has been played again.
+  jottings = page.sketch.jottings.left_after(dictionary, season.lawns_from(page.turn.round))
+  if is_current { Sketch { ..page.sketch, jottings } } else { Sketch { jottings } }
 }
 
 // There's one page for each neighbor.
@@ -47,10 +51,12 @@ pub fn Sketchbook.keep(edit self, turn: Turn, sketch: Sketch) {
     if season.neighbor != turn.neighbor {
       @sketch_for(dictionary, season) == old @sketch_for(dictionary, season)
     } else if season.turn() == turn {
-      @sketch_for(dictionary, season) == sketch
-    } else if season.turn().seed == turn.seed and season.past.size > turn.round {
       @sketch_for(dictionary, season)
-        == Sketch { jottings: sketch.jottings.left_after(season.lawns_since(turn.round)) }
+        == Sketch { ..sketch, jottings: sketch.jottings.left_after(dictionary, [season.lawn]) }
+    } else if season.turn().seed == turn.seed and season.past.size > turn.round {
+      @sketch_for(dictionary, season) == Sketch {
+        jottings: sketch.jottings.left_after(dictionary, season.lawns_from(turn.round)),
+      }
     } else {
       @sketch_for(dictionary, season) == Sketch {}
     }
@@ -94,12 +100,7 @@ pub fn keeps_the_jottings_of_the_new_lawn(
   spec earlier = season
   season.next_round(dictionary)
   prove season.turn() == Turn { ..earlier.turn(), round: earlier.past.size + 1 }
-  prove season.lawns_since(kept_in.round)
-    == if kept_in == earlier.turn() {
-      [season.lawn]
-    } else {
-      earlier.lawns_since(kept_in.round) + [season.lawn]
-    }
+  prove season.lawns_from(kept_in.round) == earlier.lawns_from(kept_in.round) + [season.lawn]
 
   after = sketchbook.sketch_for(dictionary, season).jottings.words
   after.all(word => before.has(word))

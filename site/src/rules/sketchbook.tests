@@ -31,14 +31,16 @@ test "the next round has the jottings that its lawn can spell, and no fence or w
 
 test "a jotting that has gone doesn't come back with its letters" {
   sketchbook = begun_in(season_on([plenty]))
-  expect sketchbook.sketch_for(built_in, season_on([plenty, plenty, plenty])).jottings.words.size == 3
+  expect sketchbook.sketch_for(built_in, season_on([plenty, plenty, plenty])).jottings.words.size
+    == 3
   expect sketchbook.sketch_for(built_in, season_on([plenty, without_z, plenty])).jottings.words
     == list("orchard tea")
 }
 
 test "a lawn from before a word was jotted doesn't take it away" {
   sketchbook = begun_in(season_on([without_z, plenty]))
-  expect sketchbook.sketch_for(built_in, season_on([without_z, plenty, plenty])).jottings.words.size == 3
+  expect sketchbook.sketch_for(built_in, season_on([without_z, plenty, plenty])).jottings.words.size
+    == 3
 }
 
 test "another season has no jottings, even on the same lawn" {
@@ -63,5 +65,6 @@ test "removing a jotting everywhere leaves the rest of the sketch, in this round
   sketch = sketchbook.sketch_for(built_in, season_on([plenty]))
   expect sketch.jottings.words == list("orchard tea")
   expect sketch.fence == level and sketch.draft.text == "car"
-  expect sketchbook.sketch_for(built_in, season_on([plenty, plenty])).jottings.words == list("orchard tea")
+  expect sketchbook.sketch_for(built_in, season_on([plenty, plenty])).jottings.words
+    == list("orchard tea")
 }
