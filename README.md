@@ -10,6 +10,7 @@ place your fence.
 
     stet run --watch    # serves it at http://127.0.0.1:8080
     stet test           # runs the tests, some of them in Chromium
+    stet test --scripts # also runs test/, which needs Python 3
     stet prove          # proves the claims
     stet release        # writes the site to site/dist
 
@@ -225,6 +226,8 @@ the old text is kept under "additions.unread" when you next add one.
   another's word.
 - Saving, and that a tab which has fallen behind another changes nothing on a board that it isn't showing.
 - The notice about a save that can't be read.
+- That adding a lost word again doesn't bring back its jotting.
+- That only a side's card, sun or cloud takes it, where the page scrolls to, and what Enter does.
 - All that the page draws. That includes starring your own word as the best when it ties with it.
 
 One page test plays a whole season, and another plays each neighbor, and both compare words and
@@ -237,6 +240,11 @@ in a frozen tab, against each kind of progress that it may have missed, and so a
 and pressing a jotting. Six jottings, a newcomer's first screen and the better fence are tried on
 those touch screens too, and so is "Add to the list". For each neighbor, a look back is compared with trying every fence.
 
+The lawn is pressed all over while a side is to be picked, by mouse and by finger. Each way of opening a
+round is tried on those touch screens, from three places on the screen. Jottings are read back from
+every mix of the saves that two short games leave. Two scripts look at what test_tabs can't: the lawn
+under the mouse, and the page's pixels in forced colors. Phones and forced colors are emulated.
+
 ## The code
 
 | Where | What |
@@ -244,6 +252,7 @@ those touch screens too, and so is "Add to the list". For each neighbor, a look 
 | site/src/rules | The rules and their claims, with no vars or views. neighbors.stet gives the habits away |
 | site/src/game.stet | The page's state, and the moves that change it |
 | site/src/views | The views, most of them with their styles and tests beside them |
+| test | Scripts that drive Chromium themselves, to read cursors and pixels |
 | site/words | The word list, as stems in a file for each pattern of endings. Add a missing word there, for every player. A word in coarse_words.txt is coarse whichever other file gives it |
 
 The page uses Stet's look, icons, tabs, dialogs and data table. It leaves out extra/gestures, which

@@ -87,10 +87,12 @@ pub fn press_lawn(tab: BrowserTab, x: F64, y: F64, is_touch: Bool) {
 pub fn lawn_points(tab: BrowserTab, target: Str) -> List<(F64, F64)> {
   lawn = tab.bounding_box(css(".garden"))
   scale = 744.0 / lawn.width
-  tab.bounding_boxes(target).map(box => (
-    (box.x + box.width / 2.0 - lawn.x) * scale - 372.0,
-    (box.y + box.height / 2.0 - lawn.y) * scale - 372.0,
-  ))
+  tab.bounding_boxes(target).map(
+    box => (
+      (box.x + box.width / 2.0 - lawn.x) * scale - 372.0,
+      (box.y + box.height / 2.0 - lawn.y) * scale - 372.0,
+    )
+  )
 }
 
 pub fn play_word(tab: BrowserTab, word: Str) {

@@ -51,7 +51,9 @@ pub fn Jottings.left_after(self, dictionary: Dictionary, lawns: [Lawn]) -> Jotti
       == (@words.has(word) and dictionary.all.has(word) and lawns.all(lawn => is_on(lawn, word)))
   }
 
-  Jottings { words: @words.filter(word => dictionary.all.has(word) and lawns.all(lawn => is_on(lawn, word))) }
+  Jottings {
+    words: @words.filter(word => dictionary.all.has(word) and lawns.all(lawn => is_on(lawn, word))),
+  }
 }
 
 pub fn is_on(lawn: Lawn, word: Str) -> Bool { can_spell(word, letters_of(lawn.apples)) }

@@ -53,7 +53,9 @@ pub view Fencing() {
       "One side has too few apples for a word, and it may be yours."
     </p>
   }
-  <button id="build" type="button" class="primary move" on.click={game.divide()}>"Build the fence"</button>
+  <button id="build" type="button" class="primary move" on.click={game.divide()}>
+    "Build the fence"
+  </button>
   <Jotter key={game.season.turn()}/>
 }
 
