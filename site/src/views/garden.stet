@@ -169,8 +169,7 @@ view Windfall(apple: Apple, fence: Fence) {
 view Gate(fence: Fence, side: Side) {
   live spot = layout.gate(fence, side)
 
-  // This is a shortcut for the side's card. It can't be undone, so nothing else on the lawn does
-  // it.
+  // This is a shortcut for the side's card. It can't be undone, so the rest of the lawn has none.
   fn take_side(event: PointerEvent) {
     is_beside = @touched_at is some(touched) and touched.distance_to(@spot) > gate_radius
     if @was_overtaken or is_beside { return }
