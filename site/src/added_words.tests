@@ -5,9 +5,8 @@ import ./helpers {
   play_word, remove_word, settle_fence,
 }
 import ./rules/dictionary { built_in }
-import ./rules/helpers as lawns { level, rows }
+import ./rules/helpers as lawns { level, passed_round, rows }
 import ./rules/neighbors { Neighbor }
-import ./rules/round { Play, Round }
 
 with test_tabs
 
@@ -110,7 +109,7 @@ test "just that spelling is added, and it lasts with another neighbor and into a
   tab.type("Your word", "CHADOR")
   expect verdict(tab) == chador_scores
 
-  passed = Round(built_in, :bella, lawn, level, :sunny, Play {})
+  passed = passed_round(:bella, lawn)
   load(tab, :bella, lawn, :over, List.filled(8, passed))
   tab.click("Play another season")
 
@@ -143,7 +142,7 @@ test "no neighbor learns an added word, even one that suits its habit" {
 
 test "a neighbor with an added word on its side is said not to know it, and doesn't play it" {
   lawn = rows("chadorn", "quizeat")
-  passed = Round(built_in, :quince, lawn, level, :sunny, Play {})
+  passed = passed_round(:quince, lawn)
   tab = open_saved(:quince, lawn, :choosing(level), [passed], is_solved: true)
   add_words(tab, "chador")
   tab.press("enter")

@@ -5,8 +5,8 @@ import ./helpers {
   play_word,
 }
 import ./rules/dictionary { built_in }
-import ./rules/fence { Fence, Side }
-import ./rules/helpers as lawns { level, rows }
+import ./rules/fence { Side }
+import ./rules/helpers as lawns { along_the_hedge, level, passed_round, rows }
 import ./rules/neighbors { Neighbor }
 import ./rules/round { Play, Round, gather }
 
@@ -14,9 +14,6 @@ with test_tabs
 
 // Common screens, and the narrowest window of each layout in style.css.
 const widths = [320, 340, 360, 736, 768, 992, 1024, 1152, 1280]
-
-// On a lawn from `rows`, this leaves all fourteen apples on the sunny side.
-const along_the_hedge = Fence { angle: 0, offset: 220 }
 
 // Lists the widths at which the page or one of its cards is too narrow for what's in it.
 fn spills(tab: BrowserTab) -> List<Int> {
@@ -73,7 +70,7 @@ test "a side with all fourteen apples fits, whoever built the fence" {
   expect tab.count(css(".sunny .small-apple")) == 14 and spills(tab) == []
 
   lawn = rows("orchard", "quizeat")
-  passed = Round(built_in, :captain, lawn, along_the_hedge, :sunny, Play {})
+  passed = passed_round(:captain, lawn, fence: along_the_hedge)
   offered = open_saved(:captain, lawn, :choosing(along_the_hedge), [passed])
   expect offered.count(css(".sunny .small-apple")) == 14 and spills(offered) == []
 }
@@ -160,7 +157,7 @@ test "a phone shows all that spelling needs, however far down the move before it
   (width, height) = each(phones[..] + [(375, 553)])
   tab = open_phone(width, height)
   lawn = rows("orchard", "quizeat")
-  passed = Round(built_in, :captain, lawn, level, :sunny, Play {})
+  passed = passed_round(:captain, lawn)
   var hidden = List<Text>()
   for move in [".turn .move", "button.sunny", "button.shady"] {
     for distance in [0, 150, 450] {

@@ -3,12 +3,9 @@ import random
 import test_tabs { BrowserTab, css, open_tab }
 import ./helpers {
   jot_down, jotted, miss_moves, open_rows, open_saved, pass, play_word, settle_fence,
-  slow_best_word,
 }
-import ./rules/dictionary { built_in }
-import ./rules/helpers as lawns { level, rows }
-import ./rules/neighbors { Neighbor }
-import ./rules/round { Play, Round }
+import ./rules/helpers as lawns { level, passed_round, rows }
+import ./rules/models { slow_best_word }
 
 with test_tabs
 
@@ -180,7 +177,7 @@ test "a round goes just the same with jottings and a look back as without" {
 
 test "a new season starts with no jottings" {
   lawn = rows("orchard", "vvwwkkq")
-  passed = Round(built_in, :pip, lawn, level, :sunny, Play {})
+  passed = passed_round(:pip, lawn)
   tab = open_saved(:pip, lawn, :choosing(level), List.filled(7, passed))
   jot_down(tab, "car rod had oar")
   expect jotted(tab).size == 4

@@ -1,7 +1,6 @@
 // What the page tests share.
 import json
 import test_tabs { BrowserTab, css, open_blank_tab, open_tab }
-import ./rules/dictionary { built_in }
 import ./rules/helpers { level, rows }
 import ./rules/lawn { Lawn }
 import ./rules/neighbors { Neighbor }
@@ -156,23 +155,4 @@ pub fn miss_moves(tab: BrowserTab, moves: fn(BrowserTab)) {
   }
 
   other.close()
-}
-
-// These are plain versions of the rules, and share no code with them.
-pub fn slow_score(word: Str) -> Int {
-  points = "12221322153121125111133535"
-  word.bytes.sum(letter => Int(points[letter - 'a'] - '0')) + 2 * max(word.size - 4, 0)
-}
-
-pub fn slow_best_word(letters: Str) -> Text { slow_best_of(built_in.all, letters) }
-
-pub fn slow_best_of(words: [Text], letters: Str) -> Text {
-  var best = ""
-  for word in words {
-    var left: List<u8> = letters.bytes
-    for letter in word.bytes { left.remove(left.find(letter) else break) }
-    if left.size == letters.size - word.size and slow_score(word) > slow_score(best) { best = word }
-  }
-
-  best
 }

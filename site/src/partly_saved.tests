@@ -1,9 +1,9 @@
 // The game, the jottings and the player's words are saved apart, so full storage may lose just one.
 import test_tabs { BrowserTab, css }
 import ./helpers {
-  add_words, added_words, jot_down, jotted, open_rows, pass, play_word, settle_fence, slow_best_of,
-  slow_best_word,
+  add_words, added_words, jot_down, jotted, open_rows, pass, play_word, settle_fence,
 }
+import ./rules/models { slow_best_of, slow_best_word }
 
 with test_tabs
 

@@ -1,3 +1,5 @@
+import ./helpers { list }
+
 test "every word is three to eight small letters, and is listed once" {
   expect built_in.all.all(word => 3 <= word.size <= 8)
   expect built_in.all.all(word => word.bytes.all(letter => letter is 'a'..='z'))
@@ -35,15 +37,13 @@ test "an awkward stem gives its real forms, and no made-up one" {
 }
 
 // The tests below look for a stem that's in the wrong file, where it would get the wrong endings.
-fn stems_in(file: Str) -> List<Text> { file.words().list().map(stem => "{stem}") }
-
 test "no adjective has an -ey that its degrees would drop" {
-  expect stems_in(adjectives).filter(stem => stem.ends_with("ey")) == []
+  expect list(adjectives).filter(stem => stem.ends_with("ey")) == []
 }
 
 test "no noun is already a plural" {
-  singulars = Set.of(stems_in(nouns) + stems_in(verbs) + stems_in(adjectives))
-  plurals = stems_in(nouns).filter(stem => {
+  singulars = Set.of(list(nouns) + list(verbs) + list(adjectives))
+  plurals = list(nouns).filter(stem => {
     stem.strip_suffix("s") is some(one) and not one.ends_with("s") and singulars.has(one)
   })
 
@@ -59,14 +59,14 @@ fn without_prefix(stem: Str) -> Text {
 }
 
 test "no regular verb is built on an irregular one, but for those whose past is in -ed as well" {
-  irregular = stems_in(irregular_verbs) + stems_in(irregular_doubling_verbs)
+  irregular = list(irregular_verbs) + list(irregular_doubling_verbs)
   roots = Set.of(irregular + irregular.map(stem => without_prefix(stem)))
-  regular = stems_in(verbs) + stems_in(doubling_verbs)
+  regular = list(verbs) + list(doubling_verbs)
   expect regular.filter(stem => roots.has(without_prefix(stem))) == ["belie", "relay", "wind"]
 }
 
 test "a short stem with one vowel before its last letter doubles that letter" {
-  undoubled = stems_in(verbs) + stems_in(irregular_verbs) + stems_in(adjectives)
+  undoubled = list(verbs) + list(irregular_verbs) + list(adjectives)
   short = undoubled.filter(stem => {
     is_closed = words.is_vowel(stem[stem.size - 2]) and not "wxy".bytes.has(stem[stem.size - 1])
     is_closed and stem.bytes.count(words.is_vowel) == 1
@@ -77,11 +77,11 @@ test "a short stem with one vowel before its last letter doubles that letter" {
 
 test "ordinary words are listed, and so are the plain forms of words that take no endings here" {
   wanted = "academic abnormal citation slowed slowing hanged forsaken absences analysts reunions"
-  expect stems_in(wanted).filter(word => not built_in.all.has(word)) == []
+  expect list(wanted).filter(word => not built_in.all.has(word)) == []
 }
 
-test "the words that the owner missed are listed, for the player alone" {
-  wanted = stems_in("jag jags juke zigs zags chows coifs clacks clacked knells cruxes duchies")
-    + stems_in("paddies caddies stenches costars patinas treadles")
+test "rarer words that a player may well try are listed, for the player alone" {
+  wanted = list("jag jags juke zigs zags chows coifs clacks clacked knells cruxes duchies")
+    + list("paddies caddies stenches costars patinas treadles")
   expect wanted.filter(word => not built_in.all.has(word) or built_in.everyday.has(word)) == []
 }

@@ -1,5 +1,5 @@
 import ./dictionary { built_in }
-import ./helpers { level, list, rows }
+import ./helpers { along_the_hedge, level, list, rows }
 
 const sample = rows("orchard", "quizeat")
 
@@ -40,5 +40,5 @@ test "a word is placed by the letters on each side, and needs an apple for each"
   lawn = rows("teacorn", "teasnlk")
   places = list("cloak snake corn tea teen").map(word => place_of(word, lawn, level))
   expect places == [:cut, :shady, :sunny, :both, :cut]
-  expect place_of("teen", lawn, Fence { angle: 0, offset: 220 }) == :sunny
+  expect place_of("teen", lawn, along_the_hedge) == :sunny
 }

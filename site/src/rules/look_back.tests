@@ -1,8 +1,8 @@
 import json
 import random
-import ../helpers as plain { slow_best_of, slow_score }
 import ./dictionary { built_in }
 import ./helpers { level, list, rows }
+import ./models { slow_best_of, slow_score }
 import ./neighbors { Neighbor }
 import ./round { gather }
 
@@ -63,7 +63,7 @@ test "there's no look back without a word, before the reveal, or if the neighbor
   expect LookBack.of(season, built_in, jottings) is none
 }
 
-// This follows the ticket's words. It gives the lead, and whether the player is left a word.
+// A plain model of a fence's lead, and of whether it leaves the player a word.
 fn slow_lead(known: [Text], yours: [Text], sunny: Str, shady: Str) -> (Int, Bool) {
   (in_sun, in_shade) =
     (slow_score(slow_best_of(known, sunny)), slow_score(slow_best_of(known, shady)))

@@ -1,8 +1,7 @@
 import json
 import ./dictionary { built_in }
-import ./helpers { level, list, rows }
+import ./helpers { level, list, passed_round, rows }
 import ./lawn { Lawn }
-import ./round { Play, Round }
 import ./season { Phase }
 
 const plenty = rows("orchard", "quizeat")
@@ -11,7 +10,7 @@ const saved_season = `{"neighbor": "pip", "seed": ?, "lawn": ?, "phase": ?, "pas
 
 // A season with Pip that has been played on these lawns, the last of which is on the grass now.
 fn season_on(lawns: [Lawn], seed: Int = 1) -> Season {
-  past = lawns[..lawns.size - 1].map(lawn => Round(built_in, :pip, lawn, level, :sunny, Play {}))
+  past = lawns[..lawns.size - 1].map(lawn => passed_round(:pip, lawn))
   phase: Phase = :spelling(level, :sunny)
   json.decode<Season>(json.fill(saved_season, seed, lawns[lawns.size - 1], phase, past))
 }

@@ -1,8 +1,6 @@
 import test_tabs { BoundingBox, BrowserTab, css, open_blank_tab, open_tab, wait }
 import ../helpers { lawn_points, load, open_phone, open_saved, press_lawn }
-import ../rules/dictionary { built_in }
-import ../rules/helpers as lawns { ring }
-import ../rules/round { Play, Round }
+import ../rules/helpers as lawns { along_the_hedge, passed_round, ring }
 import ../rules/season { Phase }
 
 with test_tabs
@@ -84,7 +82,6 @@ test "a second finger is ignored, and a drag that's interrupted puts the fence b
 
 test "an apple that has rolled up to a gate can be picked by its letter" {
   set_time_limit(120s)
-  along_the_hedge = Fence { angle: 0, offset: 220 }
   tab = open_saved(:pip, ring("orchardquizeat"), :spelling(along_the_hedge, :shady), [])
   wait(2s)
   tab.point_at(garden, 0.0, 302.0)
@@ -96,7 +93,7 @@ test "an apple that has rolled up to a gate can be picked by its letter" {
 // The gates show the weather and the neighbor's pick while you fence, and their owners afterward.
 test "nothing is drawn over an apple's letter, even at the lawn's edge" {
   set_time_limit(120s)
-  fence = each(Fence { angle: 0, offset: 220 }, Fence { angle: 283, offset: -220 })
+  fence = each(along_the_hedge, Fence { angle: 283, offset: -220 })
   your_side = each<Side?>(none, :sunny, :shady)
   lawn = ring("orchardquizeat")
   phase: Phase = if your_side is some(side) { :spelling(fence, side) } else { :fencing }
@@ -121,9 +118,9 @@ test "nothing is drawn over an apple's letter, even at the lawn's edge" {
 test "wherever the lawn is pressed, a side is taken just when that's on its sun or cloud" {
   set_time_limit(120s)
   is_touch = each(true, false)
-  fence = each(Fence { angle: 130, offset: -60 }, Fence { angle: 0, offset: 220 })
+  fence = each(Fence { angle: 130, offset: -60 }, along_the_hedge)
   lawn = ring("orchardquizeat")
-  passed = Round(built_in, :pip, lawn, fence, :sunny, Play {})
+  passed = passed_round(:pip, lawn, fence: fence)
   tab = if is_touch { open_phone(375, 667) } else { open_tab("/") }
   tab.set_reduced_motion(true)
   load(tab, :pip, lawn, :choosing(fence), [passed])

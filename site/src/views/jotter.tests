@@ -1,7 +1,6 @@
 import test_tabs { BrowserTab, css }
 import ../helpers { jot_down, jotted, jotting, open_rows, open_saved }
-import ../rules/helpers as lawns { level, rows }
-import ../rules/round { Play, Round }
+import ../rules/helpers as lawns { level, passed_round, rows }
 
 with test_tabs
 
@@ -94,7 +93,7 @@ test "nothing can be jotted or removed once the fence is built" {
 
 fn open_choosing() -> BrowserTab {
   lawn = rows("teacorn", "teasnlk")
-  passed = Round(built_in, :pip, lawn, level, :sunny, Play {})
+  passed = passed_round(:pip, lawn)
   tab = open_saved(:pip, lawn, :choosing(level), [passed])
   jot_down(tab, "tea corn snake cloak")
   tab

@@ -1,7 +1,8 @@
 import test_tabs { BrowserTab, css }
-import ../helpers { open_rows, open_saved, pass, play_word, settle_fence, slow_best_of, slow_score }
+import ../helpers { open_rows, open_saved, pass, play_word, settle_fence }
 import ../rules/dictionary { built_in }
 import ../rules/helpers as lawns { level, rows }
+import ../rules/models { slow_best_of, slow_score, slow_vocabulary }
 import ../rules/neighbors { Neighbor }
 
 with test_tabs
@@ -58,18 +59,6 @@ test "a side that has no word shows none, and passing there earns no star" {
   tab = open_saved(:pip, rows("vvwwkkq", "quizeat"), :spelling(level, :sunny), [])
   pass(tab)
   expect tab.texts(css(".yours dl .line")) == ["Best word there none", "Best that Pip knows none"]
-}
-
-// This shares no code with the habits in neighbors.stet.
-fn slow_vocabulary(neighbor: Neighbor) -> List<Text> {
-  built_in.everyday.filter(word => match neighbor {
-    :pip => word.size < 5
-    :captain => word.bytes.count(letter => "aeiou".bytes.has(letter)) == 1
-    :bella => "aeiou".bytes.has(word[word.size - 1])
-    :odile => not word.contains("e")
-    :ames => word[0] < 'g'
-    :quince => word.size > 4
-  })
 }
 
 fn letters(tab: BrowserTab, within: Str) -> Text {

@@ -1,9 +1,8 @@
 import test_tabs { BrowserTab, css }
-import ../helpers {
-  open_rows, open_saved, pass, play_word, settle_fence, slow_best_word, slow_score,
-}
+import ../helpers { open_rows, open_saved, pass, play_word, settle_fence }
 import ../rules/dictionary { built_in }
 import ../rules/helpers as lawns { level, rows }
+import ../rules/models { slow_best_word, slow_score }
 import ../rules/round { Round, gather }
 
 with test_tabs

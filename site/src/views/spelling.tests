@@ -3,10 +3,7 @@ import ../helpers {
   is_in_sight, jot_down, jotting, lawn_points, load, open_phone, open_rows, open_saved, play_word,
   press_lawn,
 }
-import ../rules/dictionary { built_in }
-import ../rules/fence { Fence }
-import ../rules/helpers as lawns { level, rows }
-import ../rules/round { Play, Round }
+import ../rules/helpers as lawns { along_the_hedge, level, passed_round, rows }
 
 with test_tabs
 
@@ -48,8 +45,7 @@ test "a word that can't be played says why, and Enter doesn't play it" {
 
 test "the shortest and longest words are played, and so is one that no neighbor knows" {
   (word, points) = each(("tin", "+3"), ("strained", "+17"), ("sestina", "+13"))
-  whole_lawn = Fence { angle: 0, offset: 220 }
-  tab = open_saved(:pip, rows("strains", "edoubly"), :spelling(whole_lawn, :sunny), [])
+  tab = open_saved(:pip, rows("strains", "edoubly"), :spelling(along_the_hedge, :sunny), [])
   expect advice_on(tab, "industrys") == "A word can have 8 letters at most."
   play_word(tab, word)
   expect tab.texts(css(".yours .letter")).join("") == word.upper_ascii()
@@ -172,7 +168,7 @@ test "a button that's reached by Tab answers to Enter itself" {
 // Opens round 2 with CHORD and QUIZ jotted, CHORD's apples in the rack, and CHAR typed.
 fn begin_word(tab: BrowserTab) {
   lawn = rows("chadorn", "quizeat")
-  load(tab, :pip, lawn, :choosing(level), [Round(built_in, :pip, lawn, level, :sunny, Play {})])
+  load(tab, :pip, lawn, :choosing(level), [passed_round(:pip, lawn)])
   jot_down(tab, "chord quiz")
   tab.click(css("button.sunny"))
   tab.type("Your word", "char")
