@@ -1,8 +1,8 @@
 // Words that the player adds to the list.
 import test_tabs { BrowserTab, css, open_tab }
 import ./helpers {
-  add_words, added_words, jot_down, jotted, load, miss_moves, open_rows, open_saved, pass,
-  play_word, remove_word, settle_fence,
+  add_words, added_words, drawn_fence, jot_down, jotted, jotted_words, letters, load, miss_moves,
+  open_rows, open_saved, pass, pass_next_round, play_word, refusal, remove_word, totals, verdict,
 }
 import ./rules/dictionary { built_in }
 import ./rules/helpers as lawns { level, passed_round, rows }
@@ -13,12 +13,6 @@ with test_tabs
 const add = "Add to the list"
 const unlisted = "That isn't in the word list."
 const chador_scores = "CHADOR scores 13, including 4 for its length."
-
-fn verdict(tab: BrowserTab) -> Text { tab.texts(css("#verdict")).join("") }
-
-fn refusal(tab: BrowserTab) -> Text { tab.texts(css("#refusal")).join("") }
-
-fn totals(tab: BrowserTab) -> List<Text> { tab.texts(css(".total strong")) }
 
 fn best_on_your_side(tab: BrowserTab) -> Text { tab.texts(css(".yours dl .line"))[0] }
 
@@ -36,7 +30,7 @@ test "a word that's refused in spelling is added by the button alone, and can th
   expect tab.stored(:local, "orchard") == before
 
   tab.click("Play word")
-  expect tab.texts(css(".theirs .letter")).join("") == "QUIZ" and totals(tab) == ["13", "12"]
+  expect letters(tab, ".theirs") == "QUIZ" and totals(tab) == ["13", "12"]
   expect best_on_your_side(tab) == "★ Best word there CHADOR 13"
   tab.click("Show a better fence")
   expect tab.texts(css(".look-back")) == ["This fence has a lead of 6, and yours 1."]
@@ -132,7 +126,7 @@ test "no neighbor learns an added word, even one that suits its habit" {
     var shown = tab.texts(css(".theirs .played, .known li"))
     shown.push(tab.texts(css(".yours dl .line"))[1])
     tab.click("Next round")
-    shown.push(tab.attribute(css(".fence"), "transform") else panic("the lawn has a fence"))
+    shown.push(drawn_fence(tab))
     seen.push(shown)
     tab.close()
   }
@@ -149,7 +143,7 @@ test "a neighbor with an added word on its side is said not to know it, and does
   expect tab.texts(css(".knowledge")) == ["Dr. Quince doesn’t know it"]
   tab.click(css("button.shady"))
   pass(tab)
-  expect tab.texts(css(".theirs .letter")).join("") == "ANCHOR"
+  expect letters(tab, ".theirs") == "ANCHOR"
   expect tab.texts(css(".theirs dd")) == ["CHADOR 13"]
   expect not tab.texts(css(".notebook li")).has("chador")
 }
@@ -218,11 +212,7 @@ test "removing a word that was played changes nothing in its round, right to the
     tab.reload()
   }
 
-  for _ in 2..=8 {
-    tab.click("Next round")
-    settle_fence(tab)
-    pass(tab)
-  }
+  for _ in 2..=8 { pass_next_round(tab) }
 
   tab.click("End the season")
   expect tab.texts(css(".ledger strong.yours"))[0] == "CHADOR 13" and totals(tab)[0] == "13"
@@ -341,8 +331,7 @@ test "adding or removing in a frozen tab leaves what another has played and begu
   if is_adding { tab.click(add) } else { remove_word(tab, "CHADOR") }
   for _ in 0..2 {
     expect tab.value("Your word") == "char"
-    expect tab.texts(css(".jottings b")).join(" ")
-      == if is_adding { "CHADOR ANCHOR" } else { "ANCHOR" }
+    expect jotted_words(tab).join(" ") == if is_adding { "CHADOR ANCHOR" } else { "ANCHOR" }
     tab.reload()
   }
 }
@@ -351,7 +340,7 @@ test "saved words that can't be read cost no game, and are kept aside" {
   tab = open_rows(:pip, "chadorn", "quizeat")
   tab.store(:local, "additions", "not words")
   tab.reload()
-  expect added_words(tab) == [] and tab.texts(css(".garden .letter")).join("") == "CHADORNQUIZEAT"
+  expect added_words(tab) == [] and letters(tab, ".garden") == "CHADORNQUIZEAT"
   add_words(tab, "chador")
   expect added_words(tab) == ["CHADOR"] and tab.stored(:local, "additions.unread") == "not words"
 }

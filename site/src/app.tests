@@ -1,5 +1,8 @@
 import test_tabs { css, open_tab }
-import ./helpers { miss_moves, open_rows, pass, play_word, settle_fence }
+import ./helpers {
+  letters, miss_moves, open_first_reveal, open_rows, open_spelling, pass, pass_next_round,
+  play_word, settle_fence, totals, try_hunch,
+}
 
 with test_tabs
 
@@ -12,15 +15,14 @@ test "the page opens on a lawn of fourteen apples" {
 
 test "each neighbor has a lawn of its own, which lasts through a visit elsewhere and a reload" {
   tab = open_rows(:odile, "orchard", "lawnieu")
-  letters = css(".garden .letter")
   tab.click("Mr. Ames")
-  ames_letters = tab.texts(letters)
-  expect ames_letters.join("") != "ORCHARDLAWNIEU"
+  ames_letters = letters(tab, ".garden")
+  expect ames_letters != "ORCHARDLAWNIEU"
 
   tab.reload()
-  expect tab.texts(css(".who h2")) == ["Mr. Ames"] and tab.texts(letters) == ames_letters
+  expect tab.texts(css(".who h2")) == ["Mr. Ames"] and letters(tab, ".garden") == ames_letters
   tab.click("Odile")
-  expect tab.texts(letters).join("") == "ORCHARDLAWNIEU"
+  expect letters(tab, ".garden") == "ORCHARDLAWNIEU"
 }
 
 test "a save that can't be read gives a fresh start" {
@@ -36,9 +38,9 @@ test "a newcomer's first move is made on the lawn that they saw, whatever the st
   tab.store(:local, "orchard", saved)
   tab.set_storage_full(is_full)
   tab.reload()
-  letters = tab.texts(css(".garden .letter"))
+  seen = letters(tab, ".garden")
   tab.click("Build the fence")
-  expect tab.is_visible("Spell a word") and tab.texts(css(".garden .letter")) == letters
+  expect tab.is_visible("Spell a word") and letters(tab, ".garden") == seen
   pass(tab)
   expect tab.is_visible("Next round")
 }
@@ -66,12 +68,8 @@ test "each step of a round fits a small phone" {
 
 test "a double click on one move doesn't make the next as well" {
   set_time_limit(120s)
-  tab = open_rows(:pip, "orchard", "quizeat")
-  settle_fence(tab)
-  pass(tab)
-  tab.click("Next round")
-  settle_fence(tab)
-  pass(tab)
+  tab = open_first_reveal("")
+  pass_next_round(tab)
   clicked = tab.bounding_box("Next round")
   tab.double_click("Next round")
   expect tab.is_visible("Round 3 of 8") and tab.is_visible("Place your fence")
@@ -91,7 +89,7 @@ test "a second tab follows the game, and its stale pass doesn't throw away a lat
   settle_fence(first)
   second.click("Score nothing")
   for tab in [first, second] {
-    expect tab.texts(css(".total strong")) == ["16", "12"] and tab.value("Your word") == ""
+    expect totals(tab) == ["16", "12"] and tab.value("Your word") == ""
   }
 }
 
@@ -103,8 +101,7 @@ test "a tab that was frozen doesn't build its fence on another neighbor's lawn" 
 }
 
 test "a tab that was frozen doesn't pass a later round" {
-  tab = open_rows(:pip, "orchard", "quizeat")
-  tab.click("Build the fence")
+  tab = open_spelling()
   miss_moves(tab, other => {
     play_word(other, "orchard")
     other.click("Next round")
@@ -116,17 +113,14 @@ test "a tab that was frozen doesn't pass a later round" {
 }
 
 test "a tab that was frozen doesn't spend the guess about another neighbor" {
-  tab = open_rows(:pip, "orchard", "quizeat")
-  tab.click("Build the fence")
-  pass(tab)
+  tab = open_first_reveal("")
   miss_moves(tab, other => {
     other.click("Bella")
     settle_fence(other)
     pass(other)
   })
 
-  tab.type(css("select"), "have four letters or fewer")
-  tab.click("Try this hunch")
+  try_hunch(tab, "have four letters or fewer")
   expect tab.texts(css(".who h2")) == ["Bella"] and tab.is_visible("Try this hunch")
 }
 
@@ -135,7 +129,7 @@ test "the game goes on when the browser can't save it" {
   tab.set_storage_full(true)
   tab.click("Build the fence")
   play_word(tab, "orchard")
-  expect tab.texts(css(".total strong")) == ["16", "12"]
+  expect totals(tab) == ["16", "12"]
 }
 
 test "clicking and typing at random doesn't break the page" {

@@ -1,20 +1,18 @@
 // Neighbors and the notebook keep off coarse words, which the player may still play.
-import test_tabs { BrowserTab, css }
-import ./helpers { open_rows, open_saved, pass, play_word }
+import test_tabs { css }
+import ./helpers { letters, open_rows, open_saved, pass, play_or_pass, play_word, totals }
 import ./rules/dictionary { Dictionary }
 import ./rules/helpers as lawns { level, list, rows }
 import ./rules/round { Play, Round }
 
 with test_tabs
 
-fn their_word(tab: BrowserTab) -> Text { tab.texts(css(".theirs .letter")).join("") }
-
 test "Pip plays her best word that isn't coarse" {
   tab = open_rows(:pip, "cockrta", "uelnsin")
   tab.click("Build the fence")
   expect tab.has_text(css(".outcome"), "Pip took the sunny side")
   pass(tab)
-  expect their_word(tab) == "CORK" and tab.texts(css(".played strong")) == ["+0", "+7"]
+  expect letters(tab, ".theirs") == "CORK" and tab.texts(css(".played strong")) == ["+0", "+7"]
   expect tab.texts(css(".theirs dd")) == ["CRACK 11"]
 }
 
@@ -24,7 +22,7 @@ test "a coarse word doesn't draw Pip to its side, and the player may play it" {
   tab.click("Build the fence")
   expect tab.has_text(css(".outcome"), "Pip took the shady side")
   play_word(tab, "cock")
-  expect their_word(tab) == "EXIT" and tab.texts(css(".played strong")) == ["+8", "+8"]
+  expect letters(tab, ".theirs") == "EXIT" and tab.texts(css(".played strong")) == ["+8", "+8"]
   expect tab.texts(css(".yours dl .line"))[1] == "Best that Pip knows CORK 7"
   expect tab.texts(css(".notebook .known li")) == ["exit", "cork"]
 }
@@ -34,14 +32,14 @@ test "a coarse word isn't revealed as the best when another scores as much" {
   tab.click("Build the fence")
   expect tab.has_text(css(".outcome"), "Pip took the sunny side")
   pass(tab)
-  expect their_word(tab) == "SIX" and tab.texts(css(".played strong")) == ["+0", "+7"]
+  expect letters(tab, ".theirs") == "SIX" and tab.texts(css(".played strong")) == ["+0", "+7"]
   expect tab.texts(css(".theirs dd")) == ["SIX 7"]
 }
 
 test "a coarse word that ties with the best is named only if the player played it" {
   (word, shown) = each(("sex", "★ Best word there SEX 7"), ("", "Best word there SIX 7"))
   tab = open_saved(:pip, rows("sexiqjj", "onatnmt"), :spelling(level, :sunny), [])
-  if word.is_empty() { pass(tab) } else { play_word(tab, word) }
+  play_or_pass(tab, word)
   expect tab.texts(css(".yours dl .line"))[0] == shown
 }
 
@@ -50,7 +48,7 @@ test "a coarse word that beats all others is revealed, but isn't written down as
   tab.click("Build the fence")
   expect tab.has_text(css(".outcome"), "Pip took the sunny side")
   pass(tab)
-  expect their_word(tab) == "CON" and tab.texts(css(".played strong")) == ["+0", "+4"]
+  expect letters(tab, ".theirs") == "CON" and tab.texts(css(".played strong")) == ["+0", "+4"]
   expect tab.texts(css(".theirs dd")) == ["COCK 8"]
   expect tab.texts(css(".notebook li")) == ["con", "ails", "realist"]
 }
@@ -66,8 +64,8 @@ test "a saved round in which a neighbor played a coarse word stands" {
   lawn = rows("cockrta", "uelnsin")
   played = Round(Dictionary(list("cock"), []), :pip, lawn, level, :shady, Play {})
   tab = open_saved(:pip, lawn, :revealed(played), List.filled(7, played))
-  expect their_word(tab) == "COCK" and tab.texts(css(".total strong")) == ["0", "64"]
+  expect letters(tab, ".theirs") == "COCK" and totals(tab) == ["0", "64"]
   tab.click("End the season")
   expect tab.texts(css(".ledger strong.theirs")) == List.filled(8, "COCK 8")
-  expect tab.texts(css(".total strong")) == ["0", "64"]
+  expect totals(tab) == ["0", "64"]
 }

@@ -1,8 +1,8 @@
 // Whatever is played, the page fits the window, and nothing runs out of its card.
 import test_tabs { BrowserTab, css, wait }
 import ./helpers {
-  is_in_sight, jot_down, jotting, load, open_phone, open_rows, open_saved, pass, play_first_round,
-  play_word,
+  apple, is_in_sight, jot_down, jotting, letters, load, open_first_reveal, open_phone, open_rows,
+  open_saved, pass, phones, play_first_round, play_word,
 }
 import ./rules/dictionary { built_in }
 import ./rules/fence { Side }
@@ -35,15 +35,13 @@ test "the reveal fits a neighbor's word of eight letters" {
   tab.type("Slide", "220")
   tab.click("Build the fence")
   pass(tab)
-  expect tab.texts(css(".theirs .letter")).join("") == "ACQUIRED"
+  expect letters(tab, ".theirs") == "ACQUIRED"
   expect spills(tab) == []
 }
 
 test "the reveal fits the player's word of seven letters" {
   set_time_limit(120s)
-  tab = open_rows(:pip, "orchard", "quizeat")
-  tab.click("Build the fence")
-  play_word(tab, "orchard")
+  tab = open_first_reveal("orchard")
   expect spills(tab) == []
 }
 
@@ -121,8 +119,6 @@ test "the warning comes just before the button, and doesn't move the slider that
   expect (misplaced_at, slider_moves_at) == ([], [])
 }
 
-const phones = [(375, 667), (390, 700)]
-
 // An apple can be picked on the lawn or in the rack, and both have to show.
 fn shows_all_of_spelling(tab: BrowserTab, height: Int) -> Bool {
   is_in_sight(tab, css(".garden, .rack, .rack button, #word, #verdict, .buttons button"), height)
@@ -131,7 +127,7 @@ fn shows_all_of_spelling(tab: BrowserTab, height: Int) -> Bool {
 test "a phone shows all that spelling needs, whatever the side holds and the word is told" {
   set_time_limit(120s)
   (width, height) = each(phones)
-  tab = open_phone(width, height)
+  tab = open_phone((width, height))
   var hidden = List<Text>()
   for (fence, side) in [
     (level, Side.sunny),
@@ -155,7 +151,7 @@ test "a phone shows all that spelling needs, however far down the move before it
 
   // A browser's own bars can leave less of the screen, and then the page scrolls by itself.
   (width, height) = each(phones[..] + [(375, 553)])
-  tab = open_phone(width, height)
+  tab = open_phone((width, height))
   lawn = rows("orchard", "quizeat")
   passed = passed_round(:captain, lawn)
   var hidden = List<Text>()
@@ -181,7 +177,7 @@ test "a phone shows all that spelling needs, however far down the move before it
 test "a newcomer's first screen has the whole of the button, even with a word refused" {
   set_time_limit(120s)
   (width, height) = each(phones)
-  tab = open_phone(width, height)
+  tab = open_phone((width, height))
   expect is_in_sight(tab, css(".masthead, .garden, #jot, .move"), height)
   jot_down(tab, "at")
   expect is_in_sight(tab, css(".masthead, .garden, #jot, #refusal, .move"), height)
@@ -194,11 +190,13 @@ fn draw_level_fence(tab: BrowserTab) {
   tab.finger_up()
 }
 
-// The last of these is tall enough to have the jottings under the lawn.
+// This is tall enough to have the jottings under the lawn.
+const tall_phone = (390, 844)
+
 test "a phone shows six jottings with the lawn and the move, in fencing and in spelling" {
   set_time_limit(120s)
-  (width, height) = each(phones[..] + [(390, 844)])
-  tab = open_phone(width, height)
+  (width, height) = each(phones[..] + [tall_phone])
+  tab = open_phone((width, height))
   board = css(".masthead, .scoreboard, .garden, .jottings li")
   for neighbor in [Neighbor.captain, :pip] {
     load(tab, neighbor, rows("orchard", "quizeat"), :fencing, [], is_solved: true)
@@ -235,7 +233,7 @@ test "the widest jottings fit, clear of the lawn and of their crosses" {
 test "a phone shows the better fence together with its words and the buttons" {
   set_time_limit(120s)
   (width, height) = each(phones)
-  tab = open_phone(width, height)
+  tab = open_phone((width, height))
   load(tab, :pip, rows("orchard", "quizeat"), :spelling(level, :sunny), [])
   play_word(tab, "orchard")
   wait(1s)
@@ -248,7 +246,7 @@ test "a phone shows the better fence together with its words and the buttons" {
 test "on a phone, the button that adds a word moves nothing that spelling shows" {
   set_time_limit(120s)
   (width, height) = each(phones[..] + [(320, 667)])
-  tab = open_phone(width, height)
+  tab = open_phone((width, height))
   load(tab, :pip, rows("chadorn", "quizeat"), :fencing, [])
   jot_down(tab, "ANCHOR CHORD CHAIR QUIET QUIZ TEA")
   draw_level_fence(tab)
@@ -256,7 +254,7 @@ test "on a phone, the button that adds a word moves nothing that spelling shows"
   wait(1s)
   spelling = css(".garden, .jottings li, .rack, #word, .buttons button, .outcome")
   before = tab.bounding_boxes(spelling)
-  for id in 0..6 { tab.tap(css(".apple[data-id='{id}'] .letter")) }
+  for id in 0..6 { tab.tap(apple(id)) }
   wait(1s)
   expect tab.value("Your word") == "chador" and tab.count(css(".jottings li")) == 6
   expect tab.bounding_boxes(spelling) == before and shows_all_of_spelling(tab, height)
@@ -271,8 +269,8 @@ test "on a phone, the button that adds a word moves nothing that spelling shows"
 
 test "on a phone, the button that adds a jotting leaves the whole of the move in sight" {
   set_time_limit(120s)
-  (width, height) = each(phones[..] + [(390, 844)])
-  tab = open_phone(width, height)
+  (width, height) = each(phones[..] + [tall_phone])
+  tab = open_phone((width, height))
   load(tab, :captain, rows("chadorn", "quizeat"), :fencing, [])
   for words in ["chador", "ANCHOR CHORD CHAIR QUIET QUIZ TEA chador"] {
     jot_down(tab, words)
@@ -294,7 +292,7 @@ fn scroll_down(tab: BrowserTab, distance: Int) {
 test "on a phone, round 3 opens with its apples and its button in sight, after scrolling" {
   set_time_limit(120s)
   (width, height) = each(phones)
-  tab = open_phone(width, height)
+  tab = open_phone((width, height))
   play_first_round(tab)
   tab.tap("Next round")
   tab.tap(css("button.sunny"))
@@ -310,7 +308,7 @@ test "on a phone, round 3 opens with its apples and its button in sight, after s
 test "on a phone, round 2 opens with its apples, sun and cloud in sight, from as far down as can be" {
   set_time_limit(120s)
   (width, height) = each(phones)
-  tab = open_phone(width, height)
+  tab = open_phone((width, height))
   play_first_round(tab)
   wait(1s)
   scroll_down(tab, tab.bounding_box("Next round").y.to_int_clamped())
@@ -351,7 +349,7 @@ test "a phone shows the whole lawn, and any button to fence with, however a roun
   set_time_limit(120s)
   (width, height) = each(phones)
   opening = each(Opening.all)
-  tab = open_phone(width, height)
+  tab = open_phone((width, height))
   tab.set_reduced_motion(true)
   var hidden_at = List<Int>()
 

@@ -1,6 +1,9 @@
 // Whatever is done in a tab that has fallen behind is dropped, and the tab catches up.
 import test_tabs { BrowserTab, css, open_tab, role }
-import ./helpers { jot_down, jotted, jotting, miss_moves, open_rows, pass, settle_fence }
+import ./helpers {
+  drawn_fence, jot_down, jotted, jotting, miss_moves, open_first_reveal, open_rows, open_spelling,
+  pass, refusal, saves, settle_fence, try_hunch,
+}
 
 with test_tabs
 
@@ -25,14 +28,10 @@ fn get_ahead(other: BrowserTab, progress: Progress) {
   if other.count(css("#word")) == 1 { other.type("Your word", "tea") }
 }
 
-fn saves(tab: BrowserTab) -> List<Text?> {
-  [tab.stored(:local, "orchard"), tab.stored(:local, "sketches")]
-}
-
 fn shown(tab: BrowserTab) -> List<Text> {
   fields = if tab.count(css("#word")) == 1 { [tab.value("Your word")][..] } else { [] }
-  fence = tab.attribute(css(".fence"), "transform") else panic("the lawn has a fence")
-  tab.texts(css(".scoreboard, .turn h2, .garden .letter, .held .letter, .facts")) + fields + [fence]
+  texts = tab.texts(css(".scoreboard, .turn h2, .garden .letter, .held .letter, .facts"))
+  texts + fields + [drawn_fence(tab)]
 }
 
 fn expect_dropped(tab: BrowserTab, progress: Progress, act: fn()) {
@@ -46,16 +45,15 @@ fn expect_dropped(tab: BrowserTab, progress: Progress, act: fn()) {
   expect shown(tab) == caught_up
 }
 
-fn open_spelling() -> BrowserTab {
-  tab = open_rows(:pip, "orchard", "quizeat")
-  tab.click("Build the fence")
+fn open_half_typed() -> BrowserTab {
+  tab = open_spelling()
   tab.type("Your word", "car")
   tab
 }
 
 test "typing, picking and clearing are dropped" {
   set_time_limit(120s)
-  tab = open_spelling()
+  tab = open_half_typed()
   target = each("Your word", css(".apple[data-id='0'] .skin"), role(:button, "D"), "Clear")
   expect_dropped(tab, each(Progress.all), () => {
     if target == "Your word" { tab.press_in(target, "d") } else { tab.click(target) }
@@ -71,7 +69,7 @@ test "sliding and turning the fence are dropped" {
 
 test "a move that's dropped shows what has been begun since" {
   set_time_limit(120s)
-  tab = open_spelling()
+  tab = open_half_typed()
   expect_dropped(tab, each(Progress.next_word, :next_fence), () => tab.click("Play word"))
 }
 
@@ -144,7 +142,7 @@ test "a drag ends if the tab hears of a later round partway through" {
 }
 
 test "once it has caught up, the tab goes on from the newer word" {
-  tab = open_spelling()
+  tab = open_half_typed()
   miss_moves(tab, other => get_ahead(other, :next_word))
   tab.type("Your word", "c")
   expect tab.is_focused("Your word")
@@ -153,8 +151,7 @@ test "once it has caught up, the tab goes on from the newer word" {
 }
 
 test "a letter that's dropped leaves the field, even if the later round has no word yet" {
-  tab = open_rows(:pip, "orchard", "quizeat")
-  tab.click("Build the fence")
+  tab = open_spelling()
   miss_moves(tab, other => {
     get_ahead(other, :next_choice)
     settle_fence(other)
@@ -173,15 +170,10 @@ test "a fence that's built as the tab shows it doesn't cost the next letter" {
 }
 
 test "a guess that the tab has missed doesn't cost it a letter" {
-  tab = open_rows(:pip, "orchard", "quizeat")
-  settle_fence(tab)
-  pass(tab)
+  tab = open_first_reveal("")
   tab.click("Next round")
   settle_fence(tab)
-  miss_moves(tab, other => {
-    other.type(css("select"), "have no S in them")
-    other.click("Try this hunch")
-  })
+  miss_moves(tab, other => { try_hunch(other, "have no S in them") })
 
   tab.type("Your word", "c")
   expect tab.value("Your word") == "c"
@@ -240,7 +232,7 @@ test "a word that's dropped isn't refused for a stale reason, and can be jotted 
   tab = open_jotted()
   miss_moves(tab, other => other.click("Remove TEA"))
   jot_down(tab, "tea")
-  expect tab.texts(css("#refusal")).join("") == "" and jotted(tab) == ["ORCHARD 16 sunny"]
+  expect refusal(tab) == "" and jotted(tab) == ["ORCHARD 16 sunny"]
   tab.press("enter")
   expect jotted(tab) == ["ORCHARD 16 sunny", "TEA 3 shady"]
 }

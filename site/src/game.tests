@@ -2,7 +2,8 @@
 import random
 import test_tabs { BrowserTab, css, open_tab }
 import ./helpers {
-  jot_down, jotted, miss_moves, open_rows, open_saved, pass, play_word, settle_fence,
+  drawn_fence, jot_down, jotted, jotted_words, letters, miss_moves, open_first_reveal, open_rows,
+  open_saved, open_spelling, pass, play_word, settle_fence, try_hunch,
 }
 import ./rules/helpers as lawns { level, passed_round, rows }
 import ./rules/models { slow_best_word }
@@ -23,8 +24,7 @@ test "a planned fence stays on its own lawn during a visit elsewhere" {
 }
 
 test "a half-typed word outlasts a visit and a reload, and spends the apples that were picked" {
-  tab = open_rows(:pip, "orchard", "quizeat")
-  tab.click("Build the fence")
+  tab = open_spelling()
   tab.type("Your word", "ca")
   tab.click(css(".apple[data-id='5'] .skin"))
   tab.click("Bella")
@@ -36,25 +36,22 @@ test "a half-typed word outlasts a visit and a reload, and spends the apples tha
 }
 
 test "a guess in another tab leaves a half-typed word alone" {
-  tab = open_rows(:pip, "orchard", "quizeat")
-  settle_fence(tab)
-  pass(tab)
+  tab = open_first_reveal("")
   tab.click("Next round")
   settle_fence(tab)
   tab.type("Your word", "orch")
 
   other = open_tab("/")
-  other.type(css("select"), "have no S in them")
-  other.click("Try this hunch")
+  try_hunch(other, "have no S in them")
   expect tab.is_disabled(css("select")) and tab.value("Your word") == "orch"
 }
 
 test "a newcomer's first fence, and the lawn that it was planned on, outlast a reload" {
   tab = open_tab("/")
-  letters = tab.texts(css(".garden .letter"))
+  seen = letters(tab, ".garden")
   tab.type("Turn", "77")
   tab.reload()
-  expect planned(tab) == ("77", "0") and tab.texts(css(".garden .letter")) == letters
+  expect planned(tab) == ("77", "0") and letters(tab, ".garden") == seen
 }
 
 fn is_spelling(tab: BrowserTab) -> Bool { tab.count(css("#word")) == 1 }
@@ -119,13 +116,12 @@ test "a fence can be placed and a word typed when the browser can't save them" {
   tab.type("Slide", "35")
   tab.click("Build the fence")
   tab.type("Your word", "car")
-  expect tab.attribute(css(".fence"), "transform") == "rotate(0) translate(0 35)"
+  expect drawn_fence(tab) == "rotate(0) translate(0 35)"
   expect tab.texts(css("#verdict")) == ["CAR scores 4."]
 }
 
 test "typing in a tab that was frozen in an earlier round leaves the newer word, and shows it" {
-  tab = open_rows(:pip, "orchard", "quizeat")
-  tab.click("Build the fence")
+  tab = open_spelling()
   miss_moves(tab, other => {
     pass(other)
     other.click("Next round")
@@ -138,8 +134,6 @@ test "typing in a tab that was frozen in an earlier round leaves the newer word,
   tab.reload()
   expect tab.is_visible("Round 2 of 8") and tab.value("Your word") == "tea"
 }
-
-fn jotted_words(tab: BrowserTab) -> List<Text> { tab.texts(css(".jottings b")) }
 
 test "the jottings that the next lawn can spell stay, with their own neighbor, through a reload" {
   tab = open_rows(:pip, "orchard", "quizeat")
@@ -160,7 +154,7 @@ test "the jottings that the next lawn can spell stay, with their own neighbor, t
 }
 
 test "a round goes just the same with jottings and a look back as without" {
-  var saves = List<Text?>()
+  var games = List<Text?>()
   for words in ["", "orchard quiz adze zit"] {
     tab = open_rows(:pip, "orchard", "quizeat")
     jot_down(tab, words)
@@ -168,11 +162,11 @@ test "a round goes just the same with jottings and a look back as without" {
     play_word(tab, "road")
     if not words.is_empty() { tab.click("Show a better fence") }
     tab.click("Next round")
-    saves.push(tab.stored(:local, "orchard"))
+    games.push(tab.stored(:local, "orchard"))
     tab.close()
   }
 
-  expect saves[0] is not none and saves[0] == saves[1]
+  expect games[0] is not none and games[0] == games[1]
 }
 
 test "a new season starts with no jottings" {
@@ -199,8 +193,7 @@ test "words can be jotted when the browser can't save them" {
 
 test "a newcomer's first jotting outlasts a reload" {
   tab = open_tab("/")
-  letters = tab.texts(css(".garden .letter")).join("").lower_ascii()
-  word = slow_best_word(letters).upper_ascii()
+  word = slow_best_word(letters(tab, ".garden").lower_ascii()).upper_ascii()
   jot_down(tab, word)
   tab.reload()
   expect jotted_words(tab) == [word]

@@ -1,4 +1,4 @@
-// What the page tests share.
+// What the page tests share. Lawns and rounds are in rules/helpers.tests.
 import json
 import test_tabs { BrowserTab, css, open_blank_tab, open_tab }
 import ./rules/helpers { level, rows }
@@ -6,6 +6,8 @@ import ./rules/lawn { Lawn }
 import ./rules/neighbors { Neighbor }
 import ./rules/round { Round }
 import ./rules/season { Phase }
+
+// Opening a game
 
 const saved_game = """
   \{"current": \{
@@ -43,12 +45,45 @@ pub fn load(
   tab.reload()
 }
 
-pub fn open_phone(width: Int, height: Int) -> BrowserTab {
+// Opens a season's first round on a lawn of two rows, with a level fence planned between them.
+pub fn open_rows(neighbor: Neighbor, top: Str, bottom: Str, is_solved: Bool = false) -> BrowserTab {
+  tab = open_saved(neighbor, rows(top, bottom), :fencing, [], is_solved: is_solved)
+  tab.type("Turn", "0")
+  tab
+}
+
+// Pip's best is QUIZ on the shady side, and the player is left ORCHARD on the sunny side.
+pub fn open_spelling() -> BrowserTab {
+  tab = open_rows(:pip, "orchard", "quizeat")
+  tab.click("Build the fence")
+  tab
+}
+
+// Builds the same fence on the same lawn, and plays the word, or passes if it's empty.
+pub fn open_first_reveal(word: Str, neighbor: Neighbor = :pip, jottings: Str = "") -> BrowserTab {
+  tab = open_rows(neighbor, "orchard", "quizeat")
+  jot_down(tab, jottings)
+  tab.click("Build the fence")
+  play_or_pass(tab, word)
+  tab
+}
+
+// Phones, fingers and the mouse
+
+// The smallest phone that the game has to fit, as a width and a height.
+pub const small_phone = (375, 667)
+pub const phones = [small_phone, (390, 700)]
+
+pub fn open_phone(size: (Int, Int)) -> BrowserTab {
   tab = open_blank_tab()
   tab.add_touch_screen()
-  tab.resize(width, height)
+  tab.resize(size.0, size.1)
   tab.visit("/")
   tab
+}
+
+pub fn open_device(is_touch: Bool) -> BrowserTab {
+  if is_touch { open_phone(small_phone) } else { open_tab("/") }
 }
 
 // Whether there's such an element, and all of them are wholly inside a window of this height.
@@ -57,26 +92,13 @@ pub fn is_in_sight(tab: BrowserTab, target: Str, height: Int) -> Bool {
   not boxes.is_empty() and boxes.all(box => box.y >= -0.5 and box.y + box.height <= F64(height))
 }
 
-// Opens a season's first round on a lawn of two rows, with a level fence planned between them.
-pub fn open_rows(neighbor: Neighbor, top: Str, bottom: Str, is_solved: Bool = false) -> BrowserTab {
-  tab = open_saved(neighbor, rows(top, bottom), :fencing, [], is_solved: is_solved)
-  tab.type("Turn", "0")
-  tab
-}
-
-// Plays ANCHOR against Pip's QUIZ. Round 2 then has AADLSTW in the sun, and DEEHIRS in the shade.
-pub fn play_first_round(tab: BrowserTab) {
-  load(tab, :pip, rows("chadorn", "quizeat"), :spelling(level, :sunny), [])
-  play_word(tab, "anchor")
-}
-
-// Taps or clicks this point of the lawn, whatever is there.
-pub fn press_lawn(tab: BrowserTab, x: F64, y: F64, is_touch: Bool) {
+// Taps or clicks this point of the target, whatever is there, and even if it's disabled.
+pub fn press_at(tab: BrowserTab, target: Str, x: F64, y: F64, is_touch: Bool) {
   if is_touch {
-    tab.finger_down(css(".garden"), x, y)
+    tab.finger_down(target, x, y)
     tab.finger_up()
   } else {
-    tab.point_at(css(".garden"), x, y)
+    tab.point_at(target, x, y)
     tab.pointer_down()
     tab.pointer_up()
   }
@@ -94,9 +116,42 @@ pub fn lawn_points(tab: BrowserTab, target: Str) -> List<(F64, F64)> {
   )
 }
 
+// Playing
+
+// Builds the fence as it stands, or else takes the sunny side of the neighbor's.
+pub fn settle_fence(tab: BrowserTab) {
+  tab.click(if tab.is_visible("Build the fence") { "Build the fence" } else { css("button.sunny") })
+}
+
 pub fn play_word(tab: BrowserTab, word: Str) {
   tab.type("Your word", word)
   tab.click("Play word")
+}
+
+pub fn pass(tab: BrowserTab) {
+  tab.click("Pass")
+  tab.click("Score nothing")
+}
+
+pub fn play_or_pass(tab: BrowserTab, word: Str) {
+  if word.is_empty() { pass(tab) } else { play_word(tab, word) }
+}
+
+// Plays ANCHOR against Pip's QUIZ. Round 2 then has AADLSTW in the sun, and DEEHIRS in the shade.
+pub fn play_first_round(tab: BrowserTab) {
+  load(tab, :pip, rows("chadorn", "quizeat"), :spelling(level, :sunny), [])
+  play_word(tab, "anchor")
+}
+
+pub fn pass_next_round(tab: BrowserTab) {
+  tab.click("Next round")
+  settle_fence(tab)
+  pass(tab)
+}
+
+pub fn try_hunch(tab: BrowserTab, hunch: Str) {
+  tab.type(css("select"), hunch)
+  tab.click("Try this hunch")
 }
 
 pub fn jot_down(tab: BrowserTab, words: Str) {
@@ -120,29 +175,6 @@ pub fn remove_word(tab: BrowserTab, word: Str) {
   tab.click("Back to the lawn")
 }
 
-// The player's own words, as "How to play" lists them.
-pub fn added_words(tab: BrowserTab) -> List<Text> {
-  tab.click("How to play")
-  words = tab.texts(css(".added b"))
-  tab.click("Back to the lawn")
-  words
-}
-
-// Each jotting's word, score and place, in the order that they're shown.
-pub fn jotted(tab: BrowserTab) -> List<Text> { tab.texts(css(".jottings .facts")) }
-
-pub fn jotting(word: Str) -> Text { css(".jottings b", text: word) }
-
-pub fn pass(tab: BrowserTab) {
-  tab.click("Pass")
-  tab.click("Score nothing")
-}
-
-// Builds the fence as it stands, or else takes the sunny side of the neighbor's.
-pub fn settle_fence(tab: BrowserTab) {
-  tab.click(if tab.is_visible("Build the fence") { "Build the fence" } else { css("button.sunny") })
-}
-
 // Another tab plays these moves while this one is frozen, and so doesn't hear of them.
 pub fn miss_moves(tab: BrowserTab, moves: fn(BrowserTab)) {
   keys = ["orchard", "sketches", "additions"]
@@ -155,4 +187,40 @@ pub fn miss_moves(tab: BrowserTab, moves: fn(BrowserTab)) {
   }
 
   other.close()
+}
+
+// Finding and reading what the page shows
+
+pub fn apple(id: Int) -> Text { css(".apple[data-id='{id}'] .letter") }
+
+pub fn jotting(word: Str) -> Text { css(".jottings b", text: word) }
+
+// The letters of the apples inside each match, in capitals.
+pub fn letters(tab: BrowserTab, within: Str) -> Text { tab.texts(css("{within} .letter")).join("") }
+
+pub fn drawn_fence(tab: BrowserTab) -> Text {
+  tab.attribute(css(".fence"), "transform") else panic("the lawn has a fence")
+}
+
+pub fn totals(tab: BrowserTab) -> List<Text> { tab.texts(css(".total strong")) }
+
+pub fn verdict(tab: BrowserTab) -> Text { tab.texts(css("#verdict")).join("") }
+
+pub fn refusal(tab: BrowserTab) -> Text { tab.texts(css("#refusal")).join("") }
+
+// Each jotting's word, score and place, in the order that they're shown.
+pub fn jotted(tab: BrowserTab) -> List<Text> { tab.texts(css(".jottings .facts")) }
+
+pub fn jotted_words(tab: BrowserTab) -> List<Text> { tab.texts(css(".jottings b")) }
+
+// The player's own words, as "How to play" lists them.
+pub fn added_words(tab: BrowserTab) -> List<Text> {
+  tab.click("How to play")
+  words = tab.texts(css(".added b"))
+  tab.click("Back to the lawn")
+  words
+}
+
+pub fn saves(tab: BrowserTab) -> List<Text?> {
+  [tab.stored(:local, "orchard"), tab.stored(:local, "sketches")]
 }

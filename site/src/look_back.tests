@@ -1,36 +1,21 @@
 // The look back, as the page shows it after a round.
 import test_tabs { BrowserTab, css }
-import ./helpers { jot_down, open_rows, pass, play_word, settle_fence }
+import ./helpers {
+  drawn_fence, letters, open_first_reveal, open_rows, pass_next_round, play_word, saves, totals,
+}
 import ./rules/neighbors { Neighbor }
 
 with test_tabs
 
-// Builds the level fence, and plays the word, or passes if it's empty.
-fn open_reveal(neighbor: Neighbor, jotted: Str, played: Str) -> BrowserTab {
-  tab = open_rows(neighbor, "orchard", "quizeat")
-  jot_down(tab, jotted)
-  tab.click("Build the fence")
-  if played.is_empty() { pass(tab) } else { play_word(tab, played) }
-  tab
-}
-
 fn look_back(tab: BrowserTab) -> List<Text> { tab.texts(css(".look-back")) }
 
-fn drawn_fence(tab: BrowserTab) -> Text? { tab.attribute(css(".fence"), "transform") }
-
-fn pile(tab: BrowserTab, within: Str) -> Text { tab.texts(css("{within} .letter")).join("") }
-
-fn saves(tab: BrowserTab) -> List<Text?> {
-  [tab.stored(:local, "orchard"), tab.stored(:local, "sketches")]
-}
-
 test "the better fence is shown on the full lawn, with both words and both leads" {
-  tab = open_reveal(:pip, "", "orchard")
+  tab = open_first_reveal("orchard")
   expect look_back(tab) == ["With your words, your fence has a lead of 4."]
     and tab.count(css(".spent")) == 11
   tab.click("Show a better fence")
   expect look_back(tab) == ["This fence has a lead of 9, and yours 4."]
-  expect pile(tab, ".yours") == "ACDHOQRR" and pile(tab, ".theirs") == "AEITUZ"
+  expect letters(tab, ".yours") == "ACDHOQRR" and letters(tab, ".theirs") == "AEITUZ"
   expect tab.texts(css(".turn dd")) == ["ORCHARD 16", "ZIT 7"]
   expect tab.count(css(".garden .apple")) == 14 and tab.count(css(".spent")) == 0
 
@@ -41,10 +26,10 @@ test "the better fence is shown on the full lawn, with both words and both leads
 }
 
 test "looking back changes nothing, and the player can go straight on" {
-  tab = open_reveal(:pip, "", "orchard")
+  tab = open_first_reveal("orchard")
   before = saves(tab)
   tab.click("Show a better fence")
-  expect saves(tab) == before and tab.texts(css(".total strong")) == ["16", "12"]
+  expect saves(tab) == before and totals(tab) == ["16", "12"]
   expect tab.texts(css(".known li")) == ["quiz", "arch"]
 
   tab.click("Next round")
@@ -52,66 +37,62 @@ test "looking back changes nothing, and the player can go straight on" {
     expect tab.count(css(".apple[data-id='{id}']")) == Int(id >= 11)
   }
 
-  expect tab.is_visible("Pick a side") and tab.texts(css(".total strong")) == ["16", "12"]
+  expect tab.is_visible("Pick a side") and totals(tab) == ["16", "12"]
 }
 
 test "building the fence that's drawn gives the sides and the word that were shown" {
-  (neighbor, jotted, word) = each((Neighbor.pip, "", "orchard"), (Neighbor.bella, "quiz", "quiz"))
-  tab = open_reveal(neighbor, jotted, "orchard")
+  (neighbor, jottings, word) = each((Neighbor.pip, "", "orchard"), (Neighbor.bella, "quiz", "quiz"))
+  tab = open_first_reveal("orchard", neighbor: neighbor, jottings: jottings)
   tab.click("Show a better fence")
-  numbers = (drawn_fence(tab) else "").replace("rotate(", "").replace(") translate(0", "")
+  numbers = drawn_fence(tab).replace("rotate(", "").replace(") translate(0", "")
   [angle, offset] = numbers.replace(")", "").words().list().filter_map(it => it.to_int()) else {
     panic("a fence has an angle and an offset")
   }
 
-  (yours, gates) = (pile(tab, ".yours"), tab.texts(css(".gate")))
+  (yours, gates) = (letters(tab, ".yours"), tab.texts(css(".gate")))
   theirs = tab.texts(css(".theirs dd b")).join("")
 
   again = open_rows(neighbor, "orchard", "quizeat")
   again.type("Turn", "{(angle + 180) % 360 - 180}")
   again.type("Slide", "{offset}")
   again.click("Build the fence")
-  expect pile(again, ".rack") == yours and again.texts(css(".gate")) == gates
+  expect letters(again, ".rack") == yours and again.texts(css(".gate")) == gates
   play_word(again, word)
-  expect pile(again, ".theirs") == theirs
+  expect letters(again, ".theirs") == theirs
   expect look_back(again)[0].starts_with("No fence does better")
 }
 
 test "the same fence is shown after a reload, and only when it's asked for" {
-  tab = open_reveal(:pip, "orchard quiz tea", "")
+  tab = open_first_reveal("", jottings: "orchard quiz tea")
   tab.click("Show a better fence")
   expect look_back(tab) == ["This fence has a lead of 9, and yours 4."]
   shown = drawn_fence(tab)
   tab.reload()
   expect drawn_fence(tab) == "rotate(0) translate(0 0)"
   tab.click("Show a better fence")
-  expect drawn_fence(tab) == shown and tab.texts(css(".total strong")) == ["0", "12"]
+  expect drawn_fence(tab) == shown and totals(tab) == ["0", "12"]
 
-  for _ in 0..2 {
-    tab.click("Next round")
-    settle_fence(tab)
-    pass(tab)
-  }
+  for _ in 0..2 { pass_next_round(tab) }
 
   expect tab.is_visible("Round 3 of 8") and not tab.is_visible("Show my fence")
 }
 
 test "the reveal says when no fence does better" {
-  tab = open_reveal(:bella, "", "orchard")
+  tab = open_first_reveal("orchard", neighbor: :bella)
   expect look_back(tab) == ["No fence does better with your words. Yours has a lead of 5."]
   expect not tab.is_visible("Show a better fence")
 }
 
 test "a jotting can give a better fence, on which the neighbor has no word" {
-  tab = open_reveal(:bella, "quiz", "orchard")
+  tab = open_first_reveal("orchard", neighbor: :bella, jottings: "quiz")
   tab.click("Show a better fence")
   expect look_back(tab) == ["This fence has a lead of 12, and yours 5."]
-  expect pile(tab, ".yours.shady") == "AEIOQUZ" and pile(tab, ".theirs.sunny") == "ACDHRRT"
+  expect letters(tab, ".yours.shady") == "AEIOQUZ" and letters(tab, ".theirs.sunny") == "ACDHRRT"
   expect tab.texts(css(".turn dd")) == ["QUIZ 12", "none"]
   expect tab.texts(css(".gate.shady")) == ["You"] and tab.count(css(".gate.sunny .face")) == 1
 }
 
 test "there's no look back after a pass with nothing jotted" {
-  tab = open_reveal(:pip, "", "")
+  tab = open_first_reveal("")
   expect look_back(tab) == [] and not tab.is_visible("Show a better fence")
 }

@@ -1,7 +1,8 @@
 // The game, the jottings and the player's words are saved apart, so full storage may lose just one.
 import test_tabs { BrowserTab, css }
 import ./helpers {
-  add_words, added_words, jot_down, jotted, open_rows, pass, play_word, settle_fence,
+  add_words, added_words, jot_down, jotted, jotted_words, letters, open_rows, pass, play_or_pass,
+  play_word, settle_fence,
 }
 import ./rules/models { slow_best_of, slow_best_word }
 
@@ -34,13 +35,13 @@ test "a jotting from a round that couldn't be saved doesn't turn up on a lawn th
   play_word(tab, "anchor")
   tab.click("Next round")
   jot_down(tab, "whistle date")
-  expect tab.texts(css(".jottings b")) == ["WHISTLE", "DATE"]
+  expect jotted_words(tab) == ["WHISTLE", "DATE"]
 
   tab.store(:local, "orchard", last_saved, is_heard: false)
   tab.reload()
   pass(tab)
   tab.click("Next round")
-  expect tab.texts(css(".jottings b")) == ["DATE"]
+  expect jotted_words(tab) == ["DATE"]
 }
 
 test "adding such a word again doesn't jot it" {
@@ -52,22 +53,18 @@ test "adding such a word again doesn't jot it" {
   expect jotted(tab) == ["CHADOR 13 sunny"]
 }
 
-fn jotted_words(tab: BrowserTab) -> List<Text> {
-  tab.texts(css(".jottings b")).map(word => word.lower_ascii())
-}
-
 // `lawns` has the letters of each round so far.
 data SavedGame { text: Text?, lawns: List<Text>, is_revealed: Bool }
 data SavedJottings { text: Text?, round: Int, words: List<Text> }
-data Saves { games: List<SavedGame> = [], jottings: List<SavedJottings> = [] }
+data History { games: List<SavedGame> = [], jottings: List<SavedJottings> = [] }
 
 // Plays three rounds, with a pass wherever there's no word, and notes all that's saved on the way.
-fn Saves.play(edit self, words: [Str]) {
+fn History.play(edit self, words: [Str]) {
   tab = open_rows(:pip, "chadorn", "quizeat")
   add_words(tab, "chador")
   var lawns = List<Text>()
   for round, word in words {
-    lawns.push(tab.texts(css(".garden .letter")).join("").lower_ascii())
+    lawns.push(letters(tab, ".garden").lower_ascii())
     earlier = tab.stored(:local, "sketches")
     jot_down(tab, ["chador quiz date", "whistle anchor tale", slow_best_word(lawns[round])][round])
     expect tab.stored(:local, "sketches") != earlier
@@ -79,7 +76,7 @@ fn Saves.play(edit self, words: [Str]) {
 
     @games.push(SavedGame { text: tab.stored(:local, "orchard"), lawns, is_revealed: false })
     settle_fence(tab)
-    if word.is_empty() { pass(tab) } else { play_word(tab, word) }
+    play_or_pass(tab, word)
     if word.is_empty() and round % 2 == 0 {
       @games.push(SavedGame { text: tab.stored(:local, "orchard"), lawns, is_revealed: true })
     }
@@ -92,16 +89,18 @@ fn Saves.play(edit self, words: [Str]) {
   tab.close()
 }
 
+fn spells(lawn: Str, word: Str) -> Bool { slow_best_of([word], lawn) == word }
+
 test "with any mix of what was ever saved, the jottings are just those that are listed and on the lawn" {
   set_time_limit(120s)
-  var saves = Saves {}
-  saves.play(["anchor", "salad", ""])
-  saves.play(["", "", ""])
+  var history = History {}
+  history.play(["anchor", "salad", ""])
+  history.play(["", "", ""])
   tab = open_rows(:pip, "chadorn", "quizeat")
   (additions, is_added) =
     each<(Text?, Bool)>((`{"words": ["chador"]}`, true), (none, false), ("not words", false))
-  for game in saves.games {
-    for jottings in saves.jottings {
+  for game in history.games {
+    for jottings in history.jottings {
       tab.store(:local, "orchard", game.text, is_heard: false)
       tab.store(:local, "sketches", jottings.text, is_heard: false)
       tab.store(:local, "additions", additions, is_heard: false)
@@ -110,8 +109,8 @@ test "with any mix of what was ever saved, the jottings are just those that are 
       // A word has to have been on every lawn since it was saved.
       rightful = jottings.words.filter(
         word => jottings.round < game.lawns.size
-          and (is_added or word != "chador")
-          and game.lawns[jottings.round..].all(letters => slow_best_of([word], letters) == word)
+          and (is_added or word != "CHADOR")
+          and game.lawns[jottings.round..].all(lawn => spells(lawn, word.lower_ascii()))
       )
 
       if game.is_revealed {

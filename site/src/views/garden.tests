@@ -1,13 +1,11 @@
 import test_tabs { BoundingBox, BrowserTab, css, open_blank_tab, open_tab, wait }
-import ../helpers { lawn_points, load, open_phone, open_saved, press_lawn }
+import ../helpers { drawn_fence, lawn_points, load, open_device, open_saved, press_at }
 import ../rules/helpers as lawns { along_the_hedge, passed_round, ring }
 import ../rules/season { Phase }
 
 with test_tabs
 
 const garden = css(".garden")
-
-fn drawn_fence(tab: BrowserTab) -> Text { tab.attribute(css(".fence"), "transform") else "none" }
 
 fn center(box: BoundingBox) -> Spot {
   Spot { x: box.x + box.width / 2.0, y: box.y + box.height / 2.0 }
@@ -84,9 +82,7 @@ test "an apple that has rolled up to a gate can be picked by its letter" {
   set_time_limit(120s)
   tab = open_saved(:pip, ring("orchardquizeat"), :spelling(along_the_hedge, :shady), [])
   wait(2s)
-  tab.point_at(garden, 0.0, 302.0)
-  tab.pointer_down()
-  tab.pointer_up()
+  press_at(tab, garden, 0.0, 302.0, false)
   expect tab.value("Your word") == "o"
 }
 
@@ -121,7 +117,7 @@ test "wherever the lawn is pressed, a side is taken just when that's on its sun 
   fence = each(Fence { angle: 130, offset: -60 }, along_the_hedge)
   lawn = ring("orchardquizeat")
   passed = passed_round(:pip, lawn, fence: fence)
-  tab = if is_touch { open_phone(375, 667) } else { open_tab("/") }
+  tab = open_device(is_touch)
   tab.set_reduced_motion(true)
   load(tab, :pip, lawn, :choosing(fence), [passed])
   before = tab.stored(:local, "orchard")
@@ -137,7 +133,7 @@ test "wherever the lawn is pressed, a side is taken just when that's on its sun 
   }
 
   for (x, y) in elsewhere {
-    press_lawn(tab, x, y, is_touch)
+    press_at(tab, garden, x, y, is_touch)
     is_unchanged = tab.stored(:local, "orchard") == before
     expect is_unchanged
   }
@@ -145,7 +141,7 @@ test "wherever the lawn is pressed, a side is taken just when that's on its sun 
   // This is the gate's outer half, which no apple reaches.
   for i, side in Side.all {
     load(tab, :pip, lawn, :choosing(fence), [passed])
-    press_lawn(tab, gates[i].0 * 1.06, gates[i].1 * 1.06, is_touch)
+    press_at(tab, garden, gates[i].0 * 1.06, gates[i].1 * 1.06, is_touch)
     expect tab.texts(css(".gate.{side.name}")) == ["You"]
   }
 }

@@ -1,5 +1,5 @@
 import test_tabs { BrowserTab, css }
-import ../helpers { jot_down, jotted, jotting, open_rows, open_saved }
+import ../helpers { jot_down, jotted, jotting, open_rows, open_saved, refusal, totals }
 import ../rules/helpers as lawns { level, passed_round, rows }
 
 with test_tabs
@@ -17,7 +17,7 @@ fn open_four() -> BrowserTab {
 fn refusal_of(tab: BrowserTab, word: Str) -> Text {
   tab.type(field, word)
   tab.press("enter")
-  tab.texts(css("#refusal")).join("")
+  refusal(tab)
 }
 
 test "Enter jots a word and makes no move, and each jotting follows the fence" {
@@ -53,7 +53,7 @@ test "a word that doesn't qualify is refused with its reason, and so is a sevent
   expect jotted(tab)[3..] == ["CARD 6 sunny", "CHAR 6 sunny", "TEA 3 shady"]
 
   tab.click("Remove TEA")
-  expect tab.texts(css("#refusal")).join("") == "" and tab.is_focused(field)
+  expect refusal(tab) == "" and tab.is_focused(field)
   tab.click("Jot it")
   expect jotted(tab)[3..] == ["CARD 6 sunny", "CHAR 6 sunny", "DATE 5 cut"]
 }
@@ -62,10 +62,10 @@ test "a reason goes when the word is changed, and neither follows the player els
   tab = open_four()
   expect refusal_of(tab, "roam") != ""
   tab.type(field, "roa")
-  expect tab.texts(css("#refusal")).join("") == ""
+  expect refusal(tab) == ""
   expect refusal_of(tab, "") != ""
   tab.click("Bella")
-  expect tab.texts(css("#refusal")).join("") == ""
+  expect refusal(tab) == ""
   tab.type(field, "roa")
   tab.click("Pip")
   expect tab.value(field) == ""
@@ -109,7 +109,7 @@ test "pressing a jotting of the player's side fills the field, and doesn't play 
 
   tab.type("Your word", "SEAL")
   tab.click(jotting("SNAKE"))
-  expect tab.value("Your word") == "snake" and tab.texts(css(".total strong"))[0] == "0"
+  expect tab.value("Your word") == "snake" and totals(tab)[0] == "0"
   expect tab.texts(css("#verdict")) == ["SNAKE scores 9, including 2 for its length."]
   tab.press("enter")
   expect tab.texts(css(".yours .played strong")) == ["+9"] and jotted(tab) == []

@@ -1,31 +1,20 @@
 import test_tabs { BrowserTab, css }
-import ../helpers { open_rows, pass, play_word, settle_fence }
+import ../helpers { open_first_reveal, open_rows, pass, pass_next_round, play_word, try_hunch }
 import ../rules/fence { Side }
 import ../rules/neighbors { Neighbor }
 
 with test_tabs
 
-fn guess(tab: BrowserTab, hunch: Str) {
-  tab.type(css("select"), hunch)
-  tab.click("Try this hunch")
-}
-
-fn open_first_reveal() -> BrowserTab {
+test "there's no hunch to try until a round has been played" {
   tab = open_rows(:pip, "orchard", "quizeat")
   expect tab.count(css("select")) == 0
   tab.click("Build the fence")
   play_word(tab, "chord")
-  tab
-}
-
-fn pass_next_round(tab: BrowserTab) {
-  tab.click("Next round")
-  settle_fence(tab)
-  pass(tab)
+  expect tab.count(css("select")) == 1
 }
 
 test "the notebook lists what this neighbor found and missed" {
-  tab = open_first_reveal()
+  tab = open_first_reveal("chord")
   expect tab.texts(css(".known li")) == ["quiz", "arch"]
   expect tab.texts(css(".missed li")) == ["chord", "orchard"]
   tab.click("Bella")
@@ -33,8 +22,8 @@ test "the notebook lists what this neighbor found and missed" {
 }
 
 test "a wrong hunch uses up the round's guess, even after a reload" {
-  tab = open_first_reveal()
-  guess(tab, "have no S in them")
+  tab = open_first_reveal("chord")
+  try_hunch(tab, "have no S in them")
   tab.reload()
   expect tab.is_disabled(css("select")) and not tab.is_visible("Try this hunch")
   expect tab.is_visible(
@@ -42,20 +31,20 @@ test "a wrong hunch uses up the round's guess, even after a reload" {
   )
 
   pass_next_round(tab)
-  guess(tab, "have four letters or fewer")
+  try_hunch(tab, "have four letters or fewer")
   expect tab.is_visible("Pip knows only words that have four letters or fewer.")
 }
 
 test "once the habit is known, the side that the neighbor would take is marked, and it's right" {
   set_time_limit(120s)
   turn = each("-20", "160", "70")
-  tab = open_first_reveal()
+  tab = open_first_reveal("chord")
   pass_next_round(tab)
   tab.click("Next round")
   tab.type("Turn", turn)
   expect tab.count(css(".eyed")) == 0
 
-  guess(tab, "have four letters or fewer")
+  try_hunch(tab, "have four letters or fewer")
   expect tab.texts(css(".eyed")) == ["Pip’s pick"]
   eyed = if tab.count(css(".side-card.sunny .eyed")) == 1 { "sunny" } else { "shady" }
   expect tab.count(css(".gate.{eyed} .face")) == 1

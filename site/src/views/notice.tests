@@ -1,5 +1,5 @@
 import test_tabs { BrowserTab, css, open_tab, wait }
-import ../helpers { is_in_sight, load, open_phone, pass }
+import ../helpers { drawn_fence, is_in_sight, load, open_phone, pass, phones }
 import ../rules/helpers as lawns { level, rows }
 
 with test_tabs
@@ -22,7 +22,7 @@ test "a save that can't be read is told of until the first move, and is kept asi
   expect not tab.is_visible(message)
   tab.reload()
   expect not tab.is_visible(message) and tab.is_visible("Spell a word")
-  expect tab.attribute(css(".fence"), "transform") == "rotate(77) translate(0 0)"
+  expect drawn_fence(tab) == "rotate(77) translate(0 0)"
   expect tab.stored(:local, "orchard.unread") == "not a game"
 }
 
@@ -97,8 +97,8 @@ test "a first move in another tab ends the notice here too" {
 
 test "on a phone the notice is in sight, and neither covers the game nor pushes its button down" {
   set_time_limit(120s)
-  (width, height) = each((375, 667), (390, 700))
-  tab = open_phone(width, height)
+  (width, height) = each(phones)
+  tab = open_phone((width, height))
   button = tab.bounding_box("Build the fence")
   load_text(tab, "not a game")
   expect is_in_sight(tab, css(".notice"), height)

@@ -1,5 +1,7 @@
-import test_tabs { BrowserTab, css }
-import ../helpers { open_rows, open_saved, pass, play_word, settle_fence }
+import test_tabs { css }
+import ../helpers {
+  letters, open_first_reveal, open_rows, open_saved, pass, play_word, settle_fence,
+}
 import ../rules/dictionary { built_in }
 import ../rules/helpers as lawns { level, rows }
 import ../rules/models { slow_best_of, slow_score, slow_vocabulary }
@@ -8,11 +10,9 @@ import ../rules/neighbors { Neighbor }
 with test_tabs
 
 test "both words are shown, with the best on each side" {
-  tab = open_rows(:pip, "orchard", "quizeat")
-  tab.click("Build the fence")
-  play_word(tab, "road")
-  expect tab.texts(css(".yours .letter")).join("") == "ROAD"
-  expect tab.texts(css(".theirs .letter")).join("") == "QUIZ"
+  tab = open_first_reveal("road")
+  expect letters(tab, ".yours") == "ROAD"
+  expect letters(tab, ".theirs") == "QUIZ"
   expect tab.texts(css(".played strong")) == ["+5", "+12"]
   expect tab.texts(css(".yours dt")) == ["Best word there", "Best that Pip knows"]
   expect tab.texts(css(".yours dd")) == ["ORCHARD 16", "ARCH 6"]
@@ -25,7 +25,7 @@ test "a neighbor who knows longer words takes the other side of the same fence" 
   tab = open_rows(:quince, "orchard", "quizeat")
   tab.click("Build the fence")
   play_word(tab, "quiz")
-  expect tab.texts(css(".theirs .letter")).join("") == "ORCHARD"
+  expect letters(tab, ".theirs") == "ORCHARD"
   expect tab.texts(css(".yours dt")) == ["★ Best word there", "Best that Dr. Quince knows"]
   expect tab.texts(css(".yours dd")) == ["QUIZ 12", "QUIET 11"]
 }
@@ -44,7 +44,7 @@ test "a round that's won or tied says so, and is marked on the scoreboard" {
 test "the best word on the neighbor's side is shown when the neighbor didn't know it" {
   tab = open_saved(:pip, rows("orchard", "quizeat"), :spelling(level, :shady), [])
   play_word(tab, "quiz")
-  expect tab.texts(css(".theirs .letter")).join("") == "ARCH"
+  expect letters(tab, ".theirs") == "ARCH"
   expect tab.texts(css(".theirs dl")) == ["Best word there ORCHARD 16"]
 }
 
@@ -61,10 +61,6 @@ test "a side that has no word shows none, and passing there earns no star" {
   expect tab.texts(css(".yours dl .line")) == ["Best word there none", "Best that Pip knows none"]
 }
 
-fn letters(tab: BrowserTab, within: Str) -> Text {
-  tab.texts(css("{within} .letter")).join("").lower_ascii()
-}
-
 fn with_score(word: Str) -> Text {
   if word.is_empty() { "none" } else { "{word.upper_ascii()} {slow_score(word)}" }
 }
@@ -76,12 +72,13 @@ test "each neighbor takes and plays the best word that it knows, whoever divides
   tab = open_rows(neighbor, "strewed", "bachiou")
   for round in 1..=3 {
     settle_fence(tab)
-    (yours, theirs) = (letters(tab, ".rack"), letters(tab, ".apple:not(.pickable)"))
+    (yours, theirs) =
+      (letters(tab, ".rack").lower_ascii(), letters(tab, ".apple:not(.pickable)").lower_ascii())
     (left_behind, played) = (slow_best_of(known, yours), slow_best_of(known, theirs))
     if round != 2 { expect slow_score(played) >= slow_score(left_behind) }
 
     pass(tab)
-    expect letters(tab, ".theirs") == played
+    expect letters(tab, ".theirs").lower_ascii() == played
     expect tab.texts(css(".yours dd"))
       == [with_score(slow_best_of(built_in.all, yours)), with_score(left_behind)]
     tab.click("Next round")

@@ -1,15 +1,11 @@
-import test_tabs { BrowserTab, css }
-import ../helpers { open_rows, open_saved, pass, play_word, settle_fence }
+import test_tabs { css }
+import ../helpers { letters, open_rows, open_saved, pass, play_or_pass, settle_fence, totals }
 import ../rules/dictionary { built_in }
 import ../rules/helpers as lawns { level, rows }
 import ../rules/models { slow_best_word, slow_score }
 import ../rules/round { Round, gather }
 
 with test_tabs
-
-fn letters(tab: BrowserTab, within: Str) -> Text {
-  tab.texts(css("{within} .letter")).join("").lower_ascii()
-}
 
 fn cell(word: Str) -> Text {
   if word.is_empty() { "no word" } else { "{word.upper_ascii()} {slow_score(word)}" }
@@ -24,20 +20,20 @@ test "a season is won, and its totals and its ledger match what was played" {
     expect tab.is_visible("Round {round} of 8")
     expect tab.is_visible("Build the fence") == (round % 2 == 1)
     settle_fence(tab)
-    best = slow_best_word(letters(tab, ".rack"))
-    their_best = slow_best_word(letters(tab, ".apple:not(.pickable)"))
+    best = slow_best_word(letters(tab, ".rack").lower_ascii())
+    their_best = slow_best_word(letters(tab, ".apple:not(.pickable)").lower_ascii())
 
     // One pass makes the points that were found differ from the points that were there.
     word = if round == 3 { "" } else { best }
-    if word.is_empty() { pass(tab) } else { play_word(tab, word) }
-    their_word = letters(tab, ".theirs")
+    play_or_pass(tab, word)
+    their_word = letters(tab, ".theirs").lower_ascii()
     cells += [cell(word), "Best: {cell(best)}", cell(their_word), "Best: {cell(their_best)}"]
     yours += slow_score(word)
     theirs += slow_score(their_word)
     your_apples += word.size
     their_apples += their_word.size
     possible += slow_score(best)
-    expect tab.texts(css(".total strong")) == ["{yours}", "{theirs}"]
+    expect totals(tab) == ["{yours}", "{theirs}"]
     tab.click(if round < 8 { "Next round" } else { "End the season" })
   }
 
@@ -56,7 +52,7 @@ test "a season is won, and its totals and its ledger match what was played" {
   expect tab.is_visible("Round 1 of 8") and tab.texts(css(".who h2")) == ["Captain Rook"]
   tab.click(css(".lane .name", text: "Pip"))
   tab.click("Play another season")
-  expect tab.texts(css(".total strong")) == ["0", "0"] and tab.count(css(".lane .rosette")) == 1
+  expect totals(tab) == ["0", "0"] and tab.count(css(".lane .rosette")) == 1
 }
 
 test "a season of passes is lost, and wins no rosette" {
@@ -68,7 +64,7 @@ test "a season of passes is lost, and wins no rosette" {
     tab.click(if round < 8 { "Next round" } else { "End the season" })
   }
 
-  expect tab.is_visible("Odile wins the season by {tab.texts(css(".total strong"))[1]}")
+  expect tab.is_visible("Odile wins the season by {totals(tab)[1]}")
   expect tab.is_visible("You’ve won 0 of 1 season against Odile.")
   expect tab.count(css(".rosette")) == 0
 
@@ -85,7 +81,7 @@ test "a tied season says so, and isn't counted as a win" {
     :over,
     List.filled(8, Round(built_in, :pip, lawn, level, :shady, play)),
   )
-  expect tab.texts(css(".total strong")) == ["48", "48"] and tab.is_visible("The season is a tie")
+  expect totals(tab) == ["48", "48"] and tab.is_visible("The season is a tie")
   expect tab.is_visible("You’ve won 0 of 1 season against Pip.")
   expect tab.count(css(".rosette")) == 0 and not tab.is_visible("Call on Captain Rook")
 }

@@ -1,28 +1,21 @@
 import test_tabs { BrowserTab, css, open_tab, role, wait }
 import ../helpers {
-  is_in_sight, jot_down, jotting, lawn_points, load, open_phone, open_rows, open_saved, play_word,
-  press_lawn,
+  apple, is_in_sight, jot_down, jotting, lawn_points, letters, load, open_device, open_phone,
+  open_rows, open_saved, open_spelling, phones, play_word, press_at, small_phone, totals, verdict,
 }
 import ../rules/helpers as lawns { along_the_hedge, level, passed_round, rows }
 
 with test_tabs
 
-// Pip's best is QUIZ on the shady side, and the player is left ORCHARD on the sunny side.
-fn open_spelling() -> BrowserTab {
-  tab = open_rows(:pip, "orchard", "quizeat")
-  tab.click("Build the fence")
-  tab
-}
-
 fn advice_on(tab: BrowserTab, word: Str) -> Text {
   tab.type("Your word", word)
-  tab.texts(css("#verdict")).join("")
+  verdict(tab)
 }
 
 test "the neighbor takes the side it likes, and the player is left the other" {
   tab = open_spelling()
   expect tab.is_visible("Pip took the shady side, so the sunny side is yours.")
-  expect tab.texts(css(".rack .letter")).join("") == "ACDHORR"
+  expect letters(tab, ".rack") == "ACDHORR"
   expect tab.count(css(".gate.shady .face")) == 1 and tab.texts(css(".gate.sunny")) == ["You"]
   expect tab.is_focused("Your word")
 }
@@ -48,7 +41,7 @@ test "the shortest and longest words are played, and so is one that no neighbor 
   tab = open_saved(:pip, rows("strains", "edoubly"), :spelling(along_the_hedge, :sunny), [])
   expect advice_on(tab, "industrys") == "A word can have 8 letters at most."
   play_word(tab, word)
-  expect tab.texts(css(".yours .letter")).join("") == word.upper_ascii()
+  expect letters(tab, ".yours") == word.upper_ascii()
   expect tab.texts(css(".yours .played strong")) == [points]
 }
 
@@ -106,8 +99,8 @@ test "a half-typed word doesn't follow the player to another neighbor" {
 
 test "on a phone, a word that's picked on the lawn is in sight with its score and the button" {
   set_time_limit(120s)
-  (width, height) = each((375, 667), (390, 700))
-  tab = open_phone(width, height)
+  (width, height) = each(phones)
+  tab = open_phone((width, height))
   load(tab, :pip, rows("orchard", "quizeat"), :fencing, [])
   tab.finger_down(css(".garden"), -200.0, -40.0)
   tab.finger_move(css(".garden"), 200.0, -40.0)
@@ -117,7 +110,7 @@ test "on a phone, a word that's picked on the lawn is in sight with its score an
   in_use = css(".pickable .skin, #word, #verdict, .turn .primary")
   for id in 0..7 {
     expect is_in_sight(tab, in_use, height)
-    tab.tap(css(".apple[data-id='{id}'] .letter"))
+    tab.tap(apple(id))
   }
 
   expect tab.value("Your word") == "orchard" and tab.is_enabled("Play word")
@@ -126,10 +119,6 @@ test "on a phone, a word that's picked on the lawn is in sight with its score an
 }
 
 const pass_question = "Pass this round?"
-
-fn totals(tab: BrowserTab) -> List<Text> { tab.texts(css(".total strong")) }
-
-fn apple(id: Int) -> Text { css(".apple[data-id='{id}'] .letter") }
 
 test "after Pass and Keep looking, Enter plays the apples that were clicked, if they're a word" {
   tab = open_rows(:pip, "chadorn", "quizeat")
@@ -174,19 +163,6 @@ fn begin_word(tab: BrowserTab) {
   tab.type("Your word", "char")
 }
 
-// Unlike a click or a tap, this presses a target that's disabled too.
-fn press_on(tab: BrowserTab, target: Str, is_touch: Bool) {
-  box = tab.bounding_box(target)
-  if is_touch {
-    tab.finger_down(target, box.width / 2.0, box.height / 2.0)
-    tab.finger_up()
-  } else {
-    tab.point_at(target, box.width / 2.0, box.height / 2.0)
-    tab.pointer_down()
-    tab.pointer_up()
-  }
-}
-
 test "Enter plays the word after any apple or jotting is pressed, whatever had the focus" {
   set_time_limit(120s)
   is_touch = each(false, true)
@@ -198,7 +174,7 @@ test "Enter plays the word after any apple or jotting is pressed, whatever had t
     (css(".jottings li", showing: "QUIZ"), "6"),
   )
 
-  tab = if is_touch { open_phone(375, 667) } else { open_tab("/") }
+  tab = open_device(is_touch)
   tab.set_reduced_motion(true)
   begin_word(tab)
   begun = (tab.stored(:local, "orchard"), tab.stored(:local, "sketches"))
@@ -210,9 +186,10 @@ test "Enter plays the word after any apple or jotting is pressed, whatever had t
     tab.focus(earlier)
     if target.contains("data-id") {
       (x, y) = lawn_points(tab, target)[0]
-      press_lawn(tab, x, y, is_touch)
+      press_at(tab, css(".garden"), x, y, is_touch)
     } else {
-      press_on(tab, target, is_touch)
+      box = tab.bounding_box(target)
+      press_at(tab, target, box.width / 2.0, box.height / 2.0, is_touch)
     }
 
     // The field's focus is what brings up a phone's keyboard.
@@ -232,9 +209,9 @@ test "an apple or a jotting that's pressed by a key keeps the focus, and plays n
 
 test "a tap on an apple neither scrolls a phone nor puts its keyboard away" {
   set_time_limit(120s)
-  (width, height) = each((375, 667), (667, 375))
+  sideways = (small_phone.1, small_phone.0)
+  tab = open_phone(each(small_phone, sideways))
   is_typing = each(false, true)
-  tab = open_phone(width, height)
   tab.set_reduced_motion(true)
   begin_word(tab)
   tab.focus(if is_typing { "Your word" } else { "Pass" })
