@@ -1,8 +1,9 @@
 // Words that the player adds to the list.
-import test_tabs { BrowserTab, css, open_tab }
+import test_tabs { css, open_tab }
 import ./helpers {
-  add_words, added_words, drawn_fence, jot_down, jotted, jotted_words, letters, load, miss_moves,
-  open_rows, open_saved, pass, pass_next_round, play_word, refusal, remove_word, totals, verdict,
+  add_words, added_words, best_on_your_side, drawn_fence, jot_down, jotted, letters, load,
+  open_rows, open_saved, pass, pass_next_round, play_word, refusal, remove_word, totals, unlisted,
+  verdict,
 }
 import ./rules/dictionary { built_in }
 import ./rules/helpers as lawns { level, passed_round, rows }
@@ -11,10 +12,7 @@ import ./rules/neighbors { Neighbor }
 with test_tabs
 
 const add = "Add to the list"
-const unlisted = "That isn't in the word list."
 const chador_scores = "CHADOR scores 13, including 4 for its length."
-
-fn best_on_your_side(tab: BrowserTab) -> Text { tab.texts(css(".yours dl .line"))[0] }
 
 test "a word that's refused in spelling is added by the button alone, and can then be played" {
   tab = open_rows(:pip, "chadorn", "quizeat")
@@ -255,85 +253,6 @@ test "two open tabs see each other's words at once" {
   expect added_words(tab) == ["CAROTID", "CHADOR"]
   remove_word(other, "CHADOR")
   expect added_words(tab) == ["CAROTID"]
-}
-
-test "a frozen tab loses no word that another has added, and brings back none that it removed" {
-  tab = open_rows(:pip, "chadorn", "quizeat")
-  add_words(tab, "zoa zorn")
-  jot_down(tab, "carotid")
-  miss_moves(tab, other => {
-    add_words(other, "chador")
-    remove_word(other, "ZOA")
-  })
-
-  is_adding = each(true, false)
-  if is_adding { tab.click(add) } else { remove_word(tab, "ZORN") }
-  for _ in 0..2 {
-    expect added_words(tab).join(" ") == if is_adding { "CAROTID CHADOR ZORN" } else { "CHADOR" }
-    tab.reload()
-  }
-}
-
-test "a frozen tab can jot a word that another has added, and can't jot one that it has removed" {
-  tab = open_rows(:pip, "chadorn", "quizeat")
-  miss_moves(tab, other => add_words(other, "chador carotid"))
-  jot_down(tab, "chador")
-  miss_moves(tab, other => remove_word(other, "CAROTID"))
-  jot_down(tab, "carotid")
-  expect refusal(tab) == unlisted and jotted(tab) == ["CHADOR 13 sunny"]
-}
-
-test "adding a word in a frozen tab leaves it jotted, if another has added and jotted it" {
-  tab = open_rows(:pip, "chadorn", "quizeat")
-  jot_down(tab, "chador")
-  miss_moves(tab, other => {
-    add_words(other, "chador")
-    other.press("enter")
-  })
-
-  tab.click(add)
-  expect jotted(tab) == ["CHADOR 13 sunny"]
-}
-
-test "a frozen tab can't play a word that another has removed" {
-  tab = open_rows(:pip, "chadorn", "quizeat")
-  add_words(tab, "chador")
-  tab.click("Build the fence")
-  tab.type("Your word", "chador")
-  miss_moves(tab, other => remove_word(other, "CHADOR"))
-  tab.click("Play word")
-  expect totals(tab) == ["0", "0"] and verdict(tab) == unlisted
-}
-
-test "a round that's played in a frozen tab is revealed with another tab's words" {
-  tab = open_rows(:pip, "chadorn", "quizeat")
-  tab.click("Build the fence")
-  miss_moves(tab, other => {
-    other.type("Your word", "chador")
-    other.click(add)
-  })
-
-  pass(tab)
-  expect best_on_your_side(tab) == "Best word there CHADOR 13"
-}
-
-test "adding or removing in a frozen tab leaves what another has played and begun" {
-  tab = open_rows(:pip, "chadorn", "quizeat")
-  add_words(tab, "chador")
-  jot_down(tab, "carotid")
-  miss_moves(tab, other => {
-    jot_down(other, "chador anchor")
-    other.click("Build the fence")
-    other.type("Your word", "char")
-  })
-
-  is_adding = each(true, false)
-  if is_adding { tab.click(add) } else { remove_word(tab, "CHADOR") }
-  for _ in 0..2 {
-    expect tab.value("Your word") == "char"
-    expect jotted_words(tab).join(" ") == if is_adding { "CHADOR ANCHOR" } else { "ANCHOR" }
-    tab.reload()
-  }
 }
 
 test "saved words that can't be read cost no game, and are kept aside" {

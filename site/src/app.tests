@@ -1,7 +1,6 @@
 import test_tabs { css, open_tab }
 import ./helpers {
-  letters, miss_moves, open_first_reveal, open_rows, open_spelling, pass, pass_next_round,
-  play_word, settle_fence, totals, try_hunch,
+  letters, open_first_reveal, open_rows, pass, pass_next_round, play_word, settle_fence, totals,
 }
 
 with test_tabs
@@ -91,37 +90,6 @@ test "a second tab follows the game, and its stale pass doesn't throw away a lat
   for tab in [first, second] {
     expect totals(tab) == ["16", "12"] and tab.value("Your word") == ""
   }
-}
-
-test "a tab that was frozen doesn't build its fence on another neighbor's lawn" {
-  tab = open_rows(:pip, "orchard", "quizeat")
-  miss_moves(tab, other => other.click("Bella"))
-  tab.click("Build the fence")
-  expect tab.texts(css(".who h2")) == ["Bella"] and tab.is_visible("Place your fence")
-}
-
-test "a tab that was frozen doesn't pass a later round" {
-  tab = open_spelling()
-  miss_moves(tab, other => {
-    play_word(other, "orchard")
-    other.click("Next round")
-    settle_fence(other)
-  })
-
-  pass(tab)
-  expect tab.is_visible("Round 2 of 8") and tab.is_visible("Spell a word")
-}
-
-test "a tab that was frozen doesn't spend the guess about another neighbor" {
-  tab = open_first_reveal("")
-  miss_moves(tab, other => {
-    other.click("Bella")
-    settle_fence(other)
-    pass(other)
-  })
-
-  try_hunch(tab, "have four letters or fewer")
-  expect tab.texts(css(".who h2")) == ["Bella"] and tab.is_visible("Try this hunch")
 }
 
 test "the game goes on when the browser can't save it" {

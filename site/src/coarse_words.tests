@@ -1,6 +1,8 @@
 // Neighbors and the notebook keep off coarse words, which the player may still play.
 import test_tabs { css }
-import ./helpers { letters, open_rows, open_saved, pass, play_or_pass, play_word, totals }
+import ./helpers {
+  best_on_your_side, letters, open_rows, open_saved, pass, play_or_pass, play_word, totals,
+}
 import ./rules/dictionary { Dictionary }
 import ./rules/helpers as lawns { level, list, rows }
 import ./rules/round { Play, Round }
@@ -40,7 +42,7 @@ test "a coarse word that ties with the best is named only if the player played i
   (word, shown) = each(("sex", "★ Best word there SEX 7"), ("", "Best word there SIX 7"))
   tab = open_saved(:pip, rows("sexiqjj", "onatnmt"), :spelling(level, :sunny), [])
   play_or_pass(tab, word)
-  expect tab.texts(css(".yours dl .line"))[0] == shown
+  expect best_on_your_side(tab) == shown
 }
 
 test "a coarse word that beats all others is revealed, but isn't written down as found" {

@@ -1,8 +1,10 @@
-// Whatever is done in a tab that has fallen behind is dropped, and the tab catches up.
+// A tab that was frozen may have fallen behind another. It catches up at the next thing that's done
+// in it, which is dropped if it was meant for an earlier board.
 import test_tabs { BrowserTab, css, open_tab, role }
 import ./helpers {
-  drawn_fence, jot_down, jotted, jotting, miss_moves, open_first_reveal, open_rows, open_spelling,
-  pass, refusal, saves, settle_fence, try_hunch,
+  add_words, added_words, best_on_your_side, drawn_fence, jot_down, jotted, jotted_words, jotting,
+  open_first_reveal, open_rows, open_spelling, pass, play_word, refusal, remove_word, saves,
+  settle_fence, totals, try_hunch, unlisted, verdict,
 }
 
 with test_tabs
@@ -28,6 +30,20 @@ fn get_ahead(other: BrowserTab, progress: Progress) {
   if other.count(css("#word")) == 1 { other.type("Your word", "tea") }
 }
 
+// Another tab plays these moves while this one is frozen, and so doesn't hear of them.
+fn miss_moves(tab: BrowserTab, moves: fn(BrowserTab)) {
+  keys = ["orchard", "sketches", "additions"]
+  other = open_tab("/", browser: "other")
+  for key in keys { other.store(:local, key, tab.stored(:local, key)) }
+  other.reload()
+  moves(other)
+  for key in keys {
+    tab.store(:local, key, other.stored(:local, key), is_heard: false)
+  }
+
+  other.close()
+}
+
 fn shown(tab: BrowserTab) -> List<Text> {
   fields = if tab.count(css("#word")) == 1 { [tab.value("Your word")][..] } else { [] }
   texts = tab.texts(css(".scoreboard, .turn h2, .garden .letter, .held .letter, .facts"))
@@ -51,20 +67,37 @@ fn open_half_typed() -> BrowserTab {
   tab
 }
 
-test "typing, picking and clearing are dropped" {
-  set_time_limit(120s)
-  tab = open_half_typed()
-  target = each("Your word", css(".apple[data-id='0'] .skin"), role(:button, "D"), "Clear")
-  expect_dropped(tab, each(Progress.all), () => {
-    if target == "Your word" { tab.press_in(target, "d") } else { tab.click(target) }
-  })
+// Moves, guesses and visits
+
+test "a tab that was frozen doesn't build its fence on another neighbor's lawn" {
+  tab = open_rows(:pip, "orchard", "quizeat")
+  miss_moves(tab, other => other.click("Bella"))
+  tab.click("Build the fence")
+  expect tab.texts(css(".who h2")) == ["Bella"] and tab.is_visible("Place your fence")
 }
 
-test "sliding and turning the fence are dropped" {
-  set_time_limit(120s)
-  tab = open_rows(:pip, "orchard", "quizeat")
-  slider = each("Slide", "Turn")
-  expect_dropped(tab, each(Progress.all), () => tab.type(slider, "77"))
+test "a tab that was frozen doesn't pass a later round" {
+  tab = open_spelling()
+  miss_moves(tab, other => {
+    play_word(other, "orchard")
+    other.click("Next round")
+    settle_fence(other)
+  })
+
+  pass(tab)
+  expect tab.is_visible("Round 2 of 8") and tab.is_visible("Spell a word")
+}
+
+test "a tab that was frozen doesn't spend the guess about another neighbor" {
+  tab = open_first_reveal("")
+  miss_moves(tab, other => {
+    other.click("Bella")
+    settle_fence(other)
+    pass(other)
+  })
+
+  try_hunch(tab, "have four letters or fewer")
+  expect tab.texts(css(".who h2")) == ["Bella"] and tab.is_visible("Try this hunch")
 }
 
 test "a move that's dropped shows what has been begun since" {
@@ -73,11 +106,28 @@ test "a move that's dropped shows what has been begun since" {
   expect_dropped(tab, each(Progress.next_word, :next_fence), () => tab.click("Play word"))
 }
 
+test "a fence that's built as the tab shows it doesn't cost the next letter" {
+  tab = open_rows(:pip, "orchard", "quizeat")
+  miss_moves(tab, other => get_ahead(other, :same_step))
+  tab.click("Build the fence")
+  tab.type("Your word", "c")
+  expect tab.value("Your word") == "c"
+}
+
 test "a visit shows what has been begun there since" {
   tab = open_rows(:pip, "orchard", "quizeat")
   miss_moves(tab, other => get_ahead(other, :other_neighbor))
   tab.click("Bella")
   expect tab.value("Slide") == "35"
+}
+
+// Placing a fence
+
+test "sliding and turning the fence are dropped" {
+  set_time_limit(120s)
+  tab = open_rows(:pip, "orchard", "quizeat")
+  slider = each("Slide", "Turn")
+  expect_dropped(tab, each(Progress.all), () => tab.type(slider, "77"))
 }
 
 // The tab catches up as the drag begins, with the pointer still down on a board that has changed.
@@ -141,6 +191,32 @@ test "a drag ends if the tab hears of a later round partway through" {
   })
 }
 
+// Spelling
+
+test "typing, picking and clearing are dropped" {
+  set_time_limit(120s)
+  tab = open_half_typed()
+  target = each("Your word", css(".apple[data-id='0'] .skin"), role(:button, "D"), "Clear")
+  expect_dropped(tab, each(Progress.all), () => {
+    if target == "Your word" { tab.press_in(target, "d") } else { tab.click(target) }
+  })
+}
+
+test "typing in a tab that was frozen in an earlier round leaves the newer word, and shows it" {
+  tab = open_spelling()
+  miss_moves(tab, other => {
+    pass(other)
+    other.click("Next round")
+    settle_fence(other)
+    other.type("Your word", "tea")
+  })
+
+  tab.type("Your word", "c")
+  expect tab.is_visible("Round 2 of 8") and tab.value("Your word") == "tea"
+  tab.reload()
+  expect tab.is_visible("Round 2 of 8") and tab.value("Your word") == "tea"
+}
+
 test "once it has caught up, the tab goes on from the newer word" {
   tab = open_half_typed()
   miss_moves(tab, other => get_ahead(other, :next_word))
@@ -161,14 +237,6 @@ test "a letter that's dropped leaves the field, even if the later round has no w
   expect tab.is_visible("Round 2 of 8") and tab.value("Your word") == ""
 }
 
-test "a fence that's built as the tab shows it doesn't cost the next letter" {
-  tab = open_rows(:pip, "orchard", "quizeat")
-  miss_moves(tab, other => get_ahead(other, :same_step))
-  tab.click("Build the fence")
-  tab.type("Your word", "c")
-  expect tab.value("Your word") == "c"
-}
-
 test "a guess that the tab has missed doesn't cost it a letter" {
   tab = open_first_reveal("")
   tab.click("Next round")
@@ -178,6 +246,8 @@ test "a guess that the tab has missed doesn't cost it a letter" {
   tab.type("Your word", "c")
   expect tab.value("Your word") == "c"
 }
+
+// Jottings
 
 fn open_jotted() -> BrowserTab {
   tab = open_rows(:pip, "orchard", "quizeat")
@@ -235,4 +305,85 @@ test "a word that's dropped isn't refused for a stale reason, and can be jotted 
   expect refusal(tab) == "" and jotted(tab) == ["ORCHARD 16 sunny"]
   tab.press("enter")
   expect jotted(tab) == ["ORCHARD 16 sunny", "TEA 3 shady"]
+}
+
+// The player's own words
+
+test "a frozen tab loses no word that another has added, and brings back none that it removed" {
+  tab = open_rows(:pip, "chadorn", "quizeat")
+  add_words(tab, "zoa zorn")
+  jot_down(tab, "carotid")
+  miss_moves(tab, other => {
+    add_words(other, "chador")
+    remove_word(other, "ZOA")
+  })
+
+  is_adding = each(true, false)
+  if is_adding { tab.click("Add to the list") } else { remove_word(tab, "ZORN") }
+  for _ in 0..2 {
+    expect added_words(tab).join(" ") == if is_adding { "CAROTID CHADOR ZORN" } else { "CHADOR" }
+    tab.reload()
+  }
+}
+
+test "adding or removing in a frozen tab leaves what another has played and begun" {
+  tab = open_rows(:pip, "chadorn", "quizeat")
+  add_words(tab, "chador")
+  jot_down(tab, "carotid")
+  miss_moves(tab, other => {
+    jot_down(other, "chador anchor")
+    other.click("Build the fence")
+    other.type("Your word", "char")
+  })
+
+  is_adding = each(true, false)
+  if is_adding { tab.click("Add to the list") } else { remove_word(tab, "CHADOR") }
+  for _ in 0..2 {
+    expect tab.value("Your word") == "char"
+    expect jotted_words(tab).join(" ") == if is_adding { "CHADOR ANCHOR" } else { "ANCHOR" }
+    tab.reload()
+  }
+}
+
+test "adding a word in a frozen tab leaves it jotted, if another has added and jotted it" {
+  tab = open_rows(:pip, "chadorn", "quizeat")
+  jot_down(tab, "chador")
+  miss_moves(tab, other => {
+    add_words(other, "chador")
+    other.press("enter")
+  })
+
+  tab.click("Add to the list")
+  expect jotted(tab) == ["CHADOR 13 sunny"]
+}
+
+test "a frozen tab can jot a word that another has added, and can't jot one that it has removed" {
+  tab = open_rows(:pip, "chadorn", "quizeat")
+  miss_moves(tab, other => add_words(other, "chador carotid"))
+  jot_down(tab, "chador")
+  miss_moves(tab, other => remove_word(other, "CAROTID"))
+  jot_down(tab, "carotid")
+  expect refusal(tab) == unlisted and jotted(tab) == ["CHADOR 13 sunny"]
+}
+
+test "a frozen tab can't play a word that another has removed" {
+  tab = open_rows(:pip, "chadorn", "quizeat")
+  add_words(tab, "chador")
+  tab.click("Build the fence")
+  tab.type("Your word", "chador")
+  miss_moves(tab, other => remove_word(other, "CHADOR"))
+  tab.click("Play word")
+  expect totals(tab) == ["0", "0"] and verdict(tab) == unlisted
+}
+
+test "a round that's played in a frozen tab is revealed with another tab's words" {
+  tab = open_rows(:pip, "chadorn", "quizeat")
+  tab.click("Build the fence")
+  miss_moves(tab, other => {
+    other.type("Your word", "chador")
+    other.click("Add to the list")
+  })
+
+  pass(tab)
+  expect best_on_your_side(tab) == "Best word there CHADOR 13"
 }

@@ -2,8 +2,8 @@
 import random
 import test_tabs { BrowserTab, css, open_tab }
 import ./helpers {
-  drawn_fence, jot_down, jotted, jotted_words, letters, miss_moves, open_first_reveal, open_rows,
-  open_saved, open_spelling, pass, play_word, settle_fence, try_hunch,
+  drawn_fence, jot_down, jotted, jotted_words, letters, open_first_reveal, open_rows, open_saved,
+  open_spelling, pass, play_word, settle_fence, try_hunch,
 }
 import ./rules/helpers as lawns { level, passed_round, rows }
 import ./rules/models { slow_best_word }
@@ -118,21 +118,6 @@ test "a fence can be placed and a word typed when the browser can't save them" {
   tab.type("Your word", "car")
   expect drawn_fence(tab) == "rotate(0) translate(0 35)"
   expect tab.texts(css("#verdict")) == ["CAR scores 4."]
-}
-
-test "typing in a tab that was frozen in an earlier round leaves the newer word, and shows it" {
-  tab = open_spelling()
-  miss_moves(tab, other => {
-    pass(other)
-    other.click("Next round")
-    settle_fence(other)
-    other.type("Your word", "tea")
-  })
-
-  tab.type("Your word", "c")
-  expect tab.is_visible("Round 2 of 8") and tab.value("Your word") == "tea"
-  tab.reload()
-  expect tab.is_visible("Round 2 of 8") and tab.value("Your word") == "tea"
 }
 
 test "the jottings that the next lawn can spell stay, with their own neighbor, through a reload" {

@@ -175,20 +175,6 @@ pub fn remove_word(tab: BrowserTab, word: Str) {
   tab.click("Back to the lawn")
 }
 
-// Another tab plays these moves while this one is frozen, and so doesn't hear of them.
-pub fn miss_moves(tab: BrowserTab, moves: fn(BrowserTab)) {
-  keys = ["orchard", "sketches", "additions"]
-  other = open_tab("/", browser: "other")
-  for key in keys { other.store(:local, key, tab.stored(:local, key)) }
-  other.reload()
-  moves(other)
-  for key in keys {
-    tab.store(:local, key, other.stored(:local, key), is_heard: false)
-  }
-
-  other.close()
-}
-
 // Finding and reading what the page shows
 
 pub fn apple(id: Int) -> Text { css(".apple[data-id='{id}'] .letter") }
@@ -204,9 +190,13 @@ pub fn drawn_fence(tab: BrowserTab) -> Text {
 
 pub fn totals(tab: BrowserTab) -> List<Text> { tab.texts(css(".total strong")) }
 
+pub const unlisted = "That isn't in the word list."
+
 pub fn verdict(tab: BrowserTab) -> Text { tab.texts(css("#verdict")).join("") }
 
 pub fn refusal(tab: BrowserTab) -> Text { tab.texts(css("#refusal")).join("") }
+
+pub fn best_on_your_side(tab: BrowserTab) -> Text { tab.texts(css(".yours dl .line"))[0] }
 
 // Each jotting's word, score and place, in the order that they're shown.
 pub fn jotted(tab: BrowserTab) -> List<Text> { tab.texts(css(".jottings .facts")) }

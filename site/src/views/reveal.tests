@@ -1,6 +1,7 @@
 import test_tabs { css }
 import ../helpers {
-  letters, open_first_reveal, open_rows, open_saved, pass, play_word, settle_fence,
+  best_on_your_side, letters, open_first_reveal, open_rows, open_saved, pass, play_word,
+  settle_fence,
 }
 import ../rules/dictionary { built_in }
 import ../rules/helpers as lawns { level, rows }
@@ -52,7 +53,7 @@ test "a word that ties with the best is starred as the best, and a lesser one is
   (word, shown) = each(("tacit", "★ Best word there TACIT 8"), ("tact", "Best word there ATTIC 8"))
   tab = open_saved(:pip, rows("attiicu", "quizeat"), :spelling(level, :sunny), [])
   play_word(tab, word)
-  expect tab.texts(css(".yours dl .line"))[0] == shown
+  expect best_on_your_side(tab) == shown
 }
 
 test "a side that has no word shows none, and passing there earns no star" {
