@@ -146,15 +146,6 @@ test "a neighbor with an added word on its side is said not to know it, and does
   expect not tab.texts(css(".notebook li")).has("chador")
 }
 
-test "a word can be added and played when the browser can't save it" {
-  tab = open_rows(:pip, "chadorn", "quizeat")
-  tab.set_storage_full(true)
-  add_words(tab, "chador carotid")
-  tab.click("Build the fence")
-  play_word(tab, "chador")
-  expect totals(tab) == ["13", "12"]
-}
-
 test "an older save has no added words, and the list's size counts those that are added" {
   tab = open_rows(:pip, "chadorn", "quizeat")
   tab.click("How to play")

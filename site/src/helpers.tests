@@ -45,6 +45,12 @@ pub fn load(
   tab.reload()
 }
 
+// Reloads with this text in place of the saved game.
+pub fn load_text(tab: BrowserTab, saved: Str?) {
+  tab.store(:local, "orchard", saved)
+  tab.reload()
+}
+
 // Opens a season's first round on a lawn of two rows, with a level fence planned between them.
 pub fn open_rows(neighbor: Neighbor, top: Str, bottom: Str, is_solved: Bool = false) -> BrowserTab {
   tab = open_saved(neighbor, rows(top, bottom), :fencing, [], is_solved: is_solved)
@@ -190,6 +196,7 @@ pub fn drawn_fence(tab: BrowserTab) -> Text {
 
 pub fn totals(tab: BrowserTab) -> List<Text> { tab.texts(css(".total strong")) }
 
+pub const lost_save = "Your saved game couldn’t be read, so a new one has begun."
 pub const unlisted = "That isn't in the word list."
 
 pub fn verdict(tab: BrowserTab) -> Text { tab.texts(css("#verdict")).join("") }

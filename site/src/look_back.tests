@@ -1,7 +1,8 @@
 // The look back, as the page shows it after a round.
 import test_tabs { BrowserTab, css }
 import ./helpers {
-  drawn_fence, letters, open_first_reveal, open_rows, pass_next_round, play_word, saves, totals,
+  drawn_fence, jot_down, letters, open_first_reveal, open_rows, pass_next_round, play_word, saves,
+  totals,
 }
 import ./rules/neighbors { Neighbor }
 
@@ -95,4 +96,20 @@ test "a jotting can give a better fence, on which the neighbor has no word" {
 test "there's no look back after a pass with nothing jotted" {
   tab = open_first_reveal("")
   expect look_back(tab) == [] and not tab.is_visible("Show a better fence")
+}
+
+test "a round goes just the same with jottings and a look back as without" {
+  var games = List<Text?>()
+  for words in ["", "orchard quiz adze zit"] {
+    tab = open_rows(:pip, "orchard", "quizeat")
+    jot_down(tab, words)
+    tab.click("Build the fence")
+    play_word(tab, "road")
+    if not words.is_empty() { tab.click("Show a better fence") }
+    tab.click("Next round")
+    games.push(tab.stored(:local, "orchard"))
+    tab.close()
+  }
+
+  expect games[0] is not none and games[0] == games[1]
 }

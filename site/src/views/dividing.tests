@@ -1,7 +1,7 @@
 import test_tabs { css, wait }
 import ../helpers {
-  drawn_fence, lawn_points, letters, open_device, open_first_reveal, open_rows, open_spelling,
-  play_first_round, press_at, small_phone, totals,
+  drawn_fence, lawn_points, letters, open_device, open_first_reveal, open_rows, play_first_round,
+  press_at, small_phone, totals,
 }
 
 with test_tabs
@@ -42,13 +42,6 @@ test "a side can be picked on the lawn, where the neighbor's fence can't be drag
 
   tab.click(css(".gate.shady"))
   expect tab.texts(css(".gate.shady")) == ["You"]
-}
-
-test "a reload in the middle of a round doesn't take a move back" {
-  tab = open_spelling()
-  tab.reload()
-  expect letters(tab, ".rack") == "ACDHORR"
-  expect drawn_fence(tab) == "rotate(0) translate(0 0)"
 }
 
 test "pressing an apple, the fence or the grass takes no side, and leaves what's typed" {

@@ -1,6 +1,10 @@
-import test_tabs { BrowserTab, css }
-import ../helpers { jot_down, jotted, jotting, open_rows, open_saved, refusal, totals }
+import test_tabs { BrowserTab, css, open_tab }
+import ../helpers {
+  jot_down, jotted, jotted_words, jotting, letters, open_rows, open_saved, pass, refusal,
+  settle_fence, totals,
+}
 import ../rules/helpers as lawns { level, passed_round, rows }
+import ../rules/models { slow_best_word }
 
 with test_tabs
 
@@ -124,4 +128,44 @@ test "a jotting that's on both sides can be pressed on either, and spends that s
   tab.click(jotting("TEA"))
   expect tab.count(css(".held")) == 3
   expect ids.all(id => tab.count(css(".held[data-id='{id}']")) == 1)
+}
+
+test "the jottings that the next lawn can spell stay, with their own neighbor, through a reload" {
+  tab = open_rows(:pip, "orchard", "quizeat")
+  jot_down(tab, "ORCHARD QUIZ TEA")
+  tab.click("Build the fence")
+  pass(tab)
+  tab.click("Next round")
+  expect jotted_words(tab) == ["ORCHARD", "TEA"]
+  tab.click("Bella")
+  expect jotted_words(tab) == []
+  tab.click("Pip")
+  tab.reload()
+  expect jotted_words(tab) == ["ORCHARD", "TEA"]
+
+  tab.click("Remove TEA")
+  jot_down(tab, "card")
+  expect jotted_words(open_tab("/")) == ["ORCHARD", "CARD"]
+}
+
+test "a new season starts with no jottings" {
+  lawn = rows("orchard", "vvwwkkq")
+  passed = passed_round(:pip, lawn)
+  tab = open_saved(:pip, lawn, :choosing(level), List.filled(7, passed))
+  jot_down(tab, "car rod had oar")
+  expect jotted(tab).size == 4
+  settle_fence(tab)
+  pass(tab)
+  tab.click("End the season")
+  expect jotted(tab) == []
+  tab.click("Play another season")
+  expect tab.is_visible("Place your fence") and jotted(tab) == []
+}
+
+test "a newcomer's first jotting outlasts a reload" {
+  tab = open_tab("/")
+  word = slow_best_word(letters(tab, ".garden").lower_ascii()).upper_ascii()
+  jot_down(tab, word)
+  tab.reload()
+  expect jotted_words(tab) == [word]
 }

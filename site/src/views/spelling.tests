@@ -88,15 +88,6 @@ test "a player who fences off too few apples is warned, and can only pass" {
   expect advice_on(tab, "") == "That's too few apples for a word, so you'll have to pass."
 }
 
-test "a half-typed word doesn't follow the player to another neighbor" {
-  tab = open_spelling()
-  tab.click("Bella")
-  tab.click("Build the fence")
-  tab.type("Your word", "car")
-  tab.click("Pip")
-  expect tab.value("Your word") == ""
-}
-
 test "on a phone, a word that's picked on the lawn is in sight with its score and the button" {
   set_time_limit(120s)
   (width, height) = each(phones)

@@ -1,12 +1,74 @@
-// The game, the jottings and the player's words are saved apart, so full storage may lose just one.
-import test_tabs { BrowserTab, css }
+// When the browser's storage is full, the game goes on. The game, the jottings and the player's
+// words are saved apart, so a reload may then have lost any of them, and kept the others.
+import test_tabs { BrowserTab, css, open_tab }
 import ./helpers {
-  add_words, added_words, jot_down, jotted, jotted_words, letters, open_rows, pass, play_or_pass,
-  play_word, settle_fence,
+  add_words, added_words, drawn_fence, jot_down, jotted, jotted_words, letters, load_text,
+  lost_save, open_rows, pass, play_or_pass, play_word, settle_fence, totals,
 }
 import ./rules/models { slow_best_of, slow_best_word }
 
 with test_tabs
+
+test "the game goes on when the browser can't save it" {
+  tab = open_rows(:pip, "orchard", "quizeat")
+  tab.set_storage_full(true)
+  tab.click("Build the fence")
+  play_word(tab, "orchard")
+  expect totals(tab) == ["16", "12"]
+}
+
+test "a newcomer's first move is made on the lawn that they saw, whatever the storage held" {
+  (saved, is_full) = each<(Text?, Bool)>((none, false), (none, true), ("not a game", false))
+  tab = open_tab("/")
+  tab.store(:local, "orchard", saved)
+  tab.set_storage_full(is_full)
+  tab.reload()
+  seen = letters(tab, ".garden")
+  tab.click("Build the fence")
+  expect tab.is_visible("Spell a word") and letters(tab, ".garden") == seen
+  pass(tab)
+  expect tab.is_visible("Next round")
+}
+
+test "a fence can be placed and a word typed when the browser can't save them" {
+  tab = open_rows(:pip, "orchard", "quizeat")
+  tab.set_storage_full(true)
+  tab.type("Slide", "35")
+  tab.click("Build the fence")
+  tab.type("Your word", "car")
+  expect drawn_fence(tab) == "rotate(0) translate(0 35)"
+  expect tab.texts(css("#verdict")) == ["CAR scores 4."]
+}
+
+test "words can be jotted when the browser can't save them" {
+  tab = open_rows(:pip, "orchard", "quizeat")
+  tab.set_storage_full(true)
+  jot_down(tab, "tea orchard")
+  tab.click("Build the fence")
+  expect jotted(tab) == ["ORCHARD 16 sunny", "TEA 3 shady"]
+}
+
+test "a word can be added and played when the browser can't save it" {
+  tab = open_rows(:pip, "chadorn", "quizeat")
+  tab.set_storage_full(true)
+  add_words(tab, "chador carotid")
+  tab.click("Build the fence")
+  play_word(tab, "chador")
+  expect totals(tab) == ["13", "12"]
+}
+
+test "the notice outlasts all but a move or its own button, even if nothing can be saved" {
+  tab = open_tab("/")
+  load_text(tab, "not a game")
+  tab.set_storage_full(each(false, true))
+  tab.type("Slide", "35")
+  tab.click("Bella")
+  tab.click("How to play")
+  tab.press("escape")
+  expect tab.is_visible(lost_save)
+  tab.click(each("Build the fence", css(".notice button")))
+  expect not tab.is_visible(lost_save)
+}
 
 // CHADOR's jotting is saved, but its place on the list isn't.
 fn jot_unsaved_word() -> BrowserTab {

@@ -2,11 +2,9 @@
 import random
 import test_tabs { BrowserTab, css, open_tab }
 import ./helpers {
-  drawn_fence, jot_down, jotted, jotted_words, letters, open_first_reveal, open_rows, open_saved,
-  open_spelling, pass, play_word, settle_fence, try_hunch,
+  letters, open_first_reveal, open_rows, open_spelling, pass, settle_fence, try_hunch,
 }
-import ./rules/helpers as lawns { level, passed_round, rows }
-import ./rules/models { slow_best_word }
+import ./rules/neighbors { Neighbor }
 
 with test_tabs
 
@@ -110,76 +108,11 @@ test "each lawn shows just what was begun on it since its last move, whatever ca
   }
 }
 
-test "a fence can be placed and a word typed when the browser can't save them" {
-  tab = open_rows(:pip, "orchard", "quizeat")
-  tab.set_storage_full(true)
-  tab.type("Slide", "35")
+test "a half-typed word doesn't follow the player to another neighbor" {
+  tab = open_spelling()
+  tab.click("Bella")
   tab.click("Build the fence")
   tab.type("Your word", "car")
-  expect drawn_fence(tab) == "rotate(0) translate(0 35)"
-  expect tab.texts(css("#verdict")) == ["CAR scores 4."]
-}
-
-test "the jottings that the next lawn can spell stay, with their own neighbor, through a reload" {
-  tab = open_rows(:pip, "orchard", "quizeat")
-  jot_down(tab, "ORCHARD QUIZ TEA")
-  tab.click("Build the fence")
-  pass(tab)
-  tab.click("Next round")
-  expect jotted_words(tab) == ["ORCHARD", "TEA"]
-  tab.click("Bella")
-  expect jotted_words(tab) == []
   tab.click("Pip")
-  tab.reload()
-  expect jotted_words(tab) == ["ORCHARD", "TEA"]
-
-  tab.click("Remove TEA")
-  jot_down(tab, "card")
-  expect jotted_words(open_tab("/")) == ["ORCHARD", "CARD"]
-}
-
-test "a round goes just the same with jottings and a look back as without" {
-  var games = List<Text?>()
-  for words in ["", "orchard quiz adze zit"] {
-    tab = open_rows(:pip, "orchard", "quizeat")
-    jot_down(tab, words)
-    tab.click("Build the fence")
-    play_word(tab, "road")
-    if not words.is_empty() { tab.click("Show a better fence") }
-    tab.click("Next round")
-    games.push(tab.stored(:local, "orchard"))
-    tab.close()
-  }
-
-  expect games[0] is not none and games[0] == games[1]
-}
-
-test "a new season starts with no jottings" {
-  lawn = rows("orchard", "vvwwkkq")
-  passed = passed_round(:pip, lawn)
-  tab = open_saved(:pip, lawn, :choosing(level), List.filled(7, passed))
-  jot_down(tab, "car rod had oar")
-  expect jotted(tab).size == 4
-  settle_fence(tab)
-  pass(tab)
-  tab.click("End the season")
-  expect jotted(tab) == []
-  tab.click("Play another season")
-  expect tab.is_visible("Place your fence") and jotted(tab) == []
-}
-
-test "words can be jotted when the browser can't save them" {
-  tab = open_rows(:pip, "orchard", "quizeat")
-  tab.set_storage_full(true)
-  jot_down(tab, "tea orchard")
-  tab.click("Build the fence")
-  expect jotted(tab) == ["ORCHARD 16 sunny", "TEA 3 shady"]
-}
-
-test "a newcomer's first jotting outlasts a reload" {
-  tab = open_tab("/")
-  word = slow_best_word(letters(tab, ".garden").lower_ascii()).upper_ascii()
-  jot_down(tab, word)
-  tab.reload()
-  expect jotted_words(tab) == [word]
+  expect tab.value("Your word") == ""
 }
