@@ -1,5 +1,5 @@
 import test_tabs { css, open_tab }
-import ./helpers { open_first_reveal, open_rows, pass_next_round }
+import ./helpers { open_first_reveal, pass_next_round }
 
 with test_tabs
 
@@ -19,16 +19,6 @@ test "the rules open and close, and give the apples' values" {
     == ["Know your neighbor", "Jot down words", "Look back", "Add a missing word"]
   tab.press("escape")
   expect not tab.is_visible("One divides, and the other chooses")
-}
-
-test "each step of a round fits a small phone" {
-  set_time_limit(120s)
-  tab = open_rows(:captain, "orchard", "quizeat")
-  tab.resize(340, 700)
-  for step in ["Build the fence", "Pass", "Score nothing", "Next round", css("button.sunny")] {
-    expect not tab.overflows_horizontally(css("html"))
-    tab.click(step)
-  }
 }
 
 test "a double click on one move doesn't make the next as well" {

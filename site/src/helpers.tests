@@ -74,7 +74,7 @@ pub fn open_first_reveal(word: Str, neighbor: Neighbor = :pip, jottings: Str = "
   tab
 }
 
-// Phones, fingers and the mouse
+// Screens, fingers and the mouse
 
 // The smallest phone that the game has to fit, as a width and a height.
 pub const small_phone = (375, 667)
@@ -90,12 +90,6 @@ pub fn open_phone(size: (Int, Int)) -> BrowserTab {
 
 pub fn open_device(is_touch: Bool) -> BrowserTab {
   if is_touch { open_phone(small_phone) } else { open_tab("/") }
-}
-
-// Whether there's such an element, and all of them are wholly inside a window of this height.
-pub fn is_in_sight(tab: BrowserTab, target: Str, height: Int) -> Bool {
-  boxes = tab.bounding_boxes(target)
-  not boxes.is_empty() and boxes.all(box => box.y >= -0.5 and box.y + box.height <= F64(height))
 }
 
 // Taps or clicks this point of the target, whatever is there, and even if it's disabled.
@@ -120,6 +114,23 @@ pub fn lawn_points(tab: BrowserTab, target: Str) -> List<(F64, F64)> {
       (box.y + box.height / 2.0 - lawn.y) * scale - 372.0,
     )
   )
+}
+
+// Common screens, and the narrowest window of each layout in style.css.
+pub const widths = [320, 340, 360, 736, 768, 992, 1024, 1152, 1280]
+
+// Lists the widths at which the page or one of its cards is too narrow for what's in it.
+pub fn spills(tab: BrowserTab) -> List<Int> {
+  tab.set_reduced_motion(true)
+  var found = List<Int>()
+  for width in widths {
+    tab.resize(width, 700)
+    if tab.overflows_horizontally(css("html, .sheet, .side-card, .line, .pile, .slip")) {
+      found.push(width)
+    }
+  }
+
+  found
 }
 
 // Playing

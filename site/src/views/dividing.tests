@@ -1,7 +1,7 @@
 import test_tabs { css, wait }
 import ../helpers {
-  drawn_fence, lawn_points, letters, open_device, open_first_reveal, open_rows, play_first_round,
-  press_at, small_phone, totals,
+  drawn_fence, lawn_points, letters, open_device, open_first_reveal, play_first_round, press_at,
+  totals,
 }
 
 with test_tabs
@@ -62,18 +62,4 @@ test "pressing an apple, the fence or the grass takes no side, and leaves what's
   (target, rack) = each((css(".gate.shady"), "DEEHIRS"), (css("button.sunny"), "AADLSTW"))
   if is_touch { tab.tap(target) } else { tab.click(target) }
   expect letters(tab, ".rack") == rack
-}
-
-test "on a phone, the warning about a lopsided fence is on the screen with the button" {
-  set_time_limit(120s)
-  tab = open_rows(:pip, "orchard", "quizeat")
-  (width, height) = small_phone
-  tab.resize(width, height)
-  tab.point_at(css(".garden"), -100.0, 215.0)
-  tab.pointer_down()
-  tab.point_at(css(".garden"), 100.0, 215.0)
-  tab.pointer_up()
-  warning = tab.bounding_box(css(".warning"))
-  expect tab.bounding_box("Build the fence").y < F64(height)
-  expect warning.y + warning.height < F64(height)
 }

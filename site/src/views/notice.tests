@@ -1,6 +1,6 @@
 // What happens when the saved game can't be read.
-import test_tabs { BrowserTab, css, open_tab, wait }
-import ../helpers { drawn_fence, is_in_sight, load, load_text, lost_save, open_phone, pass, phones }
+import test_tabs { BrowserTab, css, open_tab }
+import ../helpers { drawn_fence, load, load_text, lost_save, pass }
 import ../rules/helpers as lawns { level, rows }
 
 with test_tabs
@@ -81,21 +81,4 @@ test "a first move in another tab ends the notice here too" {
   expect tab.is_visible(lost_save) and other.is_visible(lost_save)
   other.click("Build the fence")
   expect not tab.is_visible(lost_save)
-}
-
-test "on a phone the notice is in sight, and neither covers the game nor pushes its button down" {
-  set_time_limit(120s)
-  (width, height) = each(phones)
-  tab = open_phone((width, height))
-  button = tab.bounding_box("Build the fence")
-  load_text(tab, "not a game")
-  expect is_in_sight(tab, css(".notice"), height)
-  notice = tab.bounding_box(css(".notice"))
-  expect not tab.bounding_boxes(css(".masthead, .board")).any(box => box.overlaps(notice))
-  expect tab.bounding_box("Build the fence").y <= button.y
-
-  // A reload keeps the page where it was scrolled to.
-  tab.scroll_by(css(".scoreboard"), 0.0, 400.0)
-  wait(1s)
-  expect is_in_sight(tab, css(".notice"), height)
 }

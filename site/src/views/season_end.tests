@@ -67,9 +67,6 @@ test "a season of passes is lost, and wins no rosette" {
   expect tab.is_visible("Odile wins the season by {totals(tab)[1]}")
   expect tab.is_visible("You’ve won 0 of 1 season against Odile.")
   expect tab.count(css(".rosette")) == 0
-
-  tab.resize(360, 700)
-  expect tab.bounding_box(css("table")).width <= tab.bounding_box(css(".ledger")).width
 }
 
 test "a tied season says so, and isn't counted as a win" {

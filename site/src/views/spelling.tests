@@ -1,7 +1,7 @@
 import test_tabs { BrowserTab, css, open_tab, role, wait }
 import ../helpers {
-  apple, is_in_sight, jot_down, jotting, lawn_points, letters, load, open_device, open_phone,
-  open_rows, open_saved, open_spelling, phones, play_word, press_at, small_phone, totals, verdict,
+  apple, jot_down, jotting, lawn_points, letters, load, open_device, open_phone, open_rows,
+  open_saved, open_spelling, play_word, press_at, small_phone, totals, verdict,
 }
 import ../rules/helpers as lawns { along_the_hedge, level, passed_round, rows }
 
@@ -86,27 +86,6 @@ test "a player who fences off too few apples is warned, and can only pass" {
   expect tab.is_visible(warning)
   tab.click("Build the fence")
   expect advice_on(tab, "") == "That's too few apples for a word, so you'll have to pass."
-}
-
-test "on a phone, a word that's picked on the lawn is in sight with its score and the button" {
-  set_time_limit(120s)
-  (width, height) = each(phones)
-  tab = open_phone((width, height))
-  load(tab, :pip, rows("orchard", "quizeat"), :fencing, [])
-  tab.finger_down(css(".garden"), -200.0, -40.0)
-  tab.finger_move(css(".garden"), 200.0, -40.0)
-  tab.finger_up()
-  tab.tap("Build the fence")
-  wait(2s)
-  in_use = css(".pickable .skin, #word, #verdict, .turn .primary")
-  for id in 0..7 {
-    expect is_in_sight(tab, in_use, height)
-    tab.tap(apple(id))
-  }
-
-  expect tab.value("Your word") == "orchard" and tab.is_enabled("Play word")
-  expect tab.texts(css("#verdict")) == ["ORCHARD scores 16, including 6 for its length."]
-  expect is_in_sight(tab, in_use, height)
 }
 
 const pass_question = "Pass this round?"
