@@ -1,8 +1,8 @@
 // Whatever is played, the page fits the window's width, and nothing runs out of its card.
 import test_tabs { BrowserTab, css }
 import ./helpers {
-  jot_down, jotting, letters, open_first_reveal, open_rows, open_saved, pass, pass_next_round,
-  spills, widths,
+  garden, jot_down, jotting, letters, open_first_reveal, open_rows, open_saved, pass,
+  pass_next_round, spills, widths,
 }
 import ./rules/dictionary { built_in }
 import ./rules/helpers as lawns { along_the_hedge, passed_round, rows }
@@ -127,7 +127,7 @@ test "the widest jottings fit, clear of the lawn and of their crosses" {
   expect tab.count(css(".slip")) == 6 and spills(tab) == []
   for width in widths {
     tab.resize(width, 700)
-    lawn = tab.bounding_box(css(".garden"))
+    lawn = tab.bounding_box(garden)
     expect not tab.bounding_boxes(css(".slip")).any(slip => slip.overlaps(lawn))
     cross = tab.bounding_boxes(css(".remove svg"))[0]
     word = tab.bounding_box(jotting("WORMWOOD"))

@@ -2,9 +2,9 @@
 // in it, which is dropped if it was meant for an earlier board.
 import test_tabs { BrowserTab, css, open_tab, role }
 import ./helpers {
-  add_words, added_words, best_on_your_side, drawn_fence, jot_down, jotted, jotted_words, jotting,
-  open_first_reveal, open_rows, open_spelling, pass, play_word, refusal, remove_word, saves,
-  settle_fence, totals, try_hunch, unlisted, verdict,
+  add_words, added_words, best_on_your_side, drawn_fence, garden, jot_down, jotted, jotted_words,
+  jotting, open_first_reveal, open_rows, open_spelling, pass, play_word, refusal, remove_word,
+  saves, settle_fence, totals, try_hunch, unlisted, verdict,
 }
 
 with test_tabs
@@ -135,12 +135,12 @@ test "the whole of a drag is dropped" {
   set_time_limit(120s)
   tab = open_rows(:pip, "orchard", "quizeat")
   tab.set_reduced_motion(true)
-  (target, x, y) = each((css(".garden"), -60.0, -200.0), ("Slide", 20.0, 8.0))
+  (target, x, y) = each((garden, -60.0, -200.0), ("Slide", 20.0, 8.0))
   expect_dropped(tab, each(Progress.all), () => {
     tab.point_at(target, x, y)
     tab.pointer_down()
     if target == "Slide" { tab.point_at(css(".turn"), 300.0, 300.0) }
-    for step in 1..=3 { tab.point_at(css(".garden"), x + 40.0 * F64(step), y) }
+    for step in 1..=3 { tab.point_at(garden, x + 40.0 * F64(step), y) }
     tab.pointer_up()
   })
 }
@@ -153,9 +153,9 @@ test "a click that wobbles is dropped too, and takes no side of a later fence" {
   // These are on the grass, and on an apple of each row.
   (x, y) = each((0.0, -220.0), (-160.0, -110.0), (160.0, 110.0))
   expect_dropped(tab, each(Progress.next_choice, :next_word), () => {
-    tab.point_at(css(".garden"), x, y)
+    tab.point_at(garden, x, y)
     tab.pointer_down()
-    tab.point_at(css(".garden"), x + 2.0, y)
+    tab.point_at(garden, x + 2.0, y)
     tab.pointer_up()
   })
 }
@@ -174,8 +174,8 @@ test "a drag that's interrupted doesn't put back the fence of an earlier round" 
   set_time_limit(120s)
   tab = open_rows(:pip, "orchard", "quizeat")
   expect_dropped(tab, each(Progress.same_step, :next_fence), () => {
-    tab.finger_down(css(".garden"), -200.0, -200.0)
-    tab.finger_move(css(".garden"), 200.0, 200.0)
+    tab.finger_down(garden, -200.0, -200.0)
+    tab.finger_move(garden, 200.0, 200.0)
     tab.cancel_touch()
   })
 }
@@ -184,9 +184,9 @@ test "a drag ends if the tab hears of a later round partway through" {
   set_time_limit(120s)
   tab = open_rows(:pip, "orchard", "quizeat")
   expect_dropped(tab, :next_fence, () => {
-    tab.finger_down(css(".garden"), -200.0, -200.0)
+    tab.finger_down(garden, -200.0, -200.0)
     for key in ["orchard", "sketches"] { tab.store(:local, key, tab.stored(:local, key)) }
-    tab.finger_move(css(".garden"), 200.0, 200.0)
+    tab.finger_move(garden, 200.0, 200.0)
     tab.finger_up()
   })
 }

@@ -106,7 +106,7 @@ pub fn press_at(tab: BrowserTab, target: Str, x: F64, y: F64, is_touch: Bool) {
 
 // The middle of each match, as a point of the lawn.
 pub fn lawn_points(tab: BrowserTab, target: Str) -> List<(F64, F64)> {
-  lawn = tab.bounding_box(css(".garden"))
+  lawn = tab.bounding_box(garden)
   scale = 744.0 / lawn.width
   tab.bounding_boxes(target).map(
     box => (
@@ -193,6 +193,8 @@ pub fn remove_word(tab: BrowserTab, word: Str) {
 }
 
 // Finding and reading what the page shows
+
+pub const garden = css(".garden")
 
 pub fn apple(id: Int) -> Text { css(".apple[data-id='{id}'] .letter") }
 

@@ -1,8 +1,8 @@
 // What a phone has in sight at each step, and where it scrolls to. Widths are in fit.tests.
 import test_tabs { BrowserTab, css, wait }
 import ./helpers {
-  apple, jot_down, jotting, load, load_text, open_phone, open_rows, pass, phones, play_first_round,
-  play_word, small_phone, spills,
+  apple, garden, jot_down, jotting, load, load_text, open_phone, open_rows, pass, phones,
+  play_first_round, play_word, small_phone, spills,
 }
 import ./rules/dictionary { built_in }
 import ./rules/fence { Side }
@@ -28,8 +28,8 @@ fn shows_all_of_spelling(tab: BrowserTab, height: Int) -> Bool {
 
 // Unlike the sliders, this needs no scrolling.
 fn draw_level_fence(tab: BrowserTab) {
-  tab.finger_down(css(".garden"), -200.0, 0.0)
-  tab.finger_move(css(".garden"), 200.0, 0.0)
+  tab.finger_down(garden, -200.0, 0.0)
+  tab.finger_move(garden, 200.0, 0.0)
   tab.finger_up()
 }
 
@@ -54,9 +54,9 @@ test "on a phone, the warning about a lopsided fence is on the screen with the b
   tab = open_rows(:pip, "orchard", "quizeat")
   (width, height) = small_phone
   tab.resize(width, height)
-  tab.point_at(css(".garden"), -100.0, 215.0)
+  tab.point_at(garden, -100.0, 215.0)
   tab.pointer_down()
-  tab.point_at(css(".garden"), 100.0, 215.0)
+  tab.point_at(garden, 100.0, 215.0)
   tab.pointer_up()
   warning = tab.bounding_box(css(".warning"))
   expect tab.bounding_box("Build the fence").y < F64(height)
@@ -125,8 +125,8 @@ test "on a phone, a word that's picked on the lawn is in sight with its score an
   (width, height) = each(phones)
   tab = open_phone((width, height))
   load(tab, :pip, rows("orchard", "quizeat"), :fencing, [])
-  tab.finger_down(css(".garden"), -200.0, -40.0)
-  tab.finger_move(css(".garden"), 200.0, -40.0)
+  tab.finger_down(garden, -200.0, -40.0)
+  tab.finger_move(garden, 200.0, -40.0)
   tab.finger_up()
   tab.tap("Build the fence")
   wait(2s)

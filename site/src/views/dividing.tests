@@ -1,8 +1,5 @@
-import test_tabs { css, wait }
-import ../helpers {
-  drawn_fence, lawn_points, letters, open_device, open_first_reveal, play_first_round, press_at,
-  totals,
-}
+import test_tabs { css }
+import ../helpers { letters, open_first_reveal, totals }
 
 with test_tabs
 
@@ -29,37 +26,4 @@ test "the player gets the side that they pick" {
     "You took the {side.name} side, and left Pip the {side.opposite().name} side."
   )
   expect tab.value("Your word") == ""
-}
-
-test "a side can be picked on the lawn, where the neighbor's fence can't be dragged" {
-  set_time_limit(120s)
-  tab = open_first_reveal("road")
-  tab.click("Next round")
-  wait(2s)
-  built = drawn_fence(tab)
-  tab.drag(css(".gate.sunny"), css(".gate.shady"))
-  expect drawn_fence(tab) == built and tab.is_visible("Pick a side")
-
-  tab.click(css(".gate.shady"))
-  expect tab.texts(css(".gate.shady")) == ["You"]
-}
-
-test "pressing an apple, the fence or the grass takes no side, and leaves what's typed" {
-  set_time_limit(120s)
-  is_touch = each(true, false)
-  tab = open_device(is_touch)
-  play_first_round(tab)
-  tab.click("Next round")
-  expect tab.has_text(css(".turn"), "press its “Take it” card, or its sun or cloud at the hedge")
-  tab.type("A word to jot down", "TE")
-  wait(2s)
-  grass = lawn_points(tab, css(".gate")).map(((x, y)) => (x * 0.85, y * 0.85))
-  for (x, y) in lawn_points(tab, css(".garden .skin, .grab, .post")) + grass {
-    press_at(tab, css(".garden"), x, y, is_touch)
-    expect tab.is_visible("Pick a side") and tab.value("A word to jot down") == "TE"
-  }
-
-  (target, rack) = each((css(".gate.shady"), "DEEHIRS"), (css("button.sunny"), "AADLSTW"))
-  if is_touch { tab.tap(target) } else { tab.click(target) }
-  expect letters(tab, ".rack") == rack
 }

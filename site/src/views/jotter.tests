@@ -1,6 +1,6 @@
 import test_tabs { BrowserTab, css, open_tab }
 import ../helpers {
-  jot_down, jotted, jotted_words, jotting, letters, open_rows, open_saved, pass, refusal,
+  garden, jot_down, jotted, jotted_words, jotting, letters, open_rows, open_saved, pass, refusal,
   settle_fence, totals,
 }
 import ../rules/helpers as lawns { level, passed_round, rows }
@@ -36,9 +36,9 @@ test "Enter jots a word and makes no move, and each jotting follows the fence" {
 test "the jottings follow a drag before it's let go" {
   set_time_limit(120s)
   tab = open_four()
-  tab.point_at(css(".garden"), -40.0, -250.0)
+  tab.point_at(garden, -40.0, -250.0)
   tab.pointer_down()
-  tab.point_at(css(".garden"), -40.0, 250.0)
+  tab.point_at(garden, -40.0, 250.0)
   expect jotted(tab) == ["ORCHARD 16 cut", "QUIZ 12 cut", "CHAIR 9 cut", "TEA 3 sunny"]
 }
 
