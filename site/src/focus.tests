@@ -1,8 +1,8 @@
 // Where the focus goes, and so what Enter does and whether a phone's keyboard comes up.
 import test_tabs { BrowserTab, css, open_tab, role, wait }
 import ./helpers {
-  apple, garden, jot_down, jotting, lawn_points, load, open_device, open_phone, open_rows, press_at,
-  small_phone, totals,
+  add_words, apple, garden, jot_down, jotted_words, jotting, lawn_points, load, open_device,
+  open_phone, open_rows, press_at, refusal, small_phone, totals, unlisted,
 }
 import ./rules/helpers as lawns { level, passed_round, rows }
 
@@ -112,4 +112,28 @@ test "a tap on an apple neither scrolls a phone nor puts its keyboard away" {
   wait(1s)
   expect tab.value("Your word") == "chard" and tab.bounding_box(garden) == before
   expect tab.is_focused("Your word") == is_typing
+}
+
+test "on a touch screen, adding a word or removing a jotting sends the focus to the heading" {
+  set_time_limit(120s)
+  tab = open_phone(small_phone)
+  load(tab, :pip, rows("chadorn", "quizeat"), :fencing, [])
+  tab.type("Turn", "0")
+  jot_down(tab, "ANCHOR TEA CHADOR")
+  expect refusal(tab) == unlisted
+  for button in ["Add to the list", "Remove TEA"] {
+    tab.tap(button)
+    expect tab.is_focused(css("h2", text: "Place your fence"))
+  }
+
+  expect tab.value("A word to jot down") == "CHADOR" and jotted_words(tab) == ["ANCHOR"]
+}
+
+test "removing the last added word sends the focus to the heading of its section" {
+  tab = open_rows(:pip, "chadorn", "quizeat")
+  add_words(tab, "CHADOR")
+  tab.click("How to play")
+  tab.click("Remove CHADOR from the list")
+  expect tab.is_focused(css("h3", text: "Add a missing word"))
+  expect tab.is_visible("You haven’t added any words.")
 }

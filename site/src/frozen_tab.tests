@@ -3,8 +3,8 @@
 import test_tabs { BrowserTab, css, open_tab, role }
 import ./helpers {
   add_words, added_words, best_on_your_side, drawn_fence, garden, jot_down, jotted, jotted_words,
-  jotting, open_first_reveal, open_rows, open_spelling, pass, play_word, refusal, remove_word,
-  saves, settle_fence, totals, try_hunch, unlisted, verdict,
+  jotting, letters, open_first_reveal, open_rows, open_spelling, pass, play_first_round, play_word,
+  refusal, remove_word, saves, settle_fence, totals, try_hunch, unlisted, verdict,
 }
 
 with test_tabs
@@ -98,6 +98,30 @@ test "a tab that was frozen doesn't spend the guess about another neighbor" {
 
   try_hunch(tab, "have four letters or fewer")
   expect tab.texts(css(".who h2")) == ["Bella"] and tab.is_visible("Try this hunch")
+}
+
+test "a side that another tab has taken stands, and the focus goes to the word" {
+  tab = open_tab("/")
+  play_first_round(tab)
+  tab.click("Next round")
+  miss_moves(tab, other => other.click(css("button.shady")))
+  tab.click(css("button.sunny"))
+  expect tab.is_visible("You took the shady side, and left Pip the sunny side.")
+  expect letters(tab, ".rack") == "DEEHIRS" and tab.is_focused("Your word")
+}
+
+test "Next round doesn't go past a later reveal that the tab hasn't shown" {
+  tab = open_tab("/")
+  play_first_round(tab)
+  miss_moves(tab, other => {
+    other.click("Next round")
+    other.click(css("button.sunny"))
+    play_word(other, "salad")
+  })
+
+  tab.click("Next round")
+  expect tab.is_visible("Round 2 of 8") and tab.is_visible("You win the round by 2")
+  expect totals(tab) == ["20", "18"]
 }
 
 test "a move that's dropped shows what has been begun since" {

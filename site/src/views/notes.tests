@@ -1,5 +1,7 @@
 import test_tabs { BrowserTab, css }
-import ../helpers { open_first_reveal, open_rows, pass, pass_next_round, play_word, try_hunch }
+import ../helpers {
+  letters, open_first_reveal, open_rows, pass, pass_next_round, play_word, totals, try_hunch,
+}
 import ../rules/fence { Side }
 import ../rules/neighbors { Neighbor }
 
@@ -77,4 +79,21 @@ test "knowing one neighbor's habit shows nothing of another's pick, or of a fenc
   pass(tab)
   tab.click("Next round")
   expect tab.count(css(".gate .face")) == 0
+}
+
+test "the neighbor remarks on each round, and just a wrong hunch stays crossed off in the next" {
+  tab = open_rows(:pip, "chadorn", "quizeat")
+  tab.click("Build the fence")
+  play_word(tab, "anchor")
+  expect tab.texts(css(".remark")) == ["“Hey, we got the same!”"]
+  try_hunch(tab, "have no S in them")
+  expect tab.is_focused(css("h2", text: "Your notebook"))
+
+  tab.click("Next round")
+  tab.click(css("button.sunny"))
+  play_word(tab, "salad")
+  expect letters(tab, ".theirs") == "DISH" and totals(tab) == ["20", "18"]
+  expect tab.texts(css(".remark")) == ["“No fair. Your turn to lose next time.”"]
+  expect tab.is_enabled(css("select")) and tab.count(css("option[disabled]")) == 1
+  expect tab.attribute(css("option[disabled]"), "value") == "without_s"
 }

@@ -85,3 +85,18 @@ test "each neighbor takes and plays the best word that it knows, whoever divides
     tab.click("Next round")
   }
 }
+
+test "a player who is left no apples is told so at each step, and has no best word" {
+  tab = open_rows(:pip, "chadorn", "quizeat")
+  tab.type("Slide", "220")
+  expect tab.texts(css(".side-card.shady .pile")) == ["No apples"]
+  tab.click("Build the fence")
+  expect tab.has_text(css(".outcome"), "Pip took the sunny side")
+  expect tab.texts(css(".rack")) == ["There are no apples on your side."]
+
+  pass(tab)
+  expect tab.texts(css(".yours .pile")) == ["Passed"]
+  expect best_on_your_side(tab) == "Best word there none"
+  expect letters(tab, ".theirs") == "QUIZ" and tab.texts(css(".played strong")) == ["+0", "+12"]
+  expect tab.texts(css(".theirs dl")) == ["Best word there ACQUIRED 22"]
+}

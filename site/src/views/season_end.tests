@@ -82,3 +82,16 @@ test "a tied season says so, and isn't counted as a win" {
   expect tab.is_visible("You’ve won 0 of 1 season against Pip.")
   expect tab.count(css(".rosette")) == 0 and not tab.is_visible("Call on Captain Rook")
 }
+
+test "beating the last neighbor leaves just a rematch, which keeps the rosette and the habit" {
+  lawn = rows("chadorn", "quizeat")
+  play = gather("anchor", lawn.apples_on(level, :sunny)) else panic("ANCHOR is there")
+  won = Round(built_in, :quince, lawn, level, :sunny, play)
+  tab = open_saved(:quince, lawn, :over, List.filled(8, won), is_solved: true)
+  expect tab.texts(css(".ledger strong.theirs")) == List.filled(8, "QUIET 11")
+  expect totals(tab) == ["96", "88"] and tab.texts(css(".turn button")) == ["Play another season"]
+
+  tab.click("Play another season")
+  expect totals(tab) == ["0", "0"] and tab.count(css("[aria-selected='true'] .rosette")) == 1
+  expect tab.texts(css(".eyed")) == ["Dr. Quince’s pick"]
+}

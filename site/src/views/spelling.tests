@@ -1,5 +1,5 @@
 import test_tabs { BrowserTab, css, role }
-import ../helpers { letters, open_rows, open_saved, open_spelling, play_word, verdict }
+import ../helpers { apple, letters, open_rows, open_saved, open_spelling, play_word, verdict }
 import ../rules/helpers as lawns { along_the_hedge, level, rows }
 
 with test_tabs
@@ -83,4 +83,15 @@ test "a player who fences off too few apples is warned, and can only pass" {
   expect tab.is_visible(warning)
   tab.click("Build the fence")
   expect advice_on(tab, "") == "That's too few apples for a word, so you'll have to pass."
+}
+
+test "picking an apple drops the typed letters that the side lacks, and Clear empties the field" {
+  tab = open_rows(:pip, "chadorn", "quizeat")
+  tab.click("Build the fence")
+  expect advice_on(tab, "CHQZ") == "There's no Q on your side." and letters(tab, ".held") == "CH"
+  tab.click(apple(2))
+  tab.click(role(:button, "R"))
+  expect tab.value("Your word") == "char" and verdict(tab) == "CHAR scores 6."
+  tab.click("Clear")
+  expect tab.value("Your word") == "" and tab.is_focused("Your word")
 }
