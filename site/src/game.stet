@@ -11,6 +11,7 @@ import ./rules/orchard { Orchard, Rivalry }
 import ./rules/round { Play }
 import ./rules/season { Refusal, Turn }
 import ./rules/sketchbook { Sketch, Sketchbook }
+import ./rules/words { typed_word }
 
 // A newcomer starts with Pip, and nothing is saved until they begin their first move.
 var first_seed = new_seed()
@@ -128,7 +129,7 @@ pub fn add_word(text: Str) {
   catch_up()
 
   // A jotting of a word that the list lost is only hidden, and mustn't come back with it.
-  word = text.trim().lower_ascii()
+  word = typed_word(text)
   if not @dictionary.all.has(word) { @sketches.change(it => it.remove_jotting(word)) }
   @additions.change(it => it.add(word))
   if @may_jot { focus_jotter() } else { move_focus() }

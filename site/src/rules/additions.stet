@@ -1,6 +1,6 @@
 // The words that the player has added to the list.
 import json { Json }
-import ./words { is_well_formed }
+import ./words { is_well_formed, typed_word }
 
 pub type Additions { pub readonly words: List<Text> }
   claim every word in @words { is_well_formed(word) }
@@ -19,7 +19,7 @@ pub fn Additions.add(edit self, text: Str) {
     @words.has(word) == ((old @words).has(word) or word == text.trim().lower_ascii())
   }
 
-  added = text.trim().lower_ascii()
+  added = typed_word(text)
   if not @words.has(added) {
     @words.insert(@words.partition_point(word => word < added), added)
   }

@@ -4,7 +4,7 @@ import ./additions { Additions }
 import ./dictionary { Dictionary }
 import ./lawn { Apple, are_distinct, letters_of }
 import ./round { Play, gather }
-import ./words { can_spell, copies_of, is_well_formed, longest_word, shortest_word }
+import ./words { can_spell, copies_of, is_well_formed, longest_word, shortest_word, typed_word }
 
 // Where a letter is on two apples, `picked` says which of them to spend.
 pub data Draft is Json { text: Text = "", picked: List<Apple> = [] }
@@ -18,13 +18,11 @@ pub type Verdict =
   | unlisted
   | good(Play)
 
-fn Draft.word(self) -> Text { @text.trim().lower_ascii() }
-
 // The apples that the draft uses, leaving out any letter that the pile can't supply.
 pub fn Draft.apples(self, pile: [Apple]) -> List<Apple> {
   preferred = @preferred(pile)
   var apples = List<Apple>()
-  for letter in @word().bytes {
+  for letter in typed_word(@text).bytes {
     found = preferred.first_where(apple => apple.letter == letter and not apples.has(apple))
     if found is some(apple) { apples.push(apple) }
   }
@@ -66,7 +64,7 @@ pub fn Draft.verdict(self, dictionary: Dictionary, pile: [Apple]) -> Verdict {
 
   claim never panics
 
-  word = @word()
+  word = typed_word(@text)
   if word.is_empty() { return :blank }
   if not word.bytes.all(letter => letter is 'a'..='z') { return :not_letters }
   play = gather(word, @preferred(pile)) else return shortage(word, letters_of(pile))

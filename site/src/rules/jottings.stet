@@ -4,7 +4,6 @@ import ./dictionary { Dictionary }
 import ./draft { Draft, Verdict }
 import ./fence { Fence }
 import ./lawn { Lawn, letters_of }
-import ./strategy { letters_on }
 import ./words { can_spell, score }
 
 pub const max_jottings = 6
@@ -44,19 +43,19 @@ pub fn Jottings.remove(edit self, unwanted: Str) {
   @words.retain(word => word != unwanted)
 }
 
-// The jottings that are listed, and last through all of these lawns.
-pub fn Jottings.left_after(self, dictionary: Dictionary, lawns: [Lawn]) -> Jottings {
+// The jottings that are listed, and that every one of these lawns can spell.
+pub fn Jottings.listed_and_on(self, dictionary: Dictionary, lawns: [Lawn]) -> Jottings {
   claim every word: Text {
     result.words.has(word)
-      == (@words.has(word) and dictionary.all.has(word) and lawns.all(lawn => is_on(lawn, word)))
+      == (@words.has(word) and dictionary.all.has(word) and lawns.all(lawn => lawn.can_spell(word)))
   }
 
   Jottings {
-    words: @words.filter(word => dictionary.all.has(word) and lawns.all(lawn => is_on(lawn, word))),
+    words: @words.filter(
+      word => dictionary.all.has(word) and lawns.all(lawn => lawn.can_spell(word))
+    ),
   }
 }
-
-pub fn is_on(lawn: Lawn, word: Str) -> Bool { can_spell(word, letters_of(lawn.apples)) }
 
 pub fn Jottings.by_score(self) -> List<Text> {
   claim is_permutation(result, @words)
@@ -75,8 +74,8 @@ pub fn place_of(word: Str, lawn: Lawn, fence: Fence) -> Place {
   claim (result is :sunny | :both) == can_spell(word, letters_of(lawn.apples_on(fence, :sunny)))
   claim (result is :shady | :both) == can_spell(word, letters_of(lawn.apples_on(fence, :shady)))
 
-  is_sunny = can_spell(word, letters_on(lawn, fence, :sunny))
-  is_shady = can_spell(word, letters_on(lawn, fence, :shady))
+  is_sunny = can_spell(word, lawn.letters_on(fence, :sunny))
+  is_shady = can_spell(word, lawn.letters_on(fence, :shady))
   match (is_sunny, is_shady) {
     (true, true) => :both
     (true, false) => :sunny

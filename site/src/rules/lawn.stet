@@ -60,6 +60,13 @@ pub fn Lawn.apples_on(self, fence: Fence, side: Side) -> List<Apple> {
   @apples.filter(apple => fence.side_of(apple.at) == side)
 }
 
+pub fn Lawn.letters_on(self, fence: Fence, side: Side) -> List<u8> {
+  letters_of(@apples_on(fence, side))
+}
+
+// Whether the whole lawn has the word's letters, wherever the fence runs.
+pub fn Lawn.can_spell(self, word: Str) -> Bool { words.can_spell(word, letters_of(@apples)) }
+
 pub proof fn every_apple_is_on_exactly_one_side(lawn: Lawn, fence: Fence) {
   spec sunny = lawn.apples_on(fence, :sunny)
   spec shady = lawn.apples_on(fence, :shady)

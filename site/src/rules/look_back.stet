@@ -7,7 +7,7 @@ import ./lawn { Lawn }
 import ./round { Play }
 import ./season { Season }
 import ./shortlist { Shortlist }
-import ./strategy { choose_side, letters_on, top_score, words_on }
+import ./strategy { choose_side, top_score, words_on }
 import ./words { best_word, can_spell, score }
 
 // How a round would go with this fence. A word is empty if none fits.
@@ -24,7 +24,7 @@ spec fn lead_with(vocabulary: [Text], yours: [Text], lawn: Lawn, fence: Fence) -
 }
 
 spec fn leaves_a_word(vocabulary: [Text], yours: [Text], lawn: Lawn, fence: Fence) -> Bool {
-  left = letters_on(lawn, fence, choose_side(vocabulary, lawn, fence).opposite())
+  left = lawn.letters_on(fence, choose_side(vocabulary, lawn, fence).opposite())
   yours.any(word => not word.is_empty() and can_spell(word, left))
 }
 
@@ -136,8 +136,8 @@ fn outcome(vocabulary: [Text], yours: [Text], lawn: Lawn, fence: Fence) -> Outco
   Outcome {
     fence,
     your_side: taken.opposite(),
-    your_word: best_word(yours, letters_on(lawn, fence, taken.opposite())),
-    their_word: best_word(vocabulary, letters_on(lawn, fence, taken)),
+    your_word: best_word(yours, lawn.letters_on(fence, taken.opposite())),
+    their_word: best_word(vocabulary, lawn.letters_on(fence, taken)),
   }
 }
 
@@ -163,7 +163,7 @@ pub fn comes_true(
   better = LookBack.of(played, dictionary, jottings)?.better else return true
   replayed.divide(dictionary, better.fence) catch _ { return false }
   if replayed.phase != :spelling(better.fence, better.your_side) { return false }
-  if not can_spell(better.your_word, letters_on(season.lawn, better.fence, better.your_side)) {
+  if not can_spell(better.your_word, season.lawn.letters_on(better.fence, better.your_side)) {
     return false
   }
 

@@ -24,7 +24,7 @@ fn looking_back(season: Season, jotted: [Text]) -> LookBack? {
 }
 
 fn side_letters(lawn: Lawn, fence: Fence, side: Side) -> Text {
-  letters_on(lawn, fence, side).utf8_lossy()
+  lawn.letters_on(fence, side).utf8_lossy()
 }
 
 test "a better fence takes the Q from Pip, whether ORCHARD was played or only jotted" {

@@ -4,7 +4,6 @@ import ./dictionary { Dictionary }
 import ./fence { Fence, Side }
 import ./lawn { Apple, Lawn, are_distinct, letters_of }
 import ./neighbors { Neighbor }
-import ./strategy { letters_on }
 import ./words { best_word, can_spell, copies_of }
 
 // A word and the apples that spell it. Someone who passes plays the empty word.
@@ -95,8 +94,8 @@ pub fn Round.new(
 ) -> Round {
   proved require play.comes_from(lawn.apples_on(fence, your_side))
   spec known = neighbor.vocabulary(dictionary)
-  spec your_letters = letters_on(lawn, fence, your_side)
-  spec their_letters = letters_on(lawn, fence, your_side.opposite())
+  spec your_letters = lawn.letters_on(fence, your_side)
+  spec their_letters = lawn.letters_on(fence, your_side.opposite())
   claim result.lawn == lawn and result.fence == fence and result.your_side == your_side
   claim result.yours.play == play
   claim result.theirs.play.word == best_word(known, their_letters)

@@ -2,7 +2,6 @@ import json
 import ./dictionary { built_in }
 import ./helpers { level, list, rows }
 import ./round { gather }
-import ./strategy { letters_on }
 import ./words { best_word }
 
 const few_words = Dictionary(list("card chord cord law lawn"), list("orchard"))
@@ -47,7 +46,7 @@ test "a neighbor fences for the words that it knows, and not for better ones tha
     season.next_round(dictionary)
     :choosing(fence) = season.phase else panic("the second fence is the neighbor's")
     known = neighbor.vocabulary(dictionary)
-    found = Side.all.map(side => best_word(known, letters_on(season.lawn, fence, side)))
+    found = Side.all.map(side => best_word(known, season.lawn.letters_on(fence, side)))
     expect found.sorted() == list(wanted)
   }
 }
@@ -65,7 +64,7 @@ test "any season can be played to its end, and saved at every step" (
       :fencing => season.divide(built_in, fence)
       :choosing(_) => season.choose(side)
       :spelling(built, yours) => {
-        word = best_word(built_in.all, letters_on(season.lawn, built, yours))
+        word = best_word(built_in.all, season.lawn.letters_on(built, yours))
         pile = season.lawn.apples_on(built, yours)
         season.spell(built_in, gather(word, pile) else panic("a best word can be spelled"))
       }

@@ -2,7 +2,7 @@
 // once.
 import ./fence { Fence, Side }
 import ./lawn { Lawn }
-import ./strategy { letters_on, top_score }
+import ./strategy { top_score }
 import ./words { can_spell, score }
 
 data Entry { word: Text, points: Int, letters: u32 }
@@ -27,7 +27,7 @@ pub fn Shortlist.favorites(self, lawn: Lawn, fence: Fence) -> List<Text> {
     top_score(result, lawn, fence, side) == top_score(@words(), lawn, fence, side)
   }
 
-  [@best(letters_on(lawn, fence, :sunny)), @best(letters_on(lawn, fence, :shady))]
+  [@best(lawn.letters_on(fence, :sunny)), @best(lawn.letters_on(fence, :shady))]
 }
 
 fn Shortlist.best(self, letters: [u8]) -> Text {

@@ -3,7 +3,7 @@ import json { Json }
 import ./dictionary { Dictionary }
 import ./draft { Draft }
 import ./fence { Fence }
-import ./jottings { Jottings, is_on }
+import ./jottings { Jottings }
 import ./season { Season, Turn }
 
 // Every round starts with the fence here, and with nothing typed.
@@ -30,7 +30,7 @@ pub fn Sketchbook.new() -> Sketchbook {
 pub fn Sketchbook.sketch_for(self, dictionary: Dictionary, season: Season) -> Sketch {
   // The sketchbook, the list and the season are saved apart, and this holds of any three.
   claim every word in result.jottings.words {
-    dictionary.all.has(word) and is_on(season.lawn, word)
+    dictionary.all.has(word) and season.lawn.can_spell(word)
   }
 
   page = @pages.first_where(page => page.turn.neighbor == season.neighbor) else return Sketch {}
@@ -39,7 +39,7 @@ pub fn Sketchbook.sketch_for(self, dictionary: Dictionary, season: Season) -> Sk
 
   // The page may be several rounds old, and a word that one lawn lacked doesn't come back. Even its
   // own round's lawn may differ, if the round before wasn't saved and has been played again.
-  jottings = page.sketch.jottings.left_after(dictionary, season.lawns_from(page.turn.round))
+  jottings = page.sketch.jottings.listed_and_on(dictionary, season.lawns_from(page.turn.round))
   if is_current { Sketch { ..page.sketch, jottings } } else { Sketch { jottings } }
 }
 
@@ -52,10 +52,10 @@ pub fn Sketchbook.keep(edit self, turn: Turn, sketch: Sketch) {
       @sketch_for(dictionary, season) == old @sketch_for(dictionary, season)
     } else if season.turn() == turn {
       @sketch_for(dictionary, season)
-        == Sketch { ..sketch, jottings: sketch.jottings.left_after(dictionary, [season.lawn]) }
+        == Sketch { ..sketch, jottings: sketch.jottings.listed_and_on(dictionary, [season.lawn]) }
     } else if season.turn().seed == turn.seed and season.past.size > turn.round {
       @sketch_for(dictionary, season) == Sketch {
-        jottings: sketch.jottings.left_after(dictionary, season.lawns_from(turn.round)),
+        jottings: sketch.jottings.listed_and_on(dictionary, season.lawns_from(turn.round)),
       }
     } else {
       @sketch_for(dictionary, season) == Sketch {}
@@ -104,5 +104,5 @@ pub fn keeps_the_jottings_of_the_new_lawn(
 
   after = sketchbook.sketch_for(dictionary, season).jottings.words
   after.all(word => before.has(word))
-    and before.all(word => after.has(word) == is_on(season.lawn, word))
+    and before.all(word => after.has(word) == season.lawn.can_spell(word))
 }

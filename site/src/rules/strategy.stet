@@ -3,10 +3,6 @@ import ./fence { Fence, Side }
 import ./lawn { Lawn, letters_of }
 import ./words { best_word, can_spell, score }
 
-pub fn letters_on(lawn: Lawn, fence: Fence, side: Side) -> List<u8> {
-  letters_of(lawn.apples_on(fence, side))
-}
-
 // What the best of these words scores on one side of a fence.
 pub spec fn top_score(words: [Text], lawn: Lawn, fence: Fence, side: Side) -> Int {
   score(best_word(words, letters_of(lawn.apples_on(fence, side))))
@@ -15,8 +11,8 @@ pub spec fn top_score(words: [Text], lawn: Lawn, fence: Fence, side: Side) -> In
 pub fn choose_side(vocabulary: [Text], lawn: Lawn, fence: Fence) -> Side {
   // The neighbor never leaves behind a word that it knows, and that beats its best on this side.
   claim every word in vocabulary {
-    if can_spell(word, letters_on(lawn, fence, result.opposite())) {
-      score(word) <= score(best_word(vocabulary, letters_on(lawn, fence, result)))
+    if can_spell(word, lawn.letters_on(fence, result.opposite())) {
+      score(word) <= score(best_word(vocabulary, lawn.letters_on(fence, result)))
     }
   }
 
@@ -26,8 +22,8 @@ pub fn choose_side(vocabulary: [Text], lawn: Lawn, fence: Fence) -> Side {
     (result == :sunny) == (lawn.apples_on(fence, :sunny).size >= lawn.apples_on(fence, :shady).size)
   }
 
-  sunny = appeal(vocabulary, letters_on(lawn, fence, :sunny))
-  shady = appeal(vocabulary, letters_on(lawn, fence, :shady))
+  sunny = appeal(vocabulary, lawn.letters_on(fence, :sunny))
+  shady = appeal(vocabulary, lawn.letters_on(fence, :shady))
   if sunny >= shady { :sunny } else { :shady }
 }
 
@@ -65,8 +61,8 @@ pub fn words_on(vocabulary: [Text], lawn: Lawn) -> List<Text> {
 }
 
 fn safety(vocabulary: [Text], lawn: Lawn, fence: Fence) -> (Int, Int) {
-  (sunny_score, sunny_count) = appeal(vocabulary, letters_on(lawn, fence, :sunny))
-  (shady_score, shady_count) = appeal(vocabulary, letters_on(lawn, fence, :shady))
+  (sunny_score, sunny_count) = appeal(vocabulary, lawn.letters_on(fence, :sunny))
+  (shady_score, shady_count) = appeal(vocabulary, lawn.letters_on(fence, :shady))
   (min(sunny_score, shady_score), min(sunny_count, shady_count))
 }
 

@@ -20,7 +20,7 @@ test "a neighbor fences so that it has a word on either side" {
   lawn = rows("caiiudo", "tuvvwwg")
   vocabulary = list("cat dog")
   fence = build_fence(vocabulary, lawn)
-  found = Side.all.map(side => best_word(vocabulary, letters_on(lawn, fence, side)))
+  found = Side.all.map(side => best_word(vocabulary, lawn.letters_on(fence, side)))
   expect found.sorted() == ["cat", "dog"]
 }
 

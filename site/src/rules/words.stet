@@ -22,6 +22,9 @@ pub table variety_of(letter: u8) -> Variety {
   else                            => :green
 }
 
+// The word that's meant by what was typed, where capitals and outer spaces don't matter.
+pub fn typed_word(text: Str) -> Text { text.trim().lower_ascii() }
+
 pub fn is_well_formed(word: Str) -> Bool {
   3 <= word.size <= 8 and word.bytes.all(letter => letter is 'a'..='z')
 }
