@@ -5,8 +5,8 @@ import ../rules/dictionary { built_in }
 import ../rules/jottings { Jottings, Objection, Place, max_jottings, place_of }
 import ../rules/lawn { letters_of }
 import ../rules/words { can_spell, score }
+import ./advice { AddButton, advice }
 import ./portraits { Portrait }
-import ./spelling { AddButton, advice }
 
 pub view Jotter() {
   var text = ""

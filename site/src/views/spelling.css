@@ -20,7 +20,6 @@ form { display: grid; gap: 0.5rem; scroll-margin-bottom: 0.25rem; }
 
 /* The row is as tall without its button as with it, so that nothing moves as a word is typed. */
 .advice { display: flex; align-items: center; justify-content: center; gap: 0.5rem; min-height: 2rem; }
-.add { flex: none; height: 2rem; min-height: 0; }
 
 #verdict { color: var(--muted-foreground); text-align: center; }
 #verdict.good { color: var(--good); font-weight: 600; }

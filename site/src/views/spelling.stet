@@ -4,7 +4,8 @@ import ../game
 import ../rules/draft { Verdict }
 import ../rules/fence { Side }
 import ../rules/round { Play }
-import ../rules/words { length_bonus, longest_word, shortest_word }
+import ../rules/words { shortest_word }
+import ./advice { AddButton, advice }
 import ./apples { SmallApple, capital }
 
 pub view Spelling(side: Side) {
@@ -52,13 +53,6 @@ pub view Spelling(side: Side) {
   </form>
 }
 
-// This isn't a submit button, so Enter in the field never adds a word.
-pub view AddButton(text: Str, ...button) {
-  <button type="button" class="small add" on.click={game.add_word(text)} ...>
-    "Add to the list"
-  </button>
-}
-
 view Rack(side: Side) {
   <div class="rack side-card {side.name}" role="group" aria-label="Your apples">
     for apple in game.your_apples.sorted_by(apple => apple.letter) {
@@ -102,24 +96,4 @@ fn spelling_advice(verdict: Verdict) -> Text {
     :blank => "Type a word, or pick its apples in order."
     else => advice(verdict, "your side")
   }
-}
-
-// `pile` names the apples that the word was tried on.
-pub fn advice(verdict: Verdict, pile: Str) -> Text {
-  match verdict {
-    :blank => "Type a word first."
-    :not_letters => "Use only the letters A to Z."
-    :lacking(letter, 0) => "There's no {capital(letter)} on {pile}."
-    :lacking(letter, copies) => "There's only {copies} of the letter {capital(letter)} on {pile}."
-    :too_short => "A word needs at least {shortest_word} letters."
-    :too_long => "A word can have {longest_word} letters at most."
-    :unlisted => "That isn't in the word list."
-    :good(play) => worth(play)
-  }
-}
-
-fn worth(play: Play) -> Text {
-  bonus = length_bonus(play.word.size)
-  total = "{play.word.upper_ascii()} scores {play.score()}"
-  if bonus == 0 { "{total}." } else { "{total}, including {bonus} for its length." }
 }
