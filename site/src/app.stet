@@ -1,5 +1,6 @@
 import widgets/dialog
 import widgets/tabs
+import ./focus
 import ./game
 import ./views/dividing { Choosing, Fencing }
 import ./views/garden { Garden }
@@ -32,7 +33,7 @@ view Page() {
         if game.season.phase is :over {
           <Ledger/>
         } else {
-          <div id="lawn" class="lawn">
+          <div id={focus.lawn_id} class="lawn">
             <Garden key={game.season.neighbor.name}/>
             if game.season.phase is not :revealed(_) { <Jotted/> }
             <Legend/>

@@ -1,5 +1,6 @@
 // The page's state, and the moves that change it.
 import storage
+import ./focus
 import ./rules/additions { Additions }
 import ./rules/dictionary { built_in }
 import ./rules/draft { Draft }
@@ -94,15 +95,26 @@ pub fn plan_fence(planned: Fence) { keep(Sketch { ..@sketch, fence: planned }) }
 
 pub fn type_word(text: Str) { keep(Sketch { ..@sketch, draft: Draft { ..@draft, text } }) }
 
-pub fn pick(apple: Apple) {
-  var changed = copy @sketch
-  changed.draft.toggle(apple, @your_apples)
-  keep(changed)
+// What was clicked, on the lawn, in the rack or among the jottings, to make a word of.
+pub type Pick = apple(Apple) | jotting(Text) | nothing
+
+pub fn pick(picked: Pick, click: PointerEvent) {
+  match picked {
+    :apple(apple) => {
+      var changed = copy @sketch
+      changed.draft.toggle(apple, @your_apples)
+      keep(changed)
+    }
+    :jotting(word) => keep(Sketch { ..@sketch, draft: Draft { text: word } })
+    :nothing => {}
+  }
+
+  if @season.phase is :spelling(_, _) { focus.return_to_word(click) }
 }
 
 pub fn clear_word() {
   keep(Sketch { ..@sketch, draft: Draft {} })
-  move_focus()
+  focus.begin_step(@season.phase)
 }
 
 // Returns false if the word was dropped. The tab catches up first, so that it gives no stale reason
@@ -119,10 +131,8 @@ pub fn remove_jotting(word: Str) {
   var changed = copy @sketch
   changed.jottings.remove(word)
   keep(changed)
-  if @may_jot { focus_jotter() }
+  if @may_jot { focus.return_to_jotter() }
 }
-
-pub fn use_jotting(word: Str) { keep(Sketch { ..@sketch, draft: Draft { text: word } }) }
 
 // The word is wanted whichever board is showing, so this isn't dropped in a tab that's behind.
 pub fn add_word(text: Str) {
@@ -132,7 +142,7 @@ pub fn add_word(text: Str) {
   word = typed_word(text)
   if not @dictionary.all.has(word) { @sketches.change(it => it.remove_jotting(word)) }
   @additions.change(it => it.add(word))
-  if @may_jot { focus_jotter() } else { move_focus() }
+  if @may_jot { focus.return_to_jotter() } else { focus.begin_step(@season.phase) }
 }
 
 pub fn remove_word(word: Str) {
@@ -151,7 +161,7 @@ fn drop_if_behind() -> Bool {
   catch_up()
   if (@season, @sketch) == shown { return false }
   @dropped_sketches += 1
-  move_focus()
+  focus.begin_step(@season.phase)
   true
 }
 
@@ -174,7 +184,7 @@ fn catch_up() {
 
 pub fn dismiss_lost_save() {
   @has_lost_save = false
-  move_focus()
+  focus.begin_step(@season.phase)
 }
 
 pub fn divide() {
@@ -193,7 +203,7 @@ pub fn spell(play: Play) {
 
 pub fn switch_fences() {
   @looking_back_on = if @shown_instead is none { @season.turn() } else { none }
-  show_lawn_with("onward")
+  focus.scroll_to_look_back()
 }
 
 pub fn next_round() { make_move(it => it.season.next_round(built_in)) }
@@ -206,7 +216,7 @@ pub fn rematch() {
 fn make_move(move: pure fn(edit Rivalry) fails Refusal) {
   @has_lost_save = false
   change_rivalry(move)
-  move_focus()
+  focus.begin_step(@season.phase)
 }
 
 // The page offers only legal moves, but another tab may have played without this one hearing of it.
@@ -221,41 +231,6 @@ fn change_rivalry(change: pure fn(edit Rivalry) fails Refusal) {
   catch_up()
 }
 
-// The control that made a move is gone afterward. On a touch screen the field is left alone, since
-// its keyboard would cover the apples.
-fn move_focus() {
-  match @season.phase {
-    :fencing => show_lawn_with("build")
-    :choosing(_) => show_lawn_with("step")
-    :spelling(_, _) => show_lawn_with("spelling")
-    :revealed(_) | :over => {}
-  }
-
-  is_typing = @season.phase is :spelling(_, _) and not is_touch_screen()
-  Window.focus(if is_typing { "word" } else { "step" })
-}
-
-// On a phone, a button may be a long way below the lawn that it changes. If the two don't both fit,
-// the lawn wins.
-fn show_lawn_with(id: Str) {
-  Window.scroll_into_view(id)
-  Window.scroll_into_view("lawn")
-}
-
-// Once an apple or a jotting has been clicked, Enter is for the word, whatever had the focus. One
-// that's pressed by a key keeps it. A tap brings up no keyboard, and puts none away.
-pub fn focus_word(click: PointerEvent) {
-  if @season.phase is not :spelling(_, _) or click.click_count == 0 { return }
-  id = if click.touch or is_touch_screen() { "step" } else { "word" }
-  if not Window.find("#word, #{id}", "").any(((_, has_focus)) => has_focus) { Window.focus(id) }
-}
-
-fn focus_jotter() {
-  Window.focus(if is_touch_screen() { "step" } else { "jot" })
-}
-
-fn is_touch_screen() -> Bool { Window.matches_media("(pointer: coarse)") }
-
 pub fn guess(habit: Habit) { change_rivalry(it => it.notebook.guess(habit)) }
 
 pub fn visit(neighbor: Neighbor) {
@@ -267,7 +242,7 @@ pub fn visit(neighbor: Neighbor) {
 // A visit from a button that's gone afterward.
 pub fn call_on(neighbor: Neighbor) {
   visit(neighbor)
-  move_focus()
+  focus.begin_step(@season.phase)
 }
 
 fn new_seed() -> u32 { u32(Random.below(1_000_000_000)) }

@@ -1,4 +1,5 @@
 // The first half of a round, in which one neighbor divides and the other chooses.
+import ../focus
 import ../game
 import ../rules/fence { Fence, Side, max_offset }
 import ../rules/words { shortest_word }
@@ -11,7 +12,7 @@ pub view Fencing() {
   live is_lopsided =
     Side.all.any(side => game.season.lawn.apples_on(@fence, side).size < shortest_word)
 
-  <h2 id="step" tabindex="-1">"Place your fence"</h2>
+  <h2 id={focus.heading_id} tabindex="-1">"Place your fence"</h2>
   <p class="muted directions">
     "Drag a post, or draw a line across the lawn. {game.season.neighbor.title} picks a side first, and you spell with the other."
   </p>
@@ -53,14 +54,14 @@ pub view Fencing() {
       "One side has too few apples for a word, and it may be yours."
     </p>
   }
-  <button id="build" type="button" class="primary move" on.click={game.divide()}>
+  <button id={focus.build_button_id} type="button" class="primary move" on.click={game.divide()}>
     "Build the fence"
   </button>
   <Jotter key={game.season.turn()}/>
 }
 
 pub view Choosing(fence: Fence) {
-  <h2 id="step" tabindex="-1">"Pick a side"</h2>
+  <h2 id={focus.heading_id} tabindex="-1">"Pick a side"</h2>
   <p class="muted">
     "{game.season.neighbor.title} built this fence, so you choose first. To take a side, press its “Take it” card, or its sun or cloud at the hedge."
   </p>

@@ -141,12 +141,7 @@ view Windfall(apple: Apple, fence: Fence) {
     style.translate="{@spot.x.round_to(1)}px {@spot.y.round_to(1)}px"
     on.mousedown={event.prevent_default()}
     role="presentation"
-    on.click={
-      if not @was_overtaken {
-        game.pick(apple)
-        game.focus_word(event)
-      }
-    }
+    on.click={if not @was_overtaken { game.pick(:apple(apple), event) }}
   >
     if @is_spent {
       <circle class="dent" r="27"/>

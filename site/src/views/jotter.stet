@@ -1,5 +1,6 @@
 // The field for jotting words down, and the words that have been jotted.
 import icons { Icon }
+import ../focus
 import ../game
 import ../rules/dictionary { built_in }
 import ../rules/jottings { Jottings, Objection, Place, max_jottings, place_of }
@@ -25,12 +26,12 @@ pub view Jotter() {
       return
     }
 
-    if is_jotted { @text = "" } else if game.may_jot { Window.focus("jot") }
+    if is_jotted { @text = "" } else if game.may_jot { Window.focus(focus.jot_field_id) }
   }
 
   <form class="jotter" on.submit={submit()}>
     <input
-      id="jot"
+      id={focus.jot_field_id}
       aria-label="A word to jot down"
       aria-describedby="refusal"
       placeholder="Jot down a word"
@@ -82,17 +83,16 @@ view Jotting(word: Str) {
         <Icon name={icons.x}/>
       </button>
     } else {
-      // This sends the focus to the word, as the rack does, even if the button is disabled.
+      // This hears the button's clicks, and also those that fall through it when it's disabled.
       <div
         role="presentation"
         on.mousedown={event.prevent_default()}
-        on.click={game.focus_word(event)}
+        on.click={game.pick(if event.target_is_self { :nothing } else { :jotting(word) }, event)}
       >
         <button
           type="button"
           class="plain slip"
           disabled={not can_spell(word, letters_of(game.your_apples))}
-          on.click={game.use_jotting(word)}
         >
           <Facts word={word} place={@place}/>
         </button>

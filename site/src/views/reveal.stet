@@ -1,4 +1,5 @@
 // The end of a round: the words that were played, and the best that could have been.
+import ../focus
 import ../game
 import ../rules/fence { Side }
 import ../rules/look_back { Outcome }
@@ -27,7 +28,7 @@ pub view Reveal(round: Round) {
       }
     </p>
   }
-  <div id="onward">
+  <div id={focus.reveal_buttons_id}>
     if game.look_back?.better is not none {
       <button type="button" on.click={game.switch_fences()}>
         if game.shown_instead is none { "Show a better fence" } else { "Show my fence" }
@@ -43,7 +44,7 @@ view Result(round: Round) {
   live name = game.season.neighbor.title
   live lead = round.lead()
 
-  <h2 id="step" tabindex="-1">
+  <h2 id={focus.heading_id} tabindex="-1">
     if @lead > 0 {
       "You win the round by {@lead}"
     } else if @lead < 0 {
@@ -86,7 +87,7 @@ view BetterFence(better: Outcome) {
   live name = game.season.neighbor.title
   live their_side = better.your_side.opposite()
 
-  <h2 id="step" class="better-fence" tabindex="-1">"A better fence"</h2>
+  <h2 id={focus.heading_id} class="better-fence" tabindex="-1">"A better fence"</h2>
   <SideCard class="yours" owner="You" side={better.your_side}>
     <Pile apples={game.season.lawn.apples_on(better.fence, better.your_side)}/>
     <dl><Aside label="You could play" word={better.your_word}/></dl>

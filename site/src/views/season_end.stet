@@ -1,3 +1,4 @@
+import ../focus
 import ../game
 import ../rules/neighbors { Neighbor }
 import ../rules/words { score }
@@ -11,7 +12,7 @@ pub view SeasonEnd() {
 
   <div class="result">
     if @season.lead() > 0 { <Rosette/> }
-    <h2 id="step" tabindex="-1">
+    <h2 id={focus.heading_id} tabindex="-1">
       if @season.lead() > 0 {
         "You win the season by {@season.lead()}"
       } else if @season.lead() < 0 {

@@ -1,5 +1,6 @@
 // The second half of a round, in which the player spells a word.
 import widgets/dialog
+import ../focus
 import ../game
 import ../rules/draft { Verdict }
 import ../rules/fence { Side }
@@ -16,7 +17,7 @@ pub view Spelling(side: Side) {
   }
 
   // On a touch screen, this has the focus in place of the field.
-  <h2 id="step" tabindex="-1" on.keydown.enter={play_word()}>"Spell a word"</h2>
+  <h2 id={focus.heading_id} tabindex="-1" on.keydown.enter={play_word()}>"Spell a word"</h2>
   <p class="muted outcome">
     if @season.is_your_fence() {
       "{@season.neighbor.title} took the {side.opposite().name} side, so the {side.name} side is yours."
@@ -25,9 +26,9 @@ pub view Spelling(side: Side) {
     }
   </p>
   <Rack side={side}/>
-  <form id="spelling" on.submit={play_word()}>
+  <form id={focus.word_form_id} on.submit={play_word()}>
     <input
-      id="word"
+      id={focus.word_field_id}
       aria-label="Your word"
       aria-describedby="verdict"
       autocomplete="off"
@@ -63,10 +64,7 @@ view Rack(side: Side) {
         aria-label={capital(apple.letter)}
         aria-pressed={game.held_apples.has(apple)}
         on.mousedown={event.prevent_default()}
-        on.click={
-          game.pick(apple)
-          game.focus_word(event)
-        }
+        on.click={game.pick(:apple(apple), event)}
       >
         <SmallApple apple={apple}/>
       </button>
