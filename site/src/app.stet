@@ -2,6 +2,7 @@ import widgets/dialog
 import widgets/tabs
 import ./focus
 import ./game
+import ./saves
 import ./views/dividing { Choosing, Fencing }
 import ./views/garden { Garden }
 import ./views/help { Help, Legend }
@@ -26,7 +27,7 @@ view Page() {
       <Lane/>
       <Help/>
     </header>
-    if game.has_lost_save { <LostSaveNotice/> }
+    if saves.has_lost_save { <LostSaveNotice/> }
     <main>
       <tabs.Panel id="lane" class="board">
         <Scoreboard/>

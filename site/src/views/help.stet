@@ -1,6 +1,7 @@
 import icons { Icon }
 import widgets/dialog
 import ../game
+import ../saves
 import ../rules/fence { Point }
 import ../rules/jottings { max_jottings }
 import ../rules/lawn { Apple }
@@ -30,7 +31,7 @@ pub view Help() {
           </li>
           <li>
             <strong>"Spell. "</strong>
-            "You each make one word of {shortest_word} to {longest_word} letters from your own apples. The list has {game.dictionary.all.size.with_commas()} words, in American spelling."
+            "You each make one word of {shortest_word} to {longest_word} letters from your own apples. The list has {saves.dictionary.all.size.with_commas()} words, in American spelling."
           </li>
           <li>
             <strong>"Swap. "</strong>
@@ -69,11 +70,11 @@ view AddedWords() {
   <p>
     "If a real word is refused as unlisted, press “Add to the list”, on your honor. That adds just that spelling, for you to play or jot against any neighbor, in any season. Your neighbors don’t learn it. If you remove it here, any jotting of it goes too, and rounds that have been played stay as they are."
   </p>
-  if game.added_words.is_empty() {
+  if saves.added_words.is_empty() {
     <p class="muted">"You haven’t added any words."</p>
   } else {
     <ul class="added" aria-label="Words that you’ve added">
-      for word in game.added_words {
+      for word in saves.added_words {
         <li>
           <b>{word.upper_ascii()}</b>
           <button

@@ -2,6 +2,7 @@
 import icons { Icon }
 import ../focus
 import ../game
+import ../saves
 import ../rules/dictionary { built_in }
 import ../rules/jottings { Jottings, Objection, Place, max_jottings, place_of }
 import ../rules/lawn { letters_of }
@@ -13,7 +14,7 @@ pub view Jotter() {
   var text = ""
 
   // A reason stands only until the word, the jottings or the list change.
-  live grounds = (@text, game.jottings, game.added_words)
+  live grounds = (@text, game.jottings, saves.added_words)
   var refusal: (Objection, (Text, Jottings, List<Text>))? = none
   live objection: Objection? = match @refusal {
     some((objection, grounds)) if grounds == @grounds => objection

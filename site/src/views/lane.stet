@@ -1,6 +1,7 @@
 // The row of neighbors to choose from.
 import widgets/tabs
 import ../game
+import ../saves
 import ../rules/neighbors { Neighbor }
 import ./portraits { Portrait }
 import ./season_end { Rosette }
@@ -17,7 +18,7 @@ pub view Lane() {
     view label(neighbor) {
       <Portrait neighbor={neighbor}/>
       <span class="name">{neighbor.title}</span>
-      if (game.orchard.with_neighbor(neighbor)?.wins() else 0) > 0 {
+      if (saves.orchard.with_neighbor(neighbor)?.wins() else 0) > 0 {
         <span class="prize" role="img" aria-label="beaten"><Rosette/></span>
       }
     }
