@@ -1,6 +1,10 @@
 // Where things are drawn on the lawn, and how dragging moves the fence. No side is decided here.
 import ./fence { Angle, Fence, Point, Side, lawn_radius, max_offset }
 
+// The lawn's picture is a square of this size, round (0, 0).
+pub const picture_size = 744.0
+pub const gate_radius = 34.0
+
 pub data Spot { x: F64, y: F64 }
 
 pub fn Spot.distance_to(self, other: Spot) -> F64 { (@x - other.x).hypot(@y - other.y) }

@@ -1,69 +1,18 @@
-// The lawn, with its fence and its apples.
+// Draws the lawn, with its fence and its apples. presses.stet says what a press on it does.
 import ../game
 import ../rules/fence { Fence, Side }
 import ../rules/lawn { Apple }
-import ../rules/layout { Grip, Spot, placement }
-import ../rules/season { Turn }
+import ../rules/layout { gate_radius, picture_size, placement }
 import ../rules/talk
 import ./apples { AppleShape, capital }
 import ./portraits { Face }
+import ./presses
 import ./scenery { Grass, Hedge }
 import ./sides { Weather }
 
-const picture_size = 744.0
-const gate_radius = 34.0
-
-// `before` is put back if the browser takes the gesture away.
-data Drag { pointer: Int, grip: Grip, before: Fence, began_in: (Turn, Int) }
-
-fn Drag.goes_on_with(self, event: PointerEvent) -> Bool {
-  @pointer == event.id and @began_in == game.drag_key
-}
-
-// Whether the board changed under the last drag. The click that ends it then means nothing.
-var was_overtaken = false
-
-// Where the last press came down, if it was a finger's. A phone moves the click that follows onto
-// anything nearby that can be pressed.
-var touched_at: Spot? = none
-
-fn spot_under(event: PointerEvent) -> Spot {
-  Spot {
-    x: (event.x / event.width - 0.5) * picture_size,
-    y: (event.y / event.height - 0.5) * picture_size,
-  }
-}
-
 pub view Garden() {
-  var drag: Drag? = none
+  live pointer = presses.tracker()
   live is_fencing = game.season.phase is :fencing
-
-  fn press(event: PointerEvent) {
-    @was_overtaken = false
-    @touched_at = if event.touch { spot_under(event) } else { none }
-    if not @is_fencing or event.button != 0 or @drag is not none { return }
-    before = game.planned_fence
-    grip = layout.grip_at(spot_under(event), before)
-    @drag = Drag { pointer: event.id, grip, before, began_in: game.drag_key }
-  }
-
-  fn follow(event: PointerEvent) {
-    if @drag is some(drag) and drag.goes_on_with(event) {
-      game.plan_fence(layout.dragged(game.planned_fence, drag.grip, spot_under(event)))
-    }
-  }
-
-  fn release(event: PointerEvent) {
-    if @drag is some(drag) and drag.pointer == event.id {
-      @was_overtaken = not drag.goes_on_with(event)
-      @drag = none
-    }
-  }
-
-  fn cancel(event: PointerEvent) {
-    if @drag is some(drag) and drag.goes_on_with(event) { game.plan_fence(drag.before) }
-    release(event)
-  }
 
   <svg
     class="garden"
@@ -73,10 +22,10 @@ pub view Garden() {
     viewBox="{-picture_size / 2.0} {-picture_size / 2.0} {picture_size} {picture_size}"
     role="img"
     aria-label="The lawn"
-    on.pointerdown={press(event)}
-    on.pointermove={follow(event)}
-    on.pointerup={release(event)}
-    on.pointercancel={cancel(event)}
+    on.pointerdown={@pointer.press(event)}
+    on.pointermove={@pointer.follow(event)}
+    on.pointerup={@pointer.release(event)}
+    on.pointercancel={@pointer.cancel(event)}
   >
     <Grass/>
     <Light fence={game.fence}/>
@@ -84,7 +33,7 @@ pub view Garden() {
     <Pickets fence={game.fence} has_handles={@is_fencing}/>
     for side in Side.all { <Gate fence={game.fence} side={side}/> }
     // The apples come last, since one can roll up to a gate, and its letter has to show.
-    for apple in game.season.lawn.apples { <Windfall apple={apple} fence={game.fence}/> }
+    for apple in game.season.lawn.apples { <LawnApple apple={apple} fence={game.fence}/> }
   </svg>
 }
 
@@ -123,7 +72,7 @@ view Pickets(fence: Fence, has_handles: Bool) {
   </g>
 }
 
-view Windfall(apple: Apple, fence: Fence) {
+view LawnApple(apple: Apple, fence: Fence) {
   live spot = layout.resting_spot(apple.at, fence)
   live is_spent = game.season.phase is :revealed(round)
     and game.shown_instead is none
@@ -141,7 +90,7 @@ view Windfall(apple: Apple, fence: Fence) {
     style.translate="{@spot.x.round_to(1)}px {@spot.y.round_to(1)}px"
     on.mousedown={event.prevent_default()}
     role="presentation"
-    on.click={if not @was_overtaken { game.pick(:apple(apple), event) }}
+    on.click={presses.click_apple(apple, event)}
   >
     if @is_spent {
       <circle class="dent" r="27"/>
@@ -164,17 +113,10 @@ view Windfall(apple: Apple, fence: Fence) {
 view Gate(fence: Fence, side: Side) {
   live spot = layout.gate(fence, side)
 
-  // This is a shortcut for the side's card. It can't be undone, so the rest of the lawn has none.
-  fn take_side(event: PointerEvent) {
-    is_beside = @touched_at is some(touched) and touched.distance_to(@spot) > gate_radius
-    if @was_overtaken or is_beside { return }
-    if game.season.phase is :choosing(_) and event.click_count <= 1 { game.choose(side) }
-  }
-
   <g
     class="gate {side.name}"
     role="presentation"
-    on.click={take_side(event)}
+    on.click={presses.click_gate(side, event)}
     transform="translate({@spot.x.round_to(1)} {@spot.y.round_to(1)})"
   >
     if game.your_side is none {

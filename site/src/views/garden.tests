@@ -1,6 +1,7 @@
 import test_tabs { BoundingBox, BrowserTab, css, open_tab, wait }
 import ../helpers { drawn_fence, open_saved }
 import ../rules/helpers as lawns { along_the_hedge, ring }
+import ../rules/layout { Spot }
 import ../rules/season { Phase }
 
 with test_tabs

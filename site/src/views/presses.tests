@@ -4,7 +4,6 @@ import ../helpers {
   drawn_fence, garden, lawn_points, letters, load, open_device, open_first_reveal, open_saved,
   play_first_round, press_at,
 }
-import ../rules/fence { Fence, Side }
 import ../rules/helpers as lawns { along_the_hedge, passed_round, ring }
 
 with test_tabs
