@@ -52,40 +52,15 @@ h1, h2, h3, p { margin: 0; }
 .sheet h2 { font-size: 1.35rem; }
 
 #step { outline: none; }
-#build { scroll-margin-bottom: 0.25rem; }
 button.move { min-height: 2.75rem; font-size: 1rem; }
 
 .yours .owner { color: var(--yours); }
 .theirs .owner { color: var(--theirs); }
 
+/* A side has this card at every step of a round. */
 .side-card { display: grid; gap: 0.25rem; padding: 0.55rem 0.7rem; border-radius: 0.7rem; }
 .side-card.sunny { background: var(--sunny); }
 .side-card.shady { background: var(--shady); }
-
-button.side-card {
-  grid-template-columns: minmax(0, 1fr);
-  justify-content: stretch;
-  height: auto;
-  box-shadow: inset 0 0 0 1px var(--rule);
-}
-
-button.side-card:hover { box-shadow: inset 0 0 0 2px var(--primary); }
-
-.offer { display: flex; align-items: center; justify-content: space-between; }
-
-.eyed { color: var(--theirs); font-size: 0.82rem; font-weight: 600; }
-
-.take {
-  padding: 0.2rem 0.75rem;
-  border-radius: 1rem;
-  background: var(--primary);
-  color: var(--primary-foreground);
-  font-weight: 600;
-}
-
-.sliders { display: grid; grid-template-columns: 1fr 1fr; gap: 1rem; }
-.sliders label { display: flex; align-items: center; gap: 0.5rem; }
-.sliders input { width: 100%; min-width: 0; }
 
 @media (width < 72rem) {
   .board { grid-template: "lawn score" auto "lawn turn" 1fr "neighbor neighbor" auto / minmax(0, 1fr) 21rem; }
@@ -107,20 +82,12 @@ button.side-card:hover { box-shadow: inset 0 0 0 2px var(--primary); }
     --lawn-size: max(100dvh - 23.5rem - var(--given-up, 0rem), var(--least-size, 18rem));
   }
   .turn:has(#word, .directions, .better-fence) { gap: 0.25rem; padding-top: 0.4rem; }
-  .turn:has(.directions) h2 { font-size: 1.15rem; }
   /* The lawn gives up the notice's height, so that the button stays where it was. */
   .page:has(> [role="alert"]) { --given-up: 4rem; --least-size: 14rem; }
   /* It also gives up the height of two rows of jottings. */
   .lawn:has(> .jottings) { --given-up: 6.25rem; width: 100%; }
   .lawn > .garden { max-width: var(--lawn-size); margin: auto; }
   .board:has(table) { grid-template-areas: "score" "turn" "lawn" "neighbor"; }
-  /* This brings the button that builds the fence up to the first screen. */
-  .planned, .sliders { order: 1; }
-  /* The field for jottings goes next to the lawn, which then shows above a phone's keyboard. */
-  .jotter { order: -1; }
-  /* The warning takes the place of the directions, so that it pushes nothing down. */
-  .directions, .directions ~ .warning { grid-area: 3 / 1; align-self: end; font-size: 0.8rem; line-height: 1rem; }
-  .directions:has(~ .warning) { visibility: hidden; }
   .lawn > .legend { display: none; }
   .neighbor { grid-template-columns: minmax(0, 1fr); }
   .sheet { gap: 0.5rem; padding: 0.75rem; }

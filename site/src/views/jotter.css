@@ -64,6 +64,8 @@ button.slip:disabled { opacity: 0.7; pointer-events: none; }
 li:not(:has(.knowledge)) .remove { padding-top: 0.875rem; }
 
 @media (width < 46rem) {
+  /* The field goes next to the lawn, which then shows above a phone's keyboard. */
+  .jotter { order: -1; }
   .slip { height: 2.75rem; padding: 0 0.25rem; }
   /* This hangs beside the short heading that follows, so it takes no more height than a reason does. */
   .objection { align-items: start; }
