@@ -34,8 +34,19 @@ h1, h2, h3, p { margin: 0; }
   align-items: start;
 }
 
-.lawn { grid-area: lawn; justify-self: center; width: min(100%, max(100dvh - 9.5rem, 22rem)); }
-.lawn:has(> .jottings) { width: min(100%, max(100dvh - 13.5rem, 22rem)); }
+/* The lawn is square, and takes the height that the window has left once the rest is counted.
+   app.stet gives .page a class for the step, and for jottings or a notice. */
+.page {
+  --above-lawn: 6rem; /* the masthead */
+  --below-lawn: 3.5rem; /* the legend, and the page's padding */
+  --extra-height: 0rem;
+  --smallest-lawn: 22rem;
+  --lawn-size: max(100dvh - var(--above-lawn) - var(--below-lawn) - var(--extra-height), var(--smallest-lawn));
+}
+
+.has-jottings { --extra-height: 4rem; /* one row of them */ }
+
+.lawn { grid-area: lawn; justify-self: center; width: min(100%, var(--lawn-size)); }
 .turn { grid-area: turn; }
 .neighbor { grid-area: neighbor; display: grid; gap: 0.75rem; }
 
@@ -71,31 +82,81 @@ button.move { min-height: 2.75rem; font-size: 1rem; }
   .masthead { flex-wrap: wrap; justify-content: space-between; }
 }
 
+/* A phone has one column, with the step's card under the lawn. */
 @media (width < 46rem) {
   .page { padding: 0.5rem 0.6rem 1rem; }
   .masthead { gap: 0.25rem 0.5rem; margin-bottom: 0.5rem; }
   .masthead h1 { font-size: 1.35rem; }
   .board { grid-template: "score" "lawn" "turn" "neighbor" / minmax(0, 1fr); gap: 0.5rem; }
-  .lawn { --lawn-size: max(100dvh - 22rem, 21rem); width: min(100%, var(--lawn-size)); }
-  /* This leaves room on the first screen to build the fence, or to spell a word and play it. */
-  .board:has(#word, .directions, .better-fence) .lawn {
-    --lawn-size: max(100dvh - 23.5rem - var(--given-up, 0rem), var(--least-size, 18rem));
-  }
-  .turn:has(#word, .directions, .better-fence) { gap: 0.25rem; padding-top: 0.4rem; }
-  /* The lawn gives up the notice's height, so that the button stays where it was. */
-  .page:has(> [role="alert"]) { --given-up: 4rem; --least-size: 14rem; }
-  /* It also gives up the height of two rows of jottings. */
-  .lawn:has(> .jottings) { --given-up: 6.25rem; width: 100%; }
+  .step-over .board { grid-template-areas: "score" "turn" "lawn" "neighbor"; }
+  .has-jottings .lawn { width: 100%; }
   .lawn > .garden { max-width: var(--lawn-size); margin: auto; }
-  .board:has(table) { grid-template-areas: "score" "turn" "lawn" "neighbor"; }
   .lawn > .legend { display: none; }
   .neighbor { grid-template-columns: minmax(0, 1fr); }
   .sheet { gap: 0.5rem; padding: 0.75rem; }
 }
 
+/* How much of a phone's height each step keeps from the lawn. If you add a line to a step, add its
+   height to that step's --below-lawn. Each height is rounded, and includes the gap next to it.
+   phone.tests checks that it all shows. */
+@media (width < 46rem) {
+  .page {
+    --above-lawn: calc(
+      8rem /* the masthead and the neighbors' tabs */
+      + 3.5rem /* the scoreboard */
+    );
+    --extra-height: 0rem;
+  }
+
+  /* These cards are too tall to show whole, and just their tops are kept in sight. */
+  .step-choosing, .step-revealed { --below-lawn: 10.5rem; --smallest-lawn: 21rem; }
+
+  /* The rest have to show with the lawn down to their buttons, so both are drawn tighter. */
+  .step-fencing, .step-spelling, .step-better-fence { --smallest-lawn: 18rem; }
+  :is(.step-fencing, .step-spelling, .step-better-fence) .turn { gap: 0.25rem; padding-top: 0.4rem; }
+
+  .step-fencing {
+    --below-lawn: calc(
+      1rem /* the top of the card */
+      + 3rem /* the field for jottings */
+      + 1.25rem /* the reason for refusing one */
+      + 1.75rem /* the heading */
+      + 2.25rem /* two lines of directions, or the warning */
+      + 2.75rem /* "Build the fence" */
+    );
+  }
+
+  .step-spelling {
+    --below-lawn: calc(
+      1rem /* the top of the card */
+      + 3rem /* the rack */
+      + 2.75rem /* the field */
+      + 2.25rem /* two lines of advice */
+      + 3rem /* the buttons */
+    );
+  }
+
+  /* The page scrolls to show this one, so what's above the lawn takes no room. */
+  .step-better-fence {
+    --above-lawn: 0rem;
+    --below-lawn: calc(
+      1rem /* the top of the card */
+      + 2rem /* the heading */
+      + 15.5rem /* the two sides, and the leads */
+      + 3rem /* the buttons */
+      + 2rem /* to spare, for lines that wrap */
+    );
+  }
+
+  /* The lawn gives up the height of the notice, or of two rows of jottings, so that the button stays
+     where it was. If there are both, just the jottings count. */
+  .step-fencing.has-notice { --extra-height: 4rem; --smallest-lawn: 14rem; }
+  :is(.step-fencing, .step-spelling).has-jottings { --extra-height: 6.25rem; }
+}
+
 /* A short phone has no height to spare, so the jottings stand beside the lawn. */
 @media (width < 46rem) and (height < 46rem) {
-  .lawn:has(> .jottings) {
+  .has-jottings .lawn {
     display: grid;
     grid-template-columns: minmax(0, var(--lawn-size)) 6.5rem;
     justify-content: center;
