@@ -34,19 +34,28 @@ h1, h2, h3, p { margin: 0; }
   align-items: start;
 }
 
+/* These aren't inherited, since a change to one would then restyle everything that's on the lawn. */
+@property --above-lawn { syntax: "*"; inherits: false; }
+@property --below-lawn { syntax: "*"; inherits: false; }
+@property --extra-height { syntax: "*"; inherits: false; }
+@property --smallest-lawn { syntax: "*"; inherits: false; }
+@property --lawn-size { syntax: "*"; inherits: false; }
+
 /* The lawn is square, and takes the height that the window has left once the rest is counted.
    app.stet gives .page a class for the step, and for jottings or a notice. */
-.page {
+.lawn {
   --above-lawn: 6rem; /* the masthead */
   --below-lawn: 3.5rem; /* the legend, and the page's padding */
   --extra-height: 0rem;
   --smallest-lawn: 22rem;
   --lawn-size: max(100dvh - var(--above-lawn) - var(--below-lawn) - var(--extra-height), var(--smallest-lawn));
+  grid-area: lawn;
+  justify-self: center;
+  width: min(100%, var(--lawn-size));
 }
 
-.has-jottings { --extra-height: 4rem; /* one row of them */ }
+.has-jottings .lawn { --extra-height: 4rem; /* one row of them */ }
 
-.lawn { grid-area: lawn; justify-self: center; width: min(100%, var(--lawn-size)); }
 .turn { grid-area: turn; }
 .neighbor { grid-area: neighbor; display: grid; gap: 0.75rem; }
 
@@ -90,7 +99,7 @@ button.move { min-height: 2.75rem; font-size: 1rem; }
   .board { grid-template: "score" "lawn" "turn" "neighbor" / minmax(0, 1fr); gap: 0.5rem; }
   .step-over .board { grid-template-areas: "score" "turn" "lawn" "neighbor"; }
   .has-jottings .lawn { width: 100%; }
-  .lawn > .garden { max-width: var(--lawn-size); margin: auto; }
+  .lawn > .garden { --lawn-size: inherit; max-width: var(--lawn-size); margin: auto; }
   .lawn > .legend { display: none; }
   .neighbor { grid-template-columns: minmax(0, 1fr); }
   .sheet { gap: 0.5rem; padding: 0.75rem; }
@@ -100,7 +109,7 @@ button.move { min-height: 2.75rem; font-size: 1rem; }
    height to that step's --below-lawn. Each height is rounded, and includes the gap next to it.
    phone.tests checks that it all shows. */
 @media (width < 46rem) {
-  .page {
+  .page .lawn {
     --above-lawn: calc(
       8rem /* the masthead and the neighbors' tabs */
       + 3.5rem /* the scoreboard */
@@ -109,13 +118,13 @@ button.move { min-height: 2.75rem; font-size: 1rem; }
   }
 
   /* These cards are too tall to show whole, and just their tops are kept in sight. */
-  .step-choosing, .step-revealed { --below-lawn: 10.5rem; --smallest-lawn: 21rem; }
+  :is(.step-choosing, .step-revealed) .lawn { --below-lawn: 10.5rem; --smallest-lawn: 21rem; }
 
   /* The rest have to show with the lawn down to their buttons, so both are drawn tighter. */
-  .step-fencing, .step-spelling, .step-better-fence { --smallest-lawn: 18rem; }
+  :is(.step-fencing, .step-spelling, .step-better-fence) .lawn { --smallest-lawn: 18rem; }
   :is(.step-fencing, .step-spelling, .step-better-fence) .turn { gap: 0.25rem; padding-top: 0.4rem; }
 
-  .step-fencing {
+  .step-fencing .lawn {
     --below-lawn: calc(
       1rem /* the top of the card */
       + 3rem /* the field for jottings */
@@ -126,7 +135,7 @@ button.move { min-height: 2.75rem; font-size: 1rem; }
     );
   }
 
-  .step-spelling {
+  .step-spelling .lawn {
     --below-lawn: calc(
       1rem /* the top of the card */
       + 3rem /* the rack */
@@ -137,7 +146,7 @@ button.move { min-height: 2.75rem; font-size: 1rem; }
   }
 
   /* The page scrolls to show this one, so what's above the lawn takes no room. */
-  .step-better-fence {
+  .step-better-fence .lawn {
     --above-lawn: 0rem;
     --below-lawn: calc(
       1rem /* the top of the card */
@@ -150,8 +159,8 @@ button.move { min-height: 2.75rem; font-size: 1rem; }
 
   /* The lawn gives up the height of the notice, or of two rows of jottings, so that the button stays
      where it was. If there are both, just the jottings count. */
-  .step-fencing.has-notice { --extra-height: 4rem; --smallest-lawn: 14rem; }
-  :is(.step-fencing, .step-spelling).has-jottings { --extra-height: 6.25rem; }
+  .step-fencing.has-notice .lawn { --extra-height: 4rem; --smallest-lawn: 14rem; }
+  :is(.step-fencing, .step-spelling).has-jottings .lawn { --extra-height: 6.25rem; }
 }
 
 /* A short phone has no height to spare, so the jottings stand beside the lawn. */
