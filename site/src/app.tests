@@ -1,5 +1,7 @@
 import test_tabs { css, open_tab }
-import ./helpers { open_first_reveal, pass_next_round }
+import ./helpers {
+  best_on_your_side, letters, open_first_reveal, open_rows, pass_next_round, play_word, totals,
+}
 
 with test_tabs
 
@@ -8,6 +10,21 @@ test "the page opens on a lawn of fourteen apples" {
   expect tab.count(css(".garden .apple")) == 14
   expect tab.texts(css(".remark")) == ["“You cut it, and I get to pick!”"]
   expect tab.count(css(".pile .letter")) == 14
+}
+
+test "the round in the README goes as it's shown" {
+  tab = open_rows(:pip, "chadorn", "quizeat")
+  expect (tab.value("Turn"), tab.value("Slide")) == ("0", "0")
+  tab.click("Build the fence")
+  expect letters(tab, ".pickable") == "CHADORN"
+  play_word(tab, "CHORD")
+  expect letters(tab, ".theirs") == "QUIZ" and totals(tab) == ["10", "12"]
+  expect tab.is_visible("Pip wins the round by 2")
+  expect best_on_your_side(tab) == "Best word there ANCHOR 12"
+
+  tab.click("Next round")
+  lawn = letters(tab, ".garden")
+  expect lawn.size == 14 and lawn.starts_with("ANEAT") and tab.is_visible("Pick a side")
 }
 
 test "the rules open and close, and give the apples' values" {
