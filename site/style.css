@@ -41,8 +41,7 @@ h1, h2, h3, p { margin: 0; }
 @property --smallest-lawn { syntax: "*"; inherits: false; }
 @property --lawn-size { syntax: "*"; inherits: false; }
 
-/* The lawn is square, and takes the height that the window has left once the rest is counted.
-   app.stet gives .page a class for the step, and for jottings or a notice. */
+/* The lawn is square, and takes the height that the window has left once the rest is counted. */
 .lawn {
   --above-lawn: 6rem; /* the masthead */
   --below-lawn: 3.5rem; /* the legend, and the page's padding */
@@ -54,7 +53,7 @@ h1, h2, h3, p { margin: 0; }
   width: min(100%, var(--lawn-size));
 }
 
-.has-jottings .lawn { --extra-height: 4rem; /* one row of them */ }
+.lawn:has(> .jottings) { --extra-height: 4rem; /* one row of them */ }
 
 .turn { grid-area: turn; }
 .neighbor { grid-area: neighbor; display: grid; gap: 0.75rem; }
@@ -97,8 +96,8 @@ button.move { min-height: 2.75rem; font-size: 1rem; }
   .masthead { gap: 0.25rem 0.5rem; margin-bottom: 0.5rem; }
   .masthead h1 { font-size: 1.35rem; }
   .board { grid-template: "score" "lawn" "turn" "neighbor" / minmax(0, 1fr); gap: 0.5rem; }
-  .step-over .board { grid-template-areas: "score" "turn" "lawn" "neighbor"; }
-  .has-jottings .lawn { width: 100%; }
+  .board:has(> .ledger) { grid-template-areas: "score" "turn" "lawn" "neighbor"; }
+  .lawn:has(> .jottings) { width: 100%; }
   .lawn > .garden { --lawn-size: inherit; max-width: var(--lawn-size); margin: auto; }
   .lawn > .legend { display: none; }
   .neighbor { grid-template-columns: minmax(0, 1fr); }
@@ -109,22 +108,23 @@ button.move { min-height: 2.75rem; font-size: 1rem; }
    height to that step's --below-lawn. Each height is rounded, and includes the gap next to it.
    phone.tests checks that it all shows. */
 @media (width < 46rem) {
-  .page .lawn {
+  .board .lawn {
     --above-lawn: calc(
       8rem /* the masthead and the neighbors' tabs */
       + 3.5rem /* the scoreboard */
     );
+    --below-lawn: 10.5rem; /* just the top of the card, in picking a side and in the reveal */
     --extra-height: 0rem;
+    --smallest-lawn: 21rem;
   }
 
-  /* These cards are too tall to show whole, and just their tops are kept in sight. */
-  :is(.step-choosing, .step-revealed) .lawn { --below-lawn: 10.5rem; --smallest-lawn: 21rem; }
+  /* A step that has to show with the lawn, down to its buttons, names itself in a data-step, and is
+     drawn tighter. That's in the step's own markup, since a class on the page would change before
+     the old card has gone, and Chromium would then end up scrolled to somewhere else. */
+  .board:has([data-step]) .lawn { --smallest-lawn: 18rem; }
+  .turn:has([data-step]) { gap: 0.25rem; padding-top: 0.4rem; }
 
-  /* The rest have to show with the lawn down to their buttons, so both are drawn tighter. */
-  :is(.step-fencing, .step-spelling, .step-better-fence) .lawn { --smallest-lawn: 18rem; }
-  :is(.step-fencing, .step-spelling, .step-better-fence) .turn { gap: 0.25rem; padding-top: 0.4rem; }
-
-  .step-fencing .lawn {
+  .board:has([data-step="fencing"]) .lawn {
     --below-lawn: calc(
       1rem /* the top of the card */
       + 3rem /* the field for jottings */
@@ -135,7 +135,7 @@ button.move { min-height: 2.75rem; font-size: 1rem; }
     );
   }
 
-  .step-spelling .lawn {
+  .board:has([data-step="spelling"]) .lawn {
     --below-lawn: calc(
       1rem /* the top of the card */
       + 3rem /* the rack */
@@ -146,7 +146,7 @@ button.move { min-height: 2.75rem; font-size: 1rem; }
   }
 
   /* The page scrolls to show this one, so what's above the lawn takes no room. */
-  .step-better-fence .lawn {
+  .board:has([data-step="better-fence"]) .lawn {
     --above-lawn: 0rem;
     --below-lawn: calc(
       1rem /* the top of the card */
@@ -159,13 +159,13 @@ button.move { min-height: 2.75rem; font-size: 1rem; }
 
   /* The lawn gives up the height of the notice, or of two rows of jottings, so that the button stays
      where it was. If there are both, just the jottings count. */
-  .step-fencing.has-notice .lawn { --extra-height: 4rem; --smallest-lawn: 14rem; }
-  :is(.step-fencing, .step-spelling).has-jottings .lawn { --extra-height: 6.25rem; }
+  .page:has(> .notice) .lawn { --extra-height: 4rem; --smallest-lawn: 14rem; }
+  .board:has([data-step]) .lawn:has(> .jottings) { --extra-height: 6.25rem; }
 }
 
 /* A short phone has no height to spare, so the jottings stand beside the lawn. */
 @media (width < 46rem) and (height < 46rem) {
-  .has-jottings .lawn {
+  .lawn:has(> .jottings) {
     display: grid;
     grid-template-columns: minmax(0, var(--lawn-size)) 6.5rem;
     justify-content: center;

@@ -18,15 +18,7 @@ import ./views/season_end { SeasonEnd }
 import ./views/spelling { Spelling }
 
 view Page() {
-  live has_jottings =
-    game.season.phase is not :revealed(_) | :over and not game.jottings.words.is_empty()
-
-  // style.css lays the page out by these classes.
-  <div
-    class="page {step_class()}"
-    class.has-jottings={@has_jottings}
-    class.has-notice={saves.has_lost_save}
-  >
+  <div class="page">
     <header class="masthead">
       <hgroup>
         <h1>"Your Side of the Fence"</h1>
@@ -44,7 +36,7 @@ view Page() {
         } else {
           <div id={focus.lawn_id} class="lawn">
             <Garden key={game.season.neighbor.name}/>
-            if @has_jottings { <Jotted/> }
+            if game.season.phase is not :revealed(_) { <Jotted/> }
             <Legend/>
           </div>
         }
@@ -63,16 +55,5 @@ view Step() {
     :spelling(_, side) => <Spelling side={side}/>
     :revealed(round) => <Reveal round={round}/>
     :over => <SeasonEnd/>
-  }
-}
-
-fn step_class() -> Literal {
-  match game.season.phase {
-    :fencing => "step-fencing"
-    :choosing(_) => "step-choosing"
-    :spelling(_, _) => "step-spelling"
-    :revealed(_) if game.shown_instead is not none => "step-better-fence"
-    :revealed(_) => "step-revealed"
-    :over => "step-over"
   }
 }

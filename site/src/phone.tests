@@ -2,7 +2,7 @@
 import test_tabs { BrowserTab, css, wait }
 import ./helpers {
   apple, garden, jot_down, jotting, load, load_text, open_phone, open_rows, pass, phones,
-  play_first_round, play_word, small_phone, spills,
+  play_first_round, play_word, settle_fence, small_phone, spills,
 }
 import ./rules/dictionary { built_in }
 import ./rules/fence { Side }
@@ -311,4 +311,22 @@ test "a phone shows the whole lawn, and any button to fence with, however a roun
   }
 
   expect hidden_at == []
+}
+
+// Chromium lays the page out as the pressed button goes, so this depends on when the styles change.
+test "a small phone scrolls back to the masthead when round 3 opens with one jotting" {
+  set_time_limit(120s)
+  tab = open_phone(small_phone)
+  tab.set_reduced_motion(true)
+  lawn = rows("orchard", "quizeat")
+  load(tab, :pip, lawn, :choosing(level), [passed_round(:pip, lawn)])
+  jot_down(tab, "orchard")
+  settle_fence(tab)
+  pass(tab)
+  wait(1s)
+  tab.scroll_by(css("html"), 0.0, tab.bounding_box("Next round").y - F64(small_phone.1 - 50))
+  wait(1s)
+  tab.tap("Next round")
+  wait(1s)
+  expect is_in_sight(tab, css(".masthead, .scoreboard, .garden, .slip, .move"), small_phone.1)
 }

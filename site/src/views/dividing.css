@@ -26,9 +26,9 @@ button.side-card:hover { box-shadow: inset 0 0 0 2px var(--primary); }
 #build { scroll-margin-bottom: 0.25rem; }
 
 /* On a phone, all that's down to "Build the fence" has to fit under the lawn. style.css adds up its
-   height, at .step-fencing. */
+   height, at [data-step="fencing"]. */
 @media (width < 46rem) {
-  h2.fencing-heading { font-size: 1.15rem; }
+  h2[data-step="fencing"] { font-size: 1.15rem; }
   /* These go after the button, which brings it up to the first screen. */
   .planned, .sliders { order: 1; }
   /* The warning takes the place of the directions, so that it pushes nothing down. */

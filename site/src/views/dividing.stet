@@ -12,7 +12,7 @@ pub view Fencing() {
   live is_lopsided =
     Side.all.any(side => game.season.lawn.apples_on(@fence, side).size < shortest_word)
 
-  <h2 id={focus.heading_id} class="fencing-heading" tabindex="-1">"Place your fence"</h2>
+  <h2 id={focus.heading_id} data-step="fencing" tabindex="-1">"Place your fence"</h2>
   <p class="muted directions">
     "Drag a post, or draw a line across the lawn. {game.season.neighbor.title} picks a side first, and you spell with the other."
   </p>

@@ -62,9 +62,11 @@ fn reason(objection: Objection) -> Text {
 }
 
 pub view Jotted() {
-  <ul class="jottings" aria-label="Your jottings">
-    for word in game.jottings.by_score() { <Jotting word={word}/> }
-  </ul>
+  if not game.jottings.words.is_empty() {
+    <ul class="jottings" aria-label="Your jottings">
+      for word in game.jottings.by_score() { <Jotting word={word}/> }
+    </ul>
+  }
 }
 
 view Jotting(word: Str) {

@@ -13,6 +13,6 @@ dd b { letter-spacing: 0.05em; }
 .look-back { font-size: 0.9rem; }
 
 /* On a phone, the better fence has to show down to these. style.css adds up its height, at
-   .step-better-fence. */
+   [data-step="better-fence"]. */
 #onward { display: flex; flex-wrap: wrap; gap: 0.5rem; scroll-margin-bottom: 0.25rem; }
 #onward button { flex: 1 1 auto; min-height: 2.75rem; }

@@ -87,7 +87,7 @@ view BetterFence(better: Outcome) {
   live name = game.season.neighbor.title
   live their_side = better.your_side.opposite()
 
-  <h2 id={focus.heading_id} tabindex="-1">"A better fence"</h2>
+  <h2 id={focus.heading_id} data-step="better-fence" tabindex="-1">"A better fence"</h2>
   <SideCard class="yours" owner="You" side={better.your_side}>
     <Pile apples={game.season.lawn.apples_on(better.fence, better.your_side)}/>
     <dl><Aside label="You could play" word={better.your_word}/></dl>

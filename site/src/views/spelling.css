@@ -29,7 +29,8 @@ form { display: grid; gap: 0.5rem; scroll-margin-bottom: 0.25rem; }
 .buttons .primary { flex: 1; }
 
 /* On a phone, the rack and the form have to fit under the lawn. style.css adds up their height, at
-   .step-spelling. So the rack keeps to one row, and the verdict always has room for two lines. */
+   [data-step="spelling"]. So the rack keeps to one row, and the verdict always has room for two
+   lines. */
 @media (width < 46rem) {
   /* The heading is left to screen readers. It's fixed, so that giving it the focus scrolls nothing. */
   h2 { position: fixed; top: 0; clip-path: inset(50%); }

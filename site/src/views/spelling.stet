@@ -26,7 +26,7 @@ pub view Spelling(side: Side) {
     }
   </p>
   <Rack side={side}/>
-  <form id={focus.word_form_id} on.submit={play_word()}>
+  <form id={focus.word_form_id} data-step="spelling" on.submit={play_word()}>
     <input
       id={focus.word_field_id}
       aria-label="Your word"
