@@ -121,10 +121,10 @@ button.move { min-height: 2.75rem; font-size: 1rem; }
   /* A step that has to show with the lawn, down to its buttons, names itself in a data-step, and is
      drawn tighter. That's in the step's own markup, since a class on the page would change before
      the old card has gone, and Chromium would then end up scrolled to somewhere else. */
-  .board:has([data-step]) .lawn { --smallest-lawn: 18rem; }
+  .lawn:has(+ .turn [data-step]) { --smallest-lawn: 18rem; }
   .turn:has([data-step]) { gap: 0.25rem; padding-top: 0.4rem; }
 
-  .board:has([data-step="fencing"]) .lawn {
+  .lawn:has(+ .turn [data-step="fencing"]) {
     --below-lawn: calc(
       1rem /* the top of the card */
       + 3rem /* the field for jottings */
@@ -135,7 +135,7 @@ button.move { min-height: 2.75rem; font-size: 1rem; }
     );
   }
 
-  .board:has([data-step="spelling"]) .lawn {
+  .lawn:has(+ .turn [data-step="spelling"]) {
     --below-lawn: calc(
       1rem /* the top of the card */
       + 3rem /* the rack */
@@ -146,7 +146,7 @@ button.move { min-height: 2.75rem; font-size: 1rem; }
   }
 
   /* The page scrolls to show this one, so what's above the lawn takes no room. */
-  .board:has([data-step="better-fence"]) .lawn {
+  .lawn:has(+ .turn [data-step="better-fence"]) {
     --above-lawn: 0rem;
     --below-lawn: calc(
       1rem /* the top of the card */
@@ -159,8 +159,8 @@ button.move { min-height: 2.75rem; font-size: 1rem; }
 
   /* The lawn gives up the height of the notice, or of two rows of jottings, so that the button stays
      where it was. If there are both, just the jottings count. */
-  .page:has(> .notice) .lawn { --extra-height: 4rem; --smallest-lawn: 14rem; }
-  .board:has([data-step]) .lawn:has(> .jottings) { --extra-height: 6.25rem; }
+  .page > .notice + main .lawn { --extra-height: 4rem; --smallest-lawn: 14rem; }
+  .lawn:has(+ .turn [data-step]):has(> .jottings) { --extra-height: 6.25rem; }
 }
 
 /* A short phone has no height to spare, so the jottings stand beside the lawn. */
